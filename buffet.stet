@@ -1,0 +1,103 @@
+// What a planner enters, and the mistakes in it that rule out any plan.
+
+// Minutes since midnight. The count carries on past the next midnight, so 1500 is 1:00 a day later.
+pub type Minute = Size
+
+pub const slot_minutes = 5
+
+// A place on the line. Its holding method is any word that the caller's lookup knows.
+pub data Position { name: Text, method: Text }
+
+// A dish, and the name of the position where it's served.
+pub data MenuItem { dish: Text, position: Text }
+
+// capacity[n] is the most pans that can leave in the nth five-minute slot, counting from `starts`.
+// None can leave before the first slot or after the last.
+pub data Kitchen { starts: Minute, capacity: List<Size> }
+
+// Service includes the minute `opens`, and not the minute `closes`.
+pub data Buffet {
+  menu: List<MenuItem>,
+  positions: List<Position>,
+  opens: Minute,
+  closes: Minute,
+  kitchen: Kitchen,
+}
+
+// A holding limit in minutes.
+pub type Limit = Int where it >= 1
+
+pub type Mistake =
+  | no_service_hours
+  | repeated_position(Text)
+  | unknown_position(Text)
+  | shared_position(Text)
+  | no_limit(MenuItem)
+  | no_holding_time(MenuItem)
+
+Mistake is Shown {
+  fn text(self) -> Text {
+    match self {
+      :no_service_hours => "service has to close after it opens"
+      :repeated_position(name) => "two positions are named {name}"
+      :unknown_position(name) => "the line has no position named {name}"
+      :shared_position(name) => "two menu items are at {name}"
+      :no_limit(item) => "the lookup has no holding limit for {item.dish} at {item.position}"
+      :no_holding_time(item) =>
+        "the holding limit for {item.dish} at {item.position} is less than a minute"
+    }
+  }
+}
+
+// Returns a kitchen that has the same capacity in each whole slot between two times.
+pub fn Kitchen.steady(starts: Minute, ends: Minute, pans_per_slot: Size) -> Kitchen {
+  require starts <= ends
+
+  Kitchen { starts, capacity: List.filled((ends - starts) / slot_minutes, pans_per_slot) }
+}
+
+// Returns each menu item's limit, in the menu's order. The lookup is asked once for each.
+pub fn Buffet.limits(self, limit_of: readonly fn(Str, Str) -> Int?) -> List<Limit> fails Mistake {
+  claim if succeeds { @opens < @closes and result.size == @menu.size }
+  claim if succeeds {
+    every index, item in @menu {
+      @method_at(item.position) is some(method) and limit_of(item.dish, method) == result[index]
+    }
+  }
+
+  if @closes <= @opens { fail :no_service_hours }
+  if first_repeat(@positions.map(position => position.name)) is some(name) {
+    fail :repeated_position(name)
+  }
+
+  if first_repeat(@menu.map(item => item.position)) is some(name) { fail :shared_position(name) }
+
+  var limits = List<Limit>()
+  for item in @menu {
+    method = @method_at(item.position) else fail :unknown_position(item.position)
+
+    // Guessing a limit could serve unsafe food, so a missing one is refused.
+    minutes = limit_of(item.dish, method) else fail :no_limit(item)
+    limits.push(Limit.of(minutes) else fail :no_holding_time(item))
+  }
+
+  limits
+}
+
+// Returns the holding method at the position that has this name.
+pub fn Buffet.method_at(self, name: Str) -> Text? {
+  claim if result is some(method) {
+    any position in @positions { position.name == name and position.method == method }
+  }
+
+  @positions.first_where(position => position.name == name)?.method
+}
+
+fn first_repeat(names: [Text]) -> Text? {
+  var seen = Set<Text>()
+  for name in names {
+    if not seen.add(name) { return name }
+  }
+
+  none
+}

@@ -1,0 +1,58 @@
+fn lunch() -> Buffet {
+  Buffet {
+    menu: [MenuItem { dish: "rice", position: "B" }, MenuItem { dish: "fish", position: "A" }],
+    positions: [Position { name: "A", method: "burner" }, Position { name: "B", method: "steam" }],
+    opens: 720,
+    closes: 840,
+    kitchen: Kitchen.steady(720, 840, 2),
+  }
+}
+
+fn house_limit(dish: Str, method: Str) -> Int? {
+  match (dish, method) {
+    ("rice", "steam") => 120
+    ("rice", "burner") => 60
+    ("fish", "burner") => 30
+    else => none
+  }
+}
+
+test "an item's limit is for its dish and the method at its own position" {
+  expect lunch().limits(house_limit) == [120, 30]
+}
+
+test "a dish may be served at two positions, with a limit for each" {
+  var buffet = lunch()
+  buffet.menu[1].dish = "rice"
+  expect buffet.limits(house_limit) == [120, 60]
+}
+
+test "service has to last at least a minute" {
+  expect Buffet { ..lunch(), closes: each(0, 720) }.limits(house_limit) fails :no_service_hours
+  expect Buffet { ..lunch(), closes: 721 }.limits(house_limit).size == 2
+}
+
+test "two positions can't have one name" {
+  var buffet = lunch()
+  buffet.positions.push(Position { name: "A", method: "steam" })
+  expect buffet.limits(house_limit) fails :repeated_position("A")
+}
+
+test "each item needs a position of its own" {
+  var buffet = lunch()
+  buffet.menu[1].position = "C"
+  expect buffet.limits(house_limit) fails :unknown_position("C")
+  buffet.menu[1].position = "B"
+  expect buffet.limits(house_limit) fails :shared_position("B")
+}
+
+test "a limit that's missing, or under a minute, is refused" {
+  minutes = each(0, -1, Int.min_value())
+  expect lunch().limits((_, _) => none) fails :no_limit(MenuItem { dish: "rice", .. })
+  expect lunch().limits((_, _) => minutes) fails :no_holding_time(MenuItem { dish: "rice", .. })
+}
+
+test "a steady kitchen has only whole slots" {
+  expect Kitchen.steady(600, 614, 3) == Kitchen { starts: 600, capacity: [3, 3] }
+  expect Kitchen.steady(600, 600, 3).capacity.is_empty()
+}
