@@ -56,6 +56,24 @@ pub fn Kitchen.steady(starts: Minute, ends: Minute, pans_per_slot: Size) -> Kitc
   Kitchen { starts, capacity: List.filled((ends - starts) / slot_minutes, pans_per_slot) }
 }
 
+internal fn Kitchen.first_minute(self, slot: Size) -> Minute { @starts + slot * slot_minutes }
+
+internal fn Kitchen.last_minute(self, slot: Size) -> Minute {
+  @first_minute(slot) + slot_minutes - 1
+}
+
+// Returns the slot that a minute is in, as if the slots went on forever.
+internal fn Kitchen.slot_of(self, minute: Minute) -> Size {
+  require minute >= @starts
+
+  (minute - @starts) / slot_minutes
+}
+
+// Returns how many slots start before this minute.
+internal fn Kitchen.slots_before(self, minute: Int) -> Size {
+  if minute <= @starts { 0 } else { min(@slot_of(minute - 1) + 1, @capacity.size) }
+}
+
 // Returns each menu item's limit, in the menu's order. The lookup is asked once for each.
 pub fn Buffet.limits(self, limit_of: readonly fn(Str, Str) -> Int?) -> List<Limit> fails Mistake {
   claim if succeeds { @opens < @closes and result.size == @menu.size }
