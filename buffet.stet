@@ -49,6 +49,13 @@ Mistake is Shown {
   }
 }
 
+// Writes a minute as 17:05, or as 01:30+1 if it's a day later.
+pub fn clock(minute: Minute) -> Text {
+  days = minute / 60 / 24
+  time = "{(minute / 60 % 24).zero_pad(2)}:{(minute % 60).zero_pad(2)}"
+  if days == 0 { time } else { "{time}+{days}" }
+}
+
 // Returns a kitchen that has the same capacity in each whole slot between two times.
 pub fn Kitchen.steady(starts: Minute, ends: Minute, pans_per_slot: Size) -> Kitchen {
   require starts <= ends

@@ -56,3 +56,7 @@ test "a steady kitchen has only whole slots" {
   expect Kitchen.steady(600, 614, 3) == Kitchen { starts: 600, capacity: [3, 3] }
   expect Kitchen.steady(600, 600, 3).capacity.is_empty()
 }
+
+expect clock(0) == "00:00"
+expect clock(1439) == "23:59"
+expect clock(1530) == "01:30+1"

@@ -6,6 +6,7 @@ pub module
 must be proved
 
 import ./buffet as input
+import ./plans
 import ./rotation
 
 pub type Limit = input.Limit
@@ -18,6 +19,8 @@ pub type Kitchen = input.Kitchen
 pub type Mistake = input.Mistake
 pub type Pan = rotation.Pan
 pub type Rotation = rotation.Rotation
+pub type Plan = plans.Plan
+pub type Gap = plans.Gap
 
 // Returns the minute that a clock shows as hour:minute. 1:30 the next morning is at(25, 30).
 pub fn at(hour: Size, minute: Size = 0) -> Minute {

@@ -1,0 +1,125 @@
+// Decides whether some rotations make a plan. A Plan can only be made here, and the coverage and
+// capacity rules are claims on its type.
+
+import ./buffet { Buffet, Kitchen, MenuItem, Minute, clock }
+import ./rotation { Rotation }
+
+// It has one rotation for each menu item, in the menu's order.
+pub type Plan { pub readonly buffet: Buffet, pub readonly rotations: List<Rotation> }
+  claim are_for_menu(@rotations, @buffet.menu)
+  claim all_served(@rotations, @buffet.opens, @buffet.closes)
+  claim within_capacity(@rotations, @buffet.kitchen)
+
+// Where coverage would first fail. `attempt` has the rotations that got this far.
+pub data Gap { item: MenuItem, minute: Minute, attempt: List<Rotation> }
+
+Gap is Shown {
+  fn text(self) -> Text {
+    "the kitchen can't keep up: {@item.dish} at {@item.position} has no pan at {clock(@minute)}"
+  }
+}
+
+pub spec fn are_for_menu(rotations: [Rotation], menu: [MenuItem]) -> Bool {
+  rotations.size == menu.size and every index, item in menu { rotations[index].item == item }
+}
+
+// Every item has a pan on the line in every minute of from..until.
+pub spec fn all_served(rotations: [Rotation], from: Int, until: Int) -> Bool {
+  every rotation in rotations {
+    every minute in from..until { rotation.is_served(minute) }
+  }
+}
+
+// Every pan leaves in one of the kitchen's slots, and no slot has more than its capacity.
+pub spec fn within_capacity(rotations: [Rotation], kitchen: Kitchen) -> Bool {
+  (every rotation in rotations {
+    every pan in rotation.pans { 0 <= pan.on - kitchen.starts < 5 * kitchen.capacity.size }
+  })
+    and every slot, capacity in kitchen.capacity {
+      rotations.sum(rotation => pans_sent(rotation, kitchen.starts + 5 * slot)) <= capacity
+    }
+}
+
+// How many of a rotation's pans leave in the five minutes that begin at `from`.
+pub spec fn pans_sent(rotation: Rotation, from: Int) -> Int {
+  rotation.pans.count(pan => from <= pan.on < from + 5)
+}
+
+// The gap is during service, its item has no pan then, and every item had one until then. Of the
+// items that run out in that minute, it's the first on the menu.
+pub spec fn Gap.is_first(self, buffet: Buffet) -> Bool {
+  buffet.opens <= @minute < buffet.closes
+    and are_for_menu(@attempt, buffet.menu)
+    and all_served(@attempt, buffet.opens, @minute)
+    and any index, rotation in @attempt {
+      rotation.item == @item
+        and not rotation.is_served(@minute)
+        and every earlier in 0..index { @attempt[earlier].is_served(@minute) }
+    }
+}
+
+internal fn Plan.new(buffet: Buffet, take rotations: List<Rotation>) -> Plan fails Gap {
+  proved require are_for_menu(rotations, buffet.menu)
+  claim succeeds == all_served(old rotations, buffet.opens, buffet.closes)
+  claim if succeeds {
+    result.buffet == buffet and result.rotations == old rotations
+  }
+
+  claim if fails Gap { item, minute, attempt } {
+    attempt == old rotations and Gap { item, minute, attempt }.is_first(buffet)
+  }
+
+  if not fits(rotations, buffet.kitchen) { panic("the schedule asks too much of the kitchen") }
+
+  if rotations.find_min_by(rotation => rotation.runs_out(buffet.opens)) is some(index) {
+    minute = rotations[index].runs_out(buffet.opens)
+    if minute < buffet.closes {
+      fail Gap { item: rotations[index].item, minute, attempt: rotations }
+    }
+  }
+
+  Plan { buffet, rotations }
+}
+
+fn fits(rotations: [Rotation], kitchen: Kitchen) -> Bool {
+  claim result == within_capacity(rotations, kitchen)
+
+  var sent = List.filled(kitchen.capacity.size, 0)
+  for done, rotation in rotations {
+    invariant every slot, pans in sent {
+      pans == rotations[..done].sum(each => pans_sent(each, kitchen.starts + 5 * slot))
+    }
+
+    if not tally(rotation, kitchen, edit sent) { return false }
+  }
+
+  for slot, capacity in kitchen.capacity {
+    if sent[slot] > capacity { return false }
+  }
+
+  true
+}
+
+// Adds a rotation's pans to the count for each slot. Returns false if one is in no slot.
+fn tally(rotation: Rotation, kitchen: Kitchen, edit sent: [Int]) -> Bool {
+  claim result == every pan in rotation.pans { 0 <= pan.on - kitchen.starts < 5 * sent.size }
+  claim if result {
+    every slot, pans in sent {
+      pans == (old sent)[slot] + pans_sent(rotation, kitchen.starts + 5 * slot)
+    }
+  }
+
+  for done, pan in rotation.pans {
+    invariant every slot, pans in sent {
+      pans
+        == (old sent)[slot] + rotation.pans[..done].count(
+          each => kitchen.starts + 5 * slot <= each.on < kitchen.starts + 5 * slot + 5
+        )
+    }
+
+    if pan.on < kitchen.starts or kitchen.slot_of(pan.on) >= sent.size { return false }
+    sent[kitchen.slot_of(pan.on)] += 1
+  }
+
+  true
+}

@@ -1,0 +1,49 @@
+import ./buffet { Position }
+
+// Soup and rice, each with a limit of 10 minutes, are served from minute 10 to minute 30.
+fn plan_of(soup: [Minute], rice: [Minute], capacity: [Size] = [2; 5]) -> Plan {
+  menu = [MenuItem { dish: "soup", position: "A" }, MenuItem { dish: "rice", position: "B" }]
+  buffet = Buffet {
+    menu,
+    positions: menu.map(item => Position { name: item.position, method: "burner" }),
+    opens: 10,
+    closes: 30,
+    kitchen: Kitchen { starts: 5, capacity },
+  }
+
+  Plan.new(buffet, [Rotation.new(menu[0], 10, soup, 30), Rotation.new(menu[1], 10, rice, 30)])
+}
+
+test "rotations that last until closing make a plan" {
+  expect plan_of([10, 20], [9, 19, 29]).rotations.size == 2
+}
+
+test "the last minute of service has to be covered too" {
+  expect plan_of([10, 20], [9, 19]) fails Gap {
+    item: MenuItem { dish: "rice", .. },
+    minute: 29,
+    ..,
+  }
+}
+
+test "the earliest gap is named, and a tie goes to the first item on the menu" {
+  expect plan_of([10], [9]) fails Gap { item: MenuItem { dish: "rice", .. }, minute: 19, .. }
+  expect plan_of([10], [10]) fails Gap { item: MenuItem { dish: "soup", .. }, minute: 20, .. }
+}
+
+test "a gap says which item has no pan, and when" {
+  _ = plan_of([10, 20], [11, 21]) catch gap {
+    expect "{gap}" == "the kitchen can't keep up: rice at B has no pan at 00:10"
+    return
+  }
+
+  expect false
+}
+
+test "the capacity check counts all items, and refuses a pan that's in no slot" {
+  rotations = plan_of([10, 20], [9, 14, 24]).rotations
+  expect fits(rotations, Kitchen { starts: 5, capacity: [1, 2, 0, 2] })
+  expect not fits(rotations, Kitchen { starts: 5, capacity: [1, 1, 9, 2] })
+  expect not fits(rotations, Kitchen { starts: 5, capacity: [9, 9, 9] })
+  expect not fits(rotations, Kitchen { starts: 10, capacity: [9, 9, 9] })
+}
