@@ -8,6 +8,7 @@ must be proved
 import ./buffet as input
 import ./plans
 import ./rotation
+import ./schedule
 
 pub type Limit = input.Limit
 
@@ -27,4 +28,40 @@ pub fn at(hour: Size, minute: Size = 0) -> Minute {
   require minute < 60
 
   hour * 60 + minute
+}
+
+// Plans every pan of a buffet, or fails with the first Gap if the kitchen can't keep up.
+//
+// limit_of is given a dish and a holding method. It returns the most minutes that such a pan may
+// stay on the line, or none if it doesn't know. It's asked once for each menu item.
+pub fn plan(buffet: Buffet, limit_of: readonly fn(dish: Str, method: Str) -> Int?) -> Plan
+    fails Mistake | Gap {
+  // The other rules are claims on Plan, which hold for this buffet.
+  claim if succeeds { result.buffet == buffet }
+
+  // No pan stays longer than the lookup allows for its dish and the method at its position.
+  claim if succeeds {
+    every index, item in buffet.menu {
+      buffet.method_at(item.position) is some(method)
+        and limit_of(item.dish, method) is some(limit)
+        and every pan in result.rotations[index].pans { pan.off - pan.on <= limit }
+    }
+  }
+
+  claim if fails Gap { item, minute, attempt } { Gap { item, minute, attempt }.is_first(buffet) }
+
+  limits = buffet.limits(limit_of)
+  starts = schedule.propose(schedule.Problem {
+    limits,
+    opens: buffet.opens,
+    closes: buffet.closes,
+    kitchen: buffet.kitchen,
+  })
+
+  var rotations = List<Rotation>()
+  for index, item in buffet.menu {
+    rotations.push(Rotation.new(item, limits[index], starts[index], buffet.closes))
+  }
+
+  Plan.new(buffet, rotations)
 }

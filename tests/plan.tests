@@ -1,0 +1,79 @@
+import chafing { Buffet, Gap, Kitchen, MenuItem, Pan, Plan, Position, at }
+import random
+import ./model { Case }
+
+fn plan_of(case: Case) -> Plan {
+  chafing.plan(case.buffet(), (dish, _) => case.limit_of(dish))
+}
+
+// Plans a case, checks the answer against the rules, and returns the minute that it lasts to.
+fn checked_reach(case: Case) -> Int {
+  plan = plan_of(case) catch Gap(gap) {
+    model.expect_safe(case, gap.attempt)
+    expect model.first_gap(case, gap.attempt) == (gap.minute, gap.item.dish)
+    return gap.minute
+  }
+
+  model.expect_safe(case, plan.rotations)
+  expect model.first_gap(case, plan.rotations) is none
+  case.closes
+}
+
+// Up to three dishes, for up to 50 minutes. The kitchen may start late, stop early or take breaks.
+fn small_case(edit rng: random.Rng) -> Case {
+  var limits = List<Int>(), capacity = List<Size>()
+  for _ in 0..=rng.below(3) { limits.push(1 + rng.below(24)) }
+  for _ in 0..6 + rng.below(9) { capacity.push([0, 1, 1, 1, 1, 2, 2, 4][rng.below(8)]) }
+  opens = 3 + rng.below(15)
+  Case { limits, opens, closes: opens + 1 + rng.below(50), starts: rng.below(5), capacity }
+}
+
+test "every plan keeps the rules, and every refusal names its first gap" (seed: u64) {
+  var rng = random.new(seed)
+  _ = checked_reach(small_case(edit rng))
+}
+
+test "a lookup reads the caller's table" {
+  limits = Map<Text, Int>.of_pairs([("rice in steam", 90), ("fish in burner", 45)])
+  buffet = Buffet {
+    menu: [MenuItem { dish: "rice", position: "B" }, MenuItem { dish: "fish", position: "A" }],
+    positions: [Position { name: "A", method: "burner" }, Position { name: "B", method: "steam" }],
+    opens: at(12),
+    closes: at(13, 30),
+    kitchen: Kitchen.steady(at(12), at(13), 2),
+  }
+
+  plan = chafing.plan(buffet, (dish, method) => limits.get("{dish} in {method}"))
+  expect plan.rotations[0].pans == [Pan { on: at(12), off: at(13, 30) }]
+  expect plan.rotations[1].pans
+    == [Pan { on: at(12), off: at(12, 45) }, Pan { on: at(12, 45), off: at(13, 30) }]
+  expect chafing.plan(buffet, (_, _) => none) fails :no_limit(_)
+}
+
+test "the opening pans count against the kitchen" {
+  case = Case { limits: [60, 60, 60], opens: 10, closes: 40, starts: 10, capacity: [2; 6] }
+  expect plan_of(case) fails Gap { item: MenuItem { dish: "2", .. }, minute: 10, .. }
+  expect checked_reach(Case { ..case, starts: 5 }) == 40
+}
+
+test "a kitchen that has no slots, or starts late, fails at opening" {
+  expect checked_reach(Case { limits: [9], opens: 10, closes: 40, starts: 0, capacity: [] }) == 10
+  expect checked_reach(Case { limits: [9], opens: 10, closes: 40, starts: 11, capacity: [9] }) == 10
+}
+
+test "an empty menu needs no pans" {
+  expect plan_of(Case { limits: [], opens: 0, closes: 9, starts: 0, capacity: [] }).rotations == []
+}
+
+test "the largest times, limits and capacities don't overflow" {
+  top = 1 << 56
+  case = Case {
+    limits: [Int.max_value(), 4],
+    opens: top - 7,
+    closes: top,
+    starts: top - 7,
+    capacity: [top; 4],
+  }
+
+  expect checked_reach(case) == top
+}
