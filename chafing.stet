@@ -7,6 +7,7 @@ must be proved
 
 import ./buffet as input
 import ./plans
+import ./problem { Problem }
 import ./rotation
 import ./schedule
 
@@ -51,7 +52,7 @@ pub fn plan(buffet: Buffet, limit_of: readonly fn(dish: Str, method: Str) -> Int
   claim if fails Gap { item, minute, attempt } { Gap { item, minute, attempt }.is_first(buffet) }
 
   limits = buffet.limits(limit_of)
-  starts = schedule.propose(schedule.Problem {
+  starts = schedule.propose(Problem {
     limits,
     opens: buffet.opens,
     closes: buffet.closes,

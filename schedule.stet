@@ -1,13 +1,8 @@
 // Chooses the minutes at which pans leave the kitchen. It only proposes them: no rule of a plan
 // depends on this module being right.
 
-import ./buffet { Kitchen, Limit, Minute }
-
-// A buffet, reduced to its numbers. An item is an index into `limits`.
-pub data Problem { limits: List<Limit>, opens: Minute, closes: Minute, kitchen: Kitchen }
-
-// For each item, the minutes at which its pans go on, in order.
-pub type Starts = List<List<Minute>>
+import ./buffet { Minute }
+import ./problem { Problem, Starts }
 
 // `spare` is what's left of each slot's capacity.
 type Schedule { starts: Starts, spare: List<Size> }
@@ -48,6 +43,3 @@ fn book_late(problem: Problem, item: Size, until: Minute, edit spare: List<Size>
 
   starts
 }
-
-// Returns when a pan has to come off, which is at closing if its limit goes beyond that.
-fn Problem.expiry(self, item: Size, on: Minute) -> Minute { on + min(@limits[item], @closes - on) }

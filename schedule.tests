@@ -1,3 +1,5 @@
+import ./buffet { Kitchen, Limit }
+
 fn problem_of(limits: [Limit], opens: Minute, closes: Minute, capacity: [Size]) -> Problem {
   Problem { limits, opens, closes, kitchen: Kitchen { starts: 0, capacity } }
 }

@@ -1,0 +1,160 @@
+// Decides whether any schedule keeps the whole menu on the line up to a given minute.
+//
+// No fast method is known for every case (it's a form of pinwheel scheduling), so this is a
+// depth-first search. It goes backward in time, because it's asked about minutes where an earlier
+// attempt failed. Starting there finds a hopeless case before making any choices in the easy hours.
+//
+// A pan that goes on earlier covers more of what's left, and an extra pan never hurts. So each slot
+// sends the pans that can't be any earlier, and then spends all its spare capacity in its first
+// minute. The only choice is which items get those extra pans.
+
+import ./buffet { Limit, Minute }
+import ./problem { Problem, Starts }
+
+pub type Answer = found(Starts) | impossible | stopped
+
+// A partial schedule, in which all the slots after `slot` are settled.
+type Node {
+  slot: Size,
+  spare: Size,
+  // For each item, when its earliest pan so far goes on. It's covered from then on.
+  served_from: List<Minute>,
+  // Items with these limits get no more extra pans in this slot.
+  passed_over: List<Limit>,
+  // How many of the search's `sent` belong to this node.
+  sent_count: Size,
+}
+
+type Search {
+  problem: read Problem,
+  // The pans on the path to the current node, latest first.
+  sent: List<(Size, Minute)> = [],
+  untried: List<Node> = [],
+  seen: Set<(Size, List<(Limit, Minute)>)> = Set(),
+}
+
+// Looks for starts that cover problem.opens..until. It stops after more than `max_dead_ends`.
+pub fn cover(problem: Problem, until: Minute, max_dead_ends: Size) -> Answer {
+  require problem.opens < until
+
+  var search = Search { problem }, dead_ends = 0
+  search.untried.push(Node {
+    slot: problem.kitchen.slots_before(until),
+    spare: 0,
+    served_from: List.filled(problem.limits.size, until),
+    passed_over: [],
+    sent_count: 0,
+  })
+
+  while search.untried.pop() is some(node) {
+    if dead_ends > max_dead_ends { return :stopped }
+    if search.descend(node) { return :found(search.starts()) }
+    dead_ends += 1
+  }
+
+  :impossible
+}
+
+// Takes the likeliest choice each time, and saves the other. Returns whether that reached opening.
+fn Search.descend(edit self, take node: Node) -> Bool {
+  @sent.truncate(node.sent_count)
+  while node.served_from.any(minute => minute > @problem.opens) {
+    if node.spare > 0 and @most_urgent(node) is some(item) {
+      // Of the items that share a limit, it's always best to serve the most urgent. So the other
+      // choice is to pass over them all.
+      @untried.push(Node { ..node, passed_over: node.passed_over + [@problem.limits[item]] })
+      @send(edit node, item, @problem.kitchen.first_minute(node.slot))
+    } else {
+      // A branch that left no capacity unused has already been tried, and was at least as good.
+      if node.spare > 0 and not node.passed_over.is_empty() { return false }
+      if not @seen.add(@summary(node)) or not @enter_earlier_slot(edit node) { return false }
+    }
+
+    if not @has_enough_pans(node) { return false }
+  }
+
+  true
+}
+
+// Returns the item to give an extra pan in this slot, if any could use one.
+fn Search.most_urgent(self, node: Node) -> Size? {
+  covered = max(@problem.opens, @problem.kitchen.first_minute(node.slot))
+  var best: Size? = none
+  for item, limit in @problem.limits {
+    if node.served_from[item] <= covered or node.passed_over.has(limit) { continue }
+    if best is some(other) and @earliest(node, other) >= @earliest(node, item) { continue }
+    best = item
+  }
+
+  best
+}
+
+// Returns the earliest minute at which a pan would last until the item's other pans take over.
+fn Search.earliest(self, node: Node, item: Size) -> Int {
+  node.served_from[item] - @problem.limits[item]
+}
+
+// Moves back a slot, and sends the pans that can't go any earlier. Returns false if they don't fit.
+fn Search.enter_earlier_slot(edit self, edit node: Node) -> Bool {
+  if node.slot == 0 { return false }
+  node.slot -= 1
+  node.spare = @problem.kitchen.capacity[node.slot]
+  node.passed_over.clear()
+
+  for item in 0..node.served_from.size {
+    while node.served_from[item] > @problem.opens {
+      on = @earliest(node, item)
+      if on < @problem.kitchen.first_minute(node.slot) { break }
+      if on > @problem.kitchen.last_minute(node.slot) or node.spare == 0 { return false }
+      @send(edit node, item, on)
+    }
+  }
+
+  true
+}
+
+fn Search.send(edit self, edit node: Node, item: Size, on: Minute) {
+  node.spare -= 1
+  node.served_from[item] = on
+  node.sent_count += 1
+  @sent.push((item, on))
+}
+
+// Returns false if some run of slots, back from this one, would have to send more pans than it can
+// even if every pan stayed for its whole limit.
+fn Search.has_enough_pans(self, node: Node) -> Bool {
+  kitchen = @problem.kitchen
+  var needed = List.filled(node.slot + 1, 0)
+  for item, limit in @problem.limits {
+    var minute = node.served_from[item]
+    while minute > max(@problem.opens, kitchen.starts) {
+      minute = max(minute - limit, kitchen.starts)
+      needed[kitchen.slot_of(minute)] += 1
+    }
+  }
+
+  var surplus: i128 = 0
+  for slot, pans in reverse needed {
+    surplus += (if slot == node.slot { node.spare } else { kitchen.capacity[slot] }) - pans
+    if surplus < 0 { return false }
+  }
+
+  true
+}
+
+// All that matters about a node whose slot is settled. Items that share a limit are alike.
+fn Search.summary(self, node: Node) -> (Size, List<(Limit, Minute)>) {
+  var items = List<(Limit, Minute)>()
+  for item, limit in @problem.limits {
+    if node.served_from[item] > @problem.opens { items.push((limit, node.served_from[item])) }
+  }
+
+  items.sort()
+  (node.slot, items)
+}
+
+fn Search.starts(self) -> Starts {
+  var starts: Starts = List.filled(@problem.limits.size, [])
+  for (item, on) in reverse @sent { starts[item].push(on) }
+  starts
+}

@@ -1,0 +1,32 @@
+import ./buffet { Kitchen }
+
+fn problem_of(limits: [Limit], opens: Minute, capacity: [Size]) -> Problem {
+  Problem { limits, opens, closes: 1000, kitchen: Kitchen { starts: 0, capacity } }
+}
+
+test "pans stay for their whole limit where the kitchen has nothing to spare" {
+  expect cover(problem_of([10], 2, [1, 0, 1, 0]), 22, 0) == :found([[2, 12]])
+}
+
+test "a pan is sent early to get over a break, even in a slot that's just sent one" {
+  expect cover(problem_of([7], 2, [1, 0, 1]), 16, 9) is :impossible
+  expect cover(problem_of([7], 2, [2, 0, 1]), 18, 9) == :found([[0, 4, 11]])
+}
+
+test "nothing is covered after the kitchen's last pan runs out, or before its first" {
+  expect cover(problem_of([10], 0, [9]), 14, 9) is :found(_)
+  expect cover(problem_of([10], 0, [9]), 15, 9) is :impossible
+  late = Problem { ..problem_of([10], 0, []), kitchen: Kitchen { starts: 1, capacity: [9] } }
+  expect cover(late, each(1, 5), 9) is :impossible
+}
+
+test "limits of 10, 20 and 20 minutes share one pan a slot, with none left over" {
+  expect cover(problem_of([10, 20, 20], 14, [1; 200]), 1000, 1000) is :found(_)
+}
+
+// These need only 0.88 of a pan in each slot, but the first two leave no slot free.
+test "limits of 10, 15 and 100 minutes can't share one pan a slot" {
+  problem = problem_of([10, 15, 100], 14, [1; 200])
+  expect cover(problem, 300, 10_000) is :impossible
+  expect cover(problem, 300, 1) is :stopped
+}
