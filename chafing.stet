@@ -31,12 +31,28 @@ pub fn at(hour: Size, minute: Size = 0) -> Minute {
   hour * 60 + minute
 }
 
+// The search reached `max_dead_ends` before it could tell whether the kitchen can do better than
+// the attempt in `gap`.
+pub data Undecided { gap: Gap, max_dead_ends: Size }
+
+Undecided is Shown {
+  fn text(self) -> Text {
+    "no plan was found within max_dead_ends ({@max_dead_ends}): at best, {@gap.description()}"
+  }
+}
+
 // Plans every pan of a buffet, or fails with the first Gap if the kitchen can't keep up.
 //
 // limit_of is given a dish and a holding method. It returns the most minutes that such a pan may
 // stay on the line, or none if it doesn't know. It's asked once for each menu item.
-pub fn plan(buffet: Buffet, limit_of: readonly fn(dish: Str, method: Str) -> Int?) -> Plan
-    fails Mistake | Gap {
+//
+// A stretched kitchen takes some searches, which can be very long. Each is stopped after
+// max_dead_ends, and if that leaves the answer in doubt, the failure is Undecided and not a Gap.
+pub fn plan(
+  buffet: Buffet,
+  limit_of: readonly fn(dish: Str, method: Str) -> Int?,
+  max_dead_ends: Size = 100_000,
+) -> Plan fails Mistake | Gap | Undecided {
   // The other rules are claims on Plan, which hold for this buffet.
   claim if succeeds { result.buffet == buffet }
 
@@ -50,19 +66,19 @@ pub fn plan(buffet: Buffet, limit_of: readonly fn(dish: Str, method: Str) -> Int
   }
 
   claim if fails Gap { item, minute, attempt } { Gap { item, minute, attempt }.is_first(buffet) }
+  claim if fails Undecided { gap, .. } { gap.is_first(buffet) }
 
   limits = buffet.limits(limit_of)
-  starts = schedule.propose(Problem {
-    limits,
-    opens: buffet.opens,
-    closes: buffet.closes,
-    kitchen: buffet.kitchen,
-  })
+  problem = Problem { limits, opens: buffet.opens, closes: buffet.closes, kitchen: buffet.kitchen }
+  proposal = schedule.propose(problem, max_dead_ends)
 
   var rotations = List<Rotation>()
   for index, item in buffet.menu {
-    rotations.push(Rotation.new(item, limits[index], starts[index], buffet.closes))
+    rotations.push(Rotation.new(item, limits[index], proposal.starts[index], buffet.closes))
   }
 
-  Plan.new(buffet, rotations)
+  Plan.new(buffet, rotations) catch gap {
+    if proposal.is_best { fail gap }
+    fail Undecided { gap, max_dead_ends }
+  }
 }

@@ -14,9 +14,11 @@ pub type Plan { pub readonly buffet: Buffet, pub readonly rotations: List<Rotati
 pub data Gap { item: MenuItem, minute: Minute, attempt: List<Rotation> }
 
 Gap is Shown {
-  fn text(self) -> Text {
-    "the kitchen can't keep up: {@item.dish} at {@item.position} has no pan at {clock(@minute)}"
-  }
+  fn text(self) -> Text { "the kitchen can't keep up: {@description()}" }
+}
+
+internal fn Gap.description(self) -> Text {
+  "{@item.dish} at {@item.position} has no pan at {clock(@minute)}"
 }
 
 pub spec fn are_for_menu(rotations: [Rotation], menu: [MenuItem]) -> Bool {

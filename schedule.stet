@@ -3,24 +3,47 @@
 
 import ./buffet { Minute }
 import ./problem { Problem, Starts }
+import ./search
 
-// `spare` is what's left of each slot's capacity.
-type Schedule { starts: Starts, spare: List<Size> }
+// `is_best` says that no other starts keep the whole menu on the line for longer.
+pub data Proposal { starts: Starts, is_best: Bool }
 
-// Returns starts that keep the whole menu on the line, for all of service if it can.
-pub fn propose(problem: Problem) -> Starts {
-  var schedule = Schedule {
-    starts: List.filled(problem.limits.size, []),
-    spare: problem.kitchen.capacity,
+// Returns starts that keep the whole menu on the line for as much of service as it can.
+pub fn propose(problem: Problem, max_dead_ends: Size) -> Proposal {
+  var starts = first_try(problem), reached = problem.reach(starts)
+
+  // Ask for a little more each time, since a search is quickest when it starts near the trouble.
+  // Once one has failed, bisect below it.
+  var step = 1, out_of_reach = problem.closes + 1, is_best = true
+  while reached + 1 < out_of_reach {
+    decreases out_of_reach - reached
+
+    until = reached + min(step, (out_of_reach - reached) / 2)
+    answer = search.cover(problem, until, max_dead_ends)
+    if answer is :found(better) {
+      starts = better
+      step = 2 * (until - reached)
+      reached = until
+    } else {
+      out_of_reach = until
+      is_best = answer is :impossible
+    }
   }
+
+  Proposal { starts, is_best }
+}
+
+// Books the items one after another. That's quick, and is enough unless the kitchen is stretched.
+fn first_try(problem: Problem) -> Starts {
+  var starts: Starts = List.filled(problem.limits.size, []), spare = copy problem.kitchen.capacity
 
   // The items with the shortest limits have the fewest slots to choose from, so they go first.
   items = List.filled_by(problem.limits.size, item => item)
   for item in items.sorted_by(item => problem.limits[item]) {
-    schedule.starts[item] = book_late(problem, item, problem.closes, edit schedule.spare)
+    starts[item] = book_late(problem, item, problem.closes, edit spare)
   }
 
-  schedule.starts
+  starts
 }
 
 // Books each of an item's pans as late as the spare capacity allows, which wastes the least food.

@@ -5,26 +5,26 @@ fn problem_of(limits: [Limit], opens: Minute, closes: Minute, capacity: [Size]) 
 }
 
 test "with room to spare, each pan stays for its whole limit" {
-  expect propose(problem_of([12, 30], 3, 40, [9; 8])) == [[3, 15, 27, 39], [3, 33]]
+  expect first_try(problem_of([12, 30], 3, 40, [9; 8])) == [[3, 15, 27, 39], [3, 33]]
 }
 
 test "no pan is sent for the minute that service closes" {
-  expect propose(problem_of([10], 0, 20, [1; 8])) == [[0, 10]]
+  expect first_try(problem_of([10], 0, 20, [1; 8])) == [[0, 10]]
 }
 
 test "when a slot is full, the item with the longer limit goes out in the one before" {
-  expect propose(problem_of([60, 20], 10, 30, [1; 6])) == [[9], [10]]
+  expect first_try(problem_of([60, 20], 10, 30, [1; 6])) == [[9], [10]]
 }
 
 test "a pan goes out before the kitchen's break, and before its last slot ends" {
-  expect propose(problem_of([20], 0, 50, [1, 1, 1, 0, 0, 0, 1])) == [[0, 14, 34]]
+  expect first_try(problem_of([20], 0, 50, [1, 1, 1, 0, 0, 0, 1])) == [[0, 14, 34]]
 }
 
 test "a limit under five minutes takes several pans from one slot" {
-  expect propose(problem_of([2], 0, 10, [3, 2])) == [[0, 2, 4, 6, 8]]
+  expect first_try(problem_of([2], 0, 10, [3, 2])) == [[0, 2, 4, 6, 8]]
 }
 
 test "an item's pans stop where no slot can help" {
-  expect propose(problem_of([10], 0, 60, [1, 0, 1, 0, 0, 0, 1])) == [[0, 10]]
-  expect propose(problem_of([10], 0, 60, [0, 1, 1])) == [[]]
+  expect first_try(problem_of([10], 0, 60, [1, 0, 1, 0, 0, 0, 1])) == [[0, 10]]
+  expect first_try(problem_of([10], 0, 60, [0, 1, 1])) == [[]]
 }

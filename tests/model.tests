@@ -47,3 +47,35 @@ pub fn first_gap(case: Case, rotations: [Rotation]) -> (Int, Text)? {
 
   none
 }
+
+// How things stand in one possible schedule: when each dish's pan has to come off, and how many
+// pans have left in this slot.
+type State { off: List<Int>, sent: Int }
+
+// Returns the latest minute that any schedule's first gap can be in, or closing if there needn't be
+// one. It tries replacing each dish, and not replacing it, in every minute.
+pub fn best_reach(case: Case) -> Int {
+  var states = Set.of([State { off: List.filled(case.limits.size, 0), sent: 0 }])
+  for minute in 0..case.closes {
+    since = minute - case.starts
+    if since % 5 == 0 {
+      states = Set.of(states.map(state => State { ..state, sent: 0 }))
+    }
+
+    capacity = if since < 0 { 0 } else { case.capacity.get(since / 5) else 0 }
+    for n, limit in case.limits {
+      for state in states.keys() {
+        if state.sent < capacity {
+          var next = State { ..state, sent: state.sent + 1 }
+          next.off[n] = minute + limit
+          states.add(next)
+        }
+      }
+    }
+
+    if minute >= case.opens { states.retain(state => state.off.all(off => off > minute)) }
+    if states.is_empty() { return minute }
+  }
+
+  case.closes
+}

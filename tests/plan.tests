@@ -1,4 +1,4 @@
-import chafing { Buffet, Gap, Kitchen, MenuItem, Pan, Plan, Position, at }
+import chafing { Buffet, Gap, Kitchen, MenuItem, Pan, Plan, Position, Undecided, at }
 import random
 import ./model { Case }
 
@@ -28,9 +28,20 @@ fn small_case(edit rng: random.Rng) -> Case {
   Case { limits, opens, closes: opens + 1 + rng.below(50), starts: rng.below(5), capacity }
 }
 
-test "every plan keeps the rules, and every refusal names its first gap" (seed: u64) {
+test "every plan keeps the rules, and no schedule gets past a refusal's first gap" (seed: u64) {
   var rng = random.new(seed)
-  _ = checked_reach(small_case(edit rng))
+  case = small_case(edit rng)
+  expect checked_reach(case) == model.best_reach(case)
+}
+
+test "a search that's stopped doesn't blame the kitchen" {
+  case = Case { limits: [10, 15, 100], opens: 14, closes: 300, starts: 0, capacity: [1; 60] }
+  expect plan_of(case) fails Gap { .. }
+  expect chafing.plan(
+    case.buffet(),
+    (dish, _) => case.limit_of(dish),
+    max_dead_ends: 1,
+  ) fails Undecided { max_dead_ends: 1, .. }
 }
 
 test "a lookup reads the caller's table" {
@@ -76,4 +87,5 @@ test "the largest times, limits and capacities don't overflow" {
   }
 
   expect checked_reach(case) == top
+  expect checked_reach(Case { ..case, capacity: [2, 0, 9] }) == top - 3
 }
