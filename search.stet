@@ -76,22 +76,22 @@ fn Search.descend(edit self, take node: Node) -> Bool {
   true
 }
 
-// Returns the item to give an extra pan in this slot, if any could use one.
+// Returns the item to give an extra pan in this slot, if any could use one. That's the one whose
+// pan would be used for the largest share of its limit.
 fn Search.most_urgent(self, node: Node) -> Size? {
-  covered = max(@problem.opens, @problem.kitchen.first_minute(node.slot))
-  var best: Size? = none
+  now = @problem.kitchen.first_minute(node.slot)
+  var best: Size? = none, best_used: i128 = 0, best_limit: i128 = 1
   for item, limit in @problem.limits {
-    if node.served_from[item] <= covered or node.passed_over.has(limit) { continue }
-    if best is some(other) and @earliest(node, other) >= @earliest(node, item) { continue }
-    best = item
+    if node.served_from[item] <= @problem.opens or node.passed_over.has(limit) { continue }
+    used = i128(node.served_from[item] - now)
+    if used * best_limit > best_used * limit {
+      best = item
+      best_used = used
+      best_limit = limit
+    }
   }
 
   best
-}
-
-// Returns the earliest minute at which a pan would last until the item's other pans take over.
-fn Search.earliest(self, node: Node, item: Size) -> Int {
-  node.served_from[item] - @problem.limits[item]
 }
 
 // Moves back a slot, and sends the pans that can't go any earlier. Returns false if they don't fit.
@@ -101,9 +101,9 @@ fn Search.enter_earlier_slot(edit self, edit node: Node) -> Bool {
   node.spare = @problem.kitchen.capacity[node.slot]
   node.passed_over.clear()
 
-  for item in 0..node.served_from.size {
+  for item, limit in @problem.limits {
     while node.served_from[item] > @problem.opens {
-      on = @earliest(node, item)
+      on = node.served_from[item] - limit
       if on < @problem.kitchen.first_minute(node.slot) { break }
       if on > @problem.kitchen.last_minute(node.slot) or node.spare == 0 { return false }
       @send(edit node, item, on)
@@ -121,15 +121,22 @@ fn Search.send(edit self, edit node: Node, item: Size, on: Minute) {
 }
 
 // Returns false if some run of slots, back from this one, would have to send more pans than it can
-// even if every pan stayed for its whole limit.
+// even if every pan stayed for as long as its limit and the kitchen's breaks allow.
 fn Search.has_enough_pans(self, node: Node) -> Bool {
   kitchen = @problem.kitchen
   var needed = List.filled(node.slot + 1, 0)
   for item, limit in @problem.limits {
     var minute = node.served_from[item]
     while minute > max(@problem.opens, kitchen.starts) {
-      minute = max(minute - limit, kitchen.starts)
-      needed[kitchen.slot_of(minute)] += 1
+      decreases minute
+
+      earliest = max(minute - limit, kitchen.starts)
+      var slot = kitchen.slot_of(earliest)
+      while slot < node.slot and kitchen.capacity[slot] == 0 { slot += 1 }
+      on = max(earliest, kitchen.first_minute(slot))
+      if on >= minute { return false }
+      needed[slot] += 1
+      minute = on
     }
   }
 

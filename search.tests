@@ -30,3 +30,8 @@ test "limits of 10, 15 and 100 minutes can't share one pan a slot" {
   expect cover(problem, 300, 10_000) is :impossible
   expect cover(problem, 300, 1) is :stopped
 }
+
+test "a break that's longer than a limit is seen from hours away, with no choices to try" {
+  capacity = List.filled(20, Size(2)) + [0, 0, 0, 0] + List.filled(100, Size(2))
+  expect cover(problem_of([20, 30, 45, 60, 90], 14, capacity), 600, 0) is :impossible
+}
