@@ -30,7 +30,7 @@ pub fn propose(problem: Problem, max_dead_ends: Size) -> Proposal {
     }
   }
 
-  Proposal { starts, is_best }
+  Proposal { starts: tidied(problem, starts), is_best }
 }
 
 // Books the items one after another. That's quick, and is enough unless the kitchen is stretched.
@@ -44,6 +44,66 @@ fn first_try(problem: Problem) -> Starts {
   }
 
   starts
+}
+
+// The search spends all of the kitchen's capacity, and lets every item run out in the same minute.
+// This books each item again around the others, until none gains. That saves food, and leaves a gap
+// only for an item that it can't get any further.
+fn tidied(problem: Problem, take starts: Starts) -> Starts {
+  var spare = copy problem.kitchen.capacity
+  for item_starts in starts { reserve(problem, item_starts, edit spare) }
+
+  var has_gained = true
+  while has_gained {
+    has_gained = false
+    until = min(problem.reach(starts) + 1, problem.closes)
+    for item, edit current in starts {
+      release(problem, current, edit spare)
+      var best = book_late(problem, item, until, edit spare)
+
+      // Booking late can miss a way over a break that the search found.
+      thinned = without_extras(problem, item, until, current)
+      if score(problem, item, until, thinned) > score(problem, item, until, best) {
+        release(problem, best, edit spare)
+        reserve(problem, thinned, edit spare)
+        best = thinned
+      }
+
+      if score(problem, item, until, best) > score(problem, item, until, current) {
+        has_gained = true
+      }
+
+      current = best
+    }
+  }
+
+  starts
+}
+
+// It's better to get closer to `until`, and after that to use fewer pans.
+fn score(problem: Problem, item: Size, until: Minute, starts: [Minute]) -> (Int, Int) {
+  (min(problem.item_reach(item, starts), until), -starts.size)
+}
+
+// Leaves out each pan that the item can do without, and still last to `until`.
+fn without_extras(problem: Problem, item: Size, until: Minute, starts: [Minute]) -> List<Minute> {
+  var kept = List<Minute>(), due = problem.opens
+  for index, on in starts {
+    if due >= until { break }
+    if starts.get(index + 1) is some(next) and next <= due { continue }
+    kept.push(on)
+    due = problem.expiry(item, on)
+  }
+
+  kept
+}
+
+fn reserve(problem: Problem, starts: [Minute], edit spare: List<Size>) {
+  for on in starts { spare[problem.kitchen.slot_of(on)] -= 1 }
+}
+
+fn release(problem: Problem, starts: [Minute], edit spare: List<Size>) {
+  for on in starts { spare[problem.kitchen.slot_of(on)] += 1 }
 }
 
 // Books each of an item's pans as late as the spare capacity allows, which wastes the least food.

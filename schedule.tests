@@ -28,3 +28,15 @@ test "an item's pans stop where no slot can help" {
   expect first_try(problem_of([10], 0, 60, [1, 0, 1, 0, 0, 0, 1])) == [[0, 10]]
   expect first_try(problem_of([10], 0, 60, [0, 1, 1])) == [[]]
 }
+
+test "tidying drops the pans that aren't needed, and moves the rest as late as it can" {
+  expect tidied(problem_of([20], 7, 40, [1; 8]), [[0, 5, 10, 15, 20, 25, 30, 35]]) == [[7, 27]]
+}
+
+test "tidying keeps an early pan that's the only way over a break" {
+  expect tidied(problem_of([7], 5, 23, [1, 1, 0, 1]), [[4, 9, 16]]) == [[4, 9, 16]]
+}
+
+test "tidying takes an item past the gap if it can, so that another is named" {
+  expect tidied(problem_of([20, 10], 0, 60, [2, 0, 1, 1]), [[0], [0, 10]]) == [[0, 19], [0, 10]]
+}

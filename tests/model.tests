@@ -48,6 +48,18 @@ pub fn first_gap(case: Case, rotations: [Rotation]) -> (Int, Text)? {
   none
 }
 
+// Whether some pan could be left out, by keeping the one before it on the line for longer.
+pub fn has_needless_pan(case: Case, rotations: [Rotation]) -> Bool {
+  for n, rotation in rotations {
+    for index, pan in rotation.pans {
+      if pan.off <= case.opens { return true }
+      if index > 0 and pan.off - rotation.pans[index - 1].on <= case.limits[n] { return true }
+    }
+  }
+
+  false
+}
+
 // How things stand in one possible schedule: when each dish's pan has to come off, and how many
 // pans have left in this slot.
 type State { off: List<Int>, sent: Int }

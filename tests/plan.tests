@@ -16,6 +16,7 @@ fn checked_reach(case: Case) -> Int {
 
   model.expect_safe(case, plan.rotations)
   expect model.first_gap(case, plan.rotations) is none
+  expect not model.has_needless_pan(case, plan.rotations)
   case.closes
 }
 
@@ -32,6 +33,12 @@ test "every plan keeps the rules, and no schedule gets past a refusal's first ga
   var rng = random.new(seed)
   case = small_case(edit rng)
   expect checked_reach(case) == model.best_reach(case)
+}
+
+test "the gap names the dish that can't outlast a break, and not one that could" {
+  capacity = List.filled(20, Size(1)) + List.filled(6, Size(0)) + List.filled(20, Size(1))
+  case = Case { limits: [50, 10, 120], opens: 14, closes: 200, starts: 0, capacity }
+  expect plan_of(case) fails Gap { item: MenuItem { dish: "1", .. }, minute: 109, .. }
 }
 
 test "a search that's stopped doesn't blame the kitchen" {
