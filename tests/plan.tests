@@ -35,6 +35,35 @@ test "every plan keeps the rules, and no schedule gets past a refusal's first ga
   expect checked_reach(case) == model.best_reach(case)
 }
 
+// Three or four dishes share about one pan a slot, so most choices matter.
+fn stretched_case(edit rng: random.Rng) -> Case {
+  var limits = List<Int>(), capacity: List<Size> = [2, 2]
+  for _ in 0..3 + rng.below(2) { limits.push([8, 10, 12, 13, 15, 15, 17, 20][rng.below(8)]) }
+  for _ in 0..9 { capacity.push([0, 1, 1, 1, 1, 1, 2, 2][rng.below(8)]) }
+  Case { limits, opens: 5 + rng.below(5), closes: 35 + rng.below(20), starts: 0, capacity }
+}
+
+test "a stretched kitchen is refused only if no schedule would do" {
+  set_time_limit(120s)
+  var rng = random.new(1), planned = 0
+  for _ in 0..300 {
+    case = stretched_case(edit rng)
+    reach = checked_reach(case)
+    expect reach == model.best_reach(case)
+    if reach == case.closes { planned += 1 }
+  }
+
+  // Both answers have to be common, or the comparison would show little.
+  expect 60 <= planned <= 240
+}
+
+test "three days of service for 60 dishes are planned, with little to spare" {
+  limits = List.filled_by(60, n => [30, 45, 60, 90, 120, 240][n % 6])
+  closes = at(73)
+  capacity = List.filled(closes / 5, Size(5))
+  expect checked_reach(Case { limits, opens: at(1), closes, starts: 0, capacity }) == closes
+}
+
 test "the gap names the dish that can't outlast a break, and not one that could" {
   capacity = List.filled(20, Size(1)) + List.filled(6, Size(0)) + List.filled(20, Size(1))
   case = Case { limits: [50, 10, 120], opens: 14, closes: 200, starts: 0, capacity }
