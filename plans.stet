@@ -3,12 +3,16 @@
 
 import ./buffet { Buffet, Kitchen, MenuItem, Minute, clock }
 import ./rotation { Rotation }
+import ./sheet
 
 // It has one rotation for each menu item, in the menu's order.
 pub type Plan { pub readonly buffet: Buffet, pub readonly rotations: List<Rotation> }
   claim are_for_menu(@rotations, @buffet.menu)
   claim all_served(@rotations, @buffet.opens, @buffet.closes)
   claim within_capacity(@rotations, @buffet.kitchen)
+
+// Returns a table of what the line staff do and when, ready to print.
+pub fn Plan.run_sheet(self) -> Text { sheet.text(@buffet, @rotations) }
 
 // Where coverage would first fail. `attempt` has the rotations that got this far.
 pub data Gap { item: MenuItem, minute: Minute, attempt: List<Rotation> }
