@@ -65,9 +65,8 @@ pub fn Kitchen.steady(starts: Minute, ends: Minute, pans_per_slot: Size) -> Kitc
 
 internal fn Kitchen.first_minute(self, slot: Size) -> Minute { @starts + slot * slot_minutes }
 
-internal fn Kitchen.last_minute(self, slot: Size) -> Minute {
-  @first_minute(slot) + slot_minutes - 1
-}
+// This is an Int, since a slot may end after the largest Minute.
+internal fn Kitchen.last_minute(self, slot: Size) -> Int { @first_minute(slot) + slot_minutes - 1 }
 
 // Returns the slot that a minute is in, as if the slots went on forever.
 internal fn Kitchen.slot_of(self, minute: Minute) -> Size {

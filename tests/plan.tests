@@ -123,5 +123,6 @@ test "the largest times, limits and capacities don't overflow" {
   }
 
   expect checked_reach(case) == top
+  expect checked_reach(Case { ..case, limits: [3, 2] }) == top
   expect checked_reach(Case { ..case, capacity: [2, 0, 9] }) == top - 3
 }
