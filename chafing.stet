@@ -31,13 +31,13 @@ pub fn at(hour: Size, minute: Size = 0) -> Minute {
   hour * 60 + minute
 }
 
-// The search reached `max_dead_ends` before it could tell whether the kitchen can do better than
-// the attempt in `gap`.
+// The search reached `max_dead_ends` before it could tell whether the kitchen can keep up. `gap` is
+// where its best attempt fails.
 pub data Undecided { gap: Gap, max_dead_ends: Size }
 
 Undecided is Shown {
   fn text(self) -> Text {
-    "no plan was found within max_dead_ends ({@max_dead_ends}): at best, {@gap.description()}"
+    "the search stopped at max_dead_ends ({@max_dead_ends}), and so far {@gap.description()}"
   }
 }
 
@@ -47,7 +47,8 @@ Undecided is Shown {
 // stay on the line, or none if it doesn't know. It's asked once for each menu item.
 //
 // A stretched kitchen takes some searches, which can be very long. Each is stopped after
-// max_dead_ends, and if that leaves the answer in doubt, the failure is Undecided and not a Gap.
+// max_dead_ends. If that leaves it unknown whether a plan exists, the failure is Undecided and not
+// a Gap. If it's known that none does, a longer search might only have put the Gap off.
 pub fn plan(
   buffet: Buffet,
   limit_of: readonly fn(dish: Str, method: Str) -> Int?,
@@ -78,7 +79,7 @@ pub fn plan(
   }
 
   Plan.new(buffet, rotations) catch gap {
-    if proposal.is_best { fail gap }
+    if proposal.is_hopeless { fail gap }
     fail Undecided { gap, max_dead_ends }
   }
 }

@@ -5,8 +5,8 @@ import ./buffet { Minute }
 import ./problem { Problem, Starts }
 import ./search
 
-// `is_best` says that no other starts keep the whole menu on the line for longer.
-pub data Proposal { starts: Starts, is_best: Bool }
+// `is_hopeless` says that a search has ruled out every way of lasting until closing.
+pub data Proposal { starts: Starts, is_hopeless: Bool }
 
 // Returns starts that keep the whole menu on the line for as much of service as it can.
 pub fn propose(problem: Problem, max_dead_ends: Size) -> Proposal {
@@ -14,7 +14,7 @@ pub fn propose(problem: Problem, max_dead_ends: Size) -> Proposal {
 
   // Ask for a little more each time, since a search is quickest when it starts near the trouble.
   // Once one has failed, bisect below it.
-  var step = 1, out_of_reach = problem.closes + 1, is_best = true
+  var step = 1, out_of_reach = problem.closes + 1, is_hopeless = false
   while reached + 1 < out_of_reach {
     decreases out_of_reach - reached
 
@@ -26,11 +26,21 @@ pub fn propose(problem: Problem, max_dead_ends: Size) -> Proposal {
       reached = until
     } else {
       out_of_reach = until
-      is_best = answer is :impossible
+      if answer is :impossible { is_hopeless = true }
     }
   }
 
-  Proposal { starts: tidied(problem, starts), is_best }
+  // If the searches were stopped, the whole of service may still be easy to decide, as when the
+  // kitchen takes a long break later on.
+  if out_of_reach < problem.closes and not is_hopeless {
+    match search.cover(problem, problem.closes, max_dead_ends) {
+      :found(whole) => starts = whole
+      :impossible => is_hopeless = true
+      :stopped => {}
+    }
+  }
+
+  Proposal { starts: tidied(problem, starts), is_hopeless }
 }
 
 // Books the items one after another. That's quick, and is enough unless the kitchen is stretched.

@@ -80,6 +80,28 @@ test "a search that's stopped doesn't blame the kitchen" {
   ) fails Undecided { max_dead_ends: 1, .. }
 }
 
+test "a stopped search doesn't hide that a later break rules out every plan" {
+  capacity = List.filled(60, Size(1)) + [0, 0, 1, 1]
+  case = Case { limits: [10, 15, 100], opens: 14, closes: 320, starts: 0, capacity }
+  expect chafing.plan(case.buffet(), (dish, _) => case.limit_of(dish), max_dead_ends: 1) fails Gap {
+    ..,
+  }
+}
+
+test "however short the search, the kitchen is blamed only if no schedule would do" (seed: u64) {
+  var rng = random.new(seed)
+  case = small_case(edit rng)
+  _ = chafing.plan(case.buffet(), (dish, _) => case.limit_of(dish), max_dead_ends: 0) catch e {
+    match e {
+      Gap(gap) => expect gap.minute <= model.best_reach(case) < case.closes
+      Undecided(undecided) => model.expect_safe(case, undecided.gap.attempt)
+      else => panic("the buffet has no mistakes")
+    }
+
+    return
+  }
+}
+
 test "a lookup reads the caller's table" {
   limits = Map<Text, Int>.of_pairs([("rice in steam", 90), ("fish in burner", 45)])
   buffet = Buffet {
