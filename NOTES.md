@@ -12,3 +12,14 @@
 4. The kitchen is never asked for more pans in a slot than its stated capacity.
 5. Nobody is told that the kitchen can't keep up when it can.
 6. Staff who follow the run sheet do exactly what the plan says.
+
+## Other rules
+- Service includes the minute it opens and not the minute it closes. Likewise a pan with a 40-minute limit that goes on at 18:00 is off by 18:40.
+- Slots count from the kitchen's own start, which needn't be a multiple of five minutes. A pan may leave in any minute of a slot, and none leaves after the last slot.
+- `Kitchen.steady` leaves out a last slot that would be shorter than five minutes.
+- Pans go on as late as the kitchen allows, to waste little food, but a plan isn't promised to use the fewest possible. Every last pan comes off at closing.
+- If several items run out in the same minute, the gap names the first of them on the menu.
+- A position may be left empty, and an empty menu gives an empty plan.
+- Names are compared exactly, so "Left" and "left" are two positions.
+- The run sheet lists visits by time, and then in the menu's order. A time on a later day is written as 01:30+1.
+- The package returns the run sheet as text, and the caller prints it.

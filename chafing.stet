@@ -11,9 +11,8 @@ import ./problem { Problem }
 import ./rotation
 import ./schedule
 
-pub type Limit = input.Limit
-
 pub type Minute = input.Minute
+pub type Limit = input.Limit
 pub type Buffet = input.Buffet
 pub type MenuItem = input.MenuItem
 pub type Position = input.Position
