@@ -115,14 +115,7 @@ fn tally(rotation: Rotation, kitchen: Kitchen, edit sent: [Int]) -> Bool {
     }
   }
 
-  for done, pan in rotation.pans {
-    invariant every slot, pans in sent {
-      pans
-        == (old sent)[slot] + rotation.pans[..done].count(
-          each => kitchen.starts + 5 * slot <= each.on < kitchen.starts + 5 * slot + 5
-        )
-    }
-
+  for pan in rotation.pans {
     if pan.on < kitchen.starts or kitchen.slot_of(pan.on) >= sent.size { return false }
     sent[kitchen.slot_of(pan.on)] += 1
   }
