@@ -46,10 +46,30 @@ test "each item needs a position of its own" {
   expect buffet.limits(house_limit) fails :shared_position("B")
 }
 
+test "names are compared exactly" {
+  var buffet = lunch()
+  buffet.positions.push(Position { name: "a", method: "steam" })
+  expect buffet.limits(house_limit) == [120, 30]
+  buffet.menu[1].position = "A "
+  expect buffet.limits(house_limit) fails :unknown_position("A ")
+}
+
 test "a limit that's missing, or under a minute, is refused" {
   minutes = each(0, -1, Int.min_value())
   expect lunch().limits((_, _) => none) fails :no_limit(MenuItem { dish: "rice", .. })
   expect lunch().limits((_, _) => minutes) fails :no_holding_time(MenuItem { dish: "rice", .. })
+}
+
+fn sentence(mistake: Mistake) -> Text { "{mistake}" }
+
+test "each mistake has its own sentence" {
+  rice = MenuItem { dish: "rice", position: "B" }
+  expect sentence(:no_service_hours) == "service has to close after it opens"
+  expect sentence(:repeated_position("A")) == "two positions are named A"
+  expect sentence(:unknown_position("A")) == "the line has no position named A"
+  expect sentence(:shared_position("A")) == "two menu items are at A"
+  expect sentence(:no_limit(rice)) == "the lookup has no holding limit for rice at B"
+  expect sentence(:no_holding_time(rice)) == "the holding limit for rice at B is less than a minute"
 }
 
 test "a steady kitchen has only whole slots" {

@@ -6,6 +6,10 @@ fn plan_of(case: Case) -> Plan {
   chafing.plan(case.buffet(), (dish, _) => case.limit_of(dish))
 }
 
+fn plan_within(case: Case, max_dead_ends: Size) -> Plan {
+  chafing.plan(case.buffet(), (dish, _) => case.limit_of(dish), max_dead_ends)
+}
+
 // Plans a case, checks the answer against the rules, and returns the minute that it lasts to.
 fn checked_reach(case: Case) -> Int {
   plan = plan_of(case) catch Gap(gap) {
@@ -70,28 +74,53 @@ test "the gap names the dish that can't outlast a break, and not one that could"
   expect plan_of(case) fails Gap { item: MenuItem { dish: "1", .. }, minute: 109, .. }
 }
 
+// The pan at 19 only comes free for dish 0 once dish 2 has been tidied, so this takes two passes.
+test "the gap doesn't name a dish that a spare pan could still have served" {
+  case = Case { limits: [15, 15, 10], opens: 10, closes: 25, starts: 0, capacity: [2, 0, 1, 1] }
+  expect plan_of(case) fails Gap { item: MenuItem { dish: "1", .. }, minute: 19, .. }
+}
+
 test "a search that's stopped doesn't blame the kitchen" {
   case = Case { limits: [10, 15, 100], opens: 14, closes: 300, starts: 0, capacity: [1; 60] }
   expect plan_of(case) fails Gap { .. }
-  expect chafing.plan(
-    case.buffet(),
-    (dish, _) => case.limit_of(dish),
-    max_dead_ends: 1,
-  ) fails Undecided { max_dead_ends: 1, .. }
+  expect plan_within(case, 1) fails Undecided { max_dead_ends: 1, .. }
+}
+
+test "a stopped search says that it stopped, and where its attempt fails" {
+  case = Case { limits: [10, 15, 100], opens: 14, closes: 300, starts: 0, capacity: [1; 60] }
+  _ = plan_within(case, 1) catch refusal {
+    expect "{refusal}"
+      == "the search stopped at max_dead_ends (1), and so far 2 at P2 has no pan at 01:44"
+    return
+  }
+
+  expect false
+}
+
+test "by default, the search goes on long enough to decide a stretched evening" {
+  limits: List<Int> = [20, 25, 35, 40, 40, 50]
+  case = Case { limits, opens: 30, closes: 210, starts: 0, capacity: [1; 42] }
+  expect plan_within(case, 2000) fails Undecided { .. }
+  expect plan_of(case) fails Gap { minute: 189, .. }
+}
+
+test "a plan is still found if the search for part of service is stopped" {
+  case = Case { limits: [10, 20, 15], opens: 5, closes: 30, starts: 0, capacity: [2, 1, 1, 1, 2] }
+  plan = plan_within(case, 0)
+  model.expect_safe(case, plan.rotations)
+  expect model.first_gap(case, plan.rotations) is none
 }
 
 test "a stopped search doesn't hide that a later break rules out every plan" {
   capacity = List.filled(60, Size(1)) + [0, 0, 1, 1]
   case = Case { limits: [10, 15, 100], opens: 14, closes: 320, starts: 0, capacity }
-  expect chafing.plan(case.buffet(), (dish, _) => case.limit_of(dish), max_dead_ends: 1) fails Gap {
-    ..,
-  }
+  expect plan_within(case, 1) fails Gap { .. }
 }
 
 test "however short the search, the kitchen is blamed only if no schedule would do" (seed: u64) {
   var rng = random.new(seed)
   case = small_case(edit rng)
-  _ = chafing.plan(case.buffet(), (dish, _) => case.limit_of(dish), max_dead_ends: 0) catch e {
+  _ = plan_within(case, 0) catch e {
     match e {
       Gap(gap) => expect gap.minute <= model.best_reach(case) < case.closes
       Undecided(undecided) => model.expect_safe(case, undecided.gap.attempt)
