@@ -1,6 +1,6 @@
 // SPEC.md's rules, checked slowly and one minute at a time. Nothing here calls the package.
 
-import chafing { Buffet, Kitchen, MenuItem, Position, Rotation }
+import chafing { Buffet, Gap, Kitchen, MenuItem, Position, Rotation }
 
 // A buffet as its numbers. The dish "0" has limits[0], and so on.
 pub data Case { limits: List<Int>, opens: Size, closes: Size, starts: Size, capacity: List<Size> }
@@ -46,6 +46,12 @@ pub fn first_gap(case: Case, rotations: [Rotation]) -> (Int, Text)? {
   }
 
   none
+}
+
+// Checks that a refusal's attempt keeps the other rules, and first fails where the refusal says.
+pub fn expect_first_gap(case: Case, gap: Gap) {
+  expect_safe(case, gap.attempt)
+  expect first_gap(case, gap.attempt) == (gap.minute, gap.item.dish)
 }
 
 // Whether some pan could be left out, by keeping the one before it on the line for longer.

@@ -13,8 +13,7 @@ fn plan_within(case: Case, max_dead_ends: Size) -> Plan {
 // Plans a case, checks the answer against the rules, and returns the minute that it lasts to.
 fn checked_reach(case: Case) -> Int {
   plan = plan_of(case) catch Gap(gap) {
-    model.expect_safe(case, gap.attempt)
-    expect model.first_gap(case, gap.attempt) == (gap.minute, gap.item.dish)
+    model.expect_first_gap(case, gap)
     return gap.minute
   }
 
@@ -123,7 +122,7 @@ test "however short the search, the kitchen is blamed only if no schedule would 
   _ = plan_within(case, 0) catch e {
     match e {
       Gap(gap) => expect gap.minute <= model.best_reach(case) < case.closes
-      Undecided(undecided) => model.expect_safe(case, undecided.gap.attempt)
+      Undecided(undecided) => model.expect_first_gap(case, undecided.gap)
       else => panic("the buffet has no mistakes")
     }
 
