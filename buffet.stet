@@ -80,8 +80,49 @@ internal fn Kitchen.slots_before(self, minute: Int) -> Size {
   if minute <= @starts { 0 } else { min(@slot_of(minute - 1) + 1, @capacity.size) }
 }
 
+// Service has some length, no position is named twice or shared, and each menu item stands at a
+// position where the lookup gives it at least a minute.
+pub spec fn Buffet.has_no_mistake(self, limit_of: readonly fn(Str, Str) -> Int?) -> Bool {
+  @opens < @closes
+    and are_distinct(@positions.map(position => position.name))
+    and are_distinct(@menu.map(item => item.position))
+    and every item in @menu {
+      any position in @positions {
+        position.name == item.position
+          and limit_of(item.dish, position.method) is some(minutes)
+          and minutes >= 1
+      }
+    }
+}
+
+// What a mistake says is true of this buffet.
+pub spec fn Buffet.has(self, mistake: Mistake, limit_of: readonly fn(Str, Str) -> Int?) -> Bool {
+  match mistake {
+    :no_service_hours => @closes <= @opens
+    :repeated_position(name) => @positions.map(position => position.name).count_of(name) > 1
+    :shared_position(name) => @menu.map(item => item.position).count_of(name) > 1
+    :unknown_position(name) =>
+      @menu.any(item => item.position == name) and @positions.all(position => position.name != name)
+    :no_limit(item) => @menu.has(item)
+      and @method_at(item.position) is some(method)
+      and limit_of(item.dish, method) is none
+    :no_holding_time(item) => @menu.has(item)
+      and @method_at(item.position) is some(method)
+      and limit_of(item.dish, method) is some(minutes)
+      and minutes < 1
+  }
+}
+
+pub spec fn are_distinct(names: [Text]) -> Bool {
+  every later in 0..names.size {
+    every earlier in 0..later { names[earlier] != names[later] }
+  }
+}
+
 // Returns each menu item's limit, in the menu's order. The lookup is asked once for each.
 pub fn Buffet.limits(self, limit_of: readonly fn(Str, Str) -> Int?) -> List<Limit> fails Mistake {
+  claim succeeds == @has_no_mistake(limit_of)
+  claim if fails mistake { @has(mistake, limit_of) }
   claim if succeeds { @opens < @closes and result.size == @menu.size }
   claim if succeeds {
     every index, item in @menu {
@@ -118,8 +159,17 @@ pub fn Buffet.method_at(self, name: Str) -> Text? {
 }
 
 fn first_repeat(names: [Text]) -> Text? {
+  claim (result is none) == are_distinct(names)
+  claim if result is some(name) { names.count_of(name) > 1 }
+
   var seen = Set<Text>()
-  for name in names {
+  for index, name in names {
+    invariant every each in seen { names[..index].has(each) }
+    invariant every each in names[..index] { seen.has(each) }
+    invariant are_distinct(names[..index])
+
+    proof count_of_concat(names[..index], names[index..], name)
+    prove names[index..].has(name)
     if not seen.add(name) { return name }
   }
 

@@ -53,6 +53,10 @@ pub fn plan(
   limit_of: readonly fn(dish: Str, method: Str) -> Int?,
   max_dead_ends: Size = 100_000,
 ) -> Plan fails Mistake | Gap | Undecided {
+  // A buffet is refused as a Mistake if it has one, and never otherwise.
+  claim (fails Mistake) == not buffet.has_no_mistake(limit_of)
+  claim if fails Mistake(mistake) { buffet.has(mistake, limit_of) }
+
   // The other rules are claims on Plan, which hold for this buffet.
   claim if succeeds { result.buffet == buffet }
 
