@@ -57,20 +57,23 @@ pub fn plan(
   claim (fails Mistake) == not buffet.has_no_mistake(limit_of)
   claim if fails Mistake(mistake) { buffet.has(mistake, limit_of) }
 
-  // The other rules are claims on Plan, which hold for this buffet.
+  // Coverage and capacity are claims on Plan, which hold for this buffet.
   claim if succeeds { result.buffet == buffet }
+  claim if succeeds { plans.within_limits(result.rotations, buffet, limit_of) }
 
-  // No pan stays longer than the lookup allows for its dish and the method at its position.
-  claim if succeeds {
-    every index, item in buffet.menu {
-      buffet.method_at(item.position) is some(method)
-        and limit_of(item.dish, method) is some(limit)
-        and every pan in result.rotations[index].pans { pan.off - pan.on <= limit }
-    }
+  // A refusal names the first gap of an attempt that keeps all the other rules.
+  claim if fails Gap { item, minute, attempt } {
+    Gap { item, minute, attempt }.is_first(buffet)
+      and plans.within_limits(attempt, buffet, limit_of)
+      and plans.within_capacity(attempt, buffet.kitchen)
   }
 
-  claim if fails Gap { item, minute, attempt } { Gap { item, minute, attempt }.is_first(buffet) }
-  claim if fails Undecided { gap, .. } { gap.is_first(buffet) }
+  claim if fails Undecided { gap, max_dead_ends: stopped_at } {
+    gap.is_first(buffet)
+      and plans.within_limits(gap.attempt, buffet, limit_of)
+      and plans.within_capacity(gap.attempt, buffet.kitchen)
+      and stopped_at == max_dead_ends
+  }
 
   limits = buffet.limits(limit_of)
   problem = Problem { limits, opens: buffet.opens, closes: buffet.closes, kitchen: buffet.kitchen }

@@ -36,6 +36,21 @@ pub spec fn all_served(rotations: [Rotation], from: Int, until: Int) -> Bool {
   }
 }
 
+// Each rotation's limit is the lookup's, for its dish and the method at its position. No pan stays
+// longer than that, or after closing.
+pub spec fn within_limits(
+  rotations: [Rotation],
+  buffet: Buffet,
+  limit_of: readonly fn(Str, Str) -> Int?,
+) -> Bool {
+  every rotation in rotations {
+    buffet.method_at(rotation.item.position) is some(method)
+      and limit_of(rotation.item.dish, method) is some(limit)
+      and rotation.limit == limit
+      and every pan in rotation.pans { pan.off - pan.on <= limit and pan.off <= buffet.closes }
+  }
+}
+
 // Every pan leaves in one of the kitchen's slots, and no slot has more than its capacity.
 pub spec fn within_capacity(rotations: [Rotation], kitchen: Kitchen) -> Bool {
   (every rotation in rotations {
@@ -66,6 +81,7 @@ pub spec fn Gap.is_first(self, buffet: Buffet) -> Bool {
 
 internal fn Plan.new(buffet: Buffet, take rotations: List<Rotation>) -> Plan fails Gap {
   proved require are_for_menu(rotations, buffet.menu)
+  claim within_capacity(old rotations, buffet.kitchen)
   claim succeeds == all_served(old rotations, buffet.opens, buffet.closes)
   claim if succeeds {
     result.buffet == buffet and result.rotations == old rotations
