@@ -63,6 +63,20 @@ pub fn Kitchen.steady(starts: Minute, ends: Minute, pans_per_slot: Size) -> Kitc
   Kitchen { starts, capacity: List.filled((ends - starts) / slot_minutes, pans_per_slot) }
 }
 
+// Whether a minute is in one of the kitchen's slots.
+pub spec fn Kitchen.is_working(self, minute: Int) -> Bool {
+  0 <= minute - @starts < 5 * @capacity.size
+}
+
+pub spec fn Kitchen.is_in_slot(self, minute: Int, slot: Int) -> Bool {
+  @starts + 5 * slot <= minute < @starts + 5 * slot + 5
+}
+
+// How many of the pans that leave at these minutes count against a slot.
+pub spec fn Kitchen.load(self, minutes: [Minute], slot: Int) -> Int {
+  minutes.count(minute => @is_in_slot(minute, slot))
+}
+
 internal fn Kitchen.first_minute(self, slot: Size) -> Minute { @starts + slot * slot_minutes }
 
 // This is an Int, since a slot may end after the largest Minute.

@@ -8,6 +8,40 @@ pub data Problem { limits: List<Limit>, opens: Minute, closes: Minute, kitchen: 
 // For each item, the minutes at which its pans go on, in order.
 pub type Starts = List<List<Minute>>
 
+// The kitchen could send these pans, and each item's are in order and leave no hole from opening
+// until the last of them.
+pub spec fn Problem.allows(self, starts: Starts) -> Bool {
+  starts.size == @limits.size
+    and (every item, item_starts in starts { @is_unbroken(item, item_starts) })
+    and every slot, capacity in @kitchen.capacity { @load(starts, slot) <= capacity }
+}
+
+pub spec fn Problem.is_unbroken(self, item: Int, starts: [Minute]) -> Bool {
+  0 <= item < @limits.size
+    and (starts.is_empty() or starts[0] <= @opens)
+    and (every on in starts { @kitchen.is_working(on) and on < @closes })
+    and are_spaced(starts, @limits[item])
+}
+
+// Each pan goes on after the one before it, and by the time that one reaches the limit.
+pub spec fn are_spaced(starts: [Minute], limit: Int) -> Bool {
+  every index in 1..starts.size { 0 < starts[index] - starts[index - 1] <= limit }
+}
+
+pub spec fn Problem.load(self, starts: [List<Minute>], slot: Int) -> Int {
+  starts.sum(item_starts => @kitchen.load(item_starts, slot))
+}
+
+// An item's last pan can stay on the line up to `until`.
+pub spec fn Problem.item_lasts(self, item: Int, starts: [Minute], until: Int) -> Bool {
+  0 <= item < @limits.size
+    and if starts.last() is some(on) { on + @limits[item] >= until } else { @opens >= until }
+}
+
+pub spec fn Problem.lasts(self, starts: Starts, until: Int) -> Bool {
+  every item, item_starts in starts { @item_lasts(item, item_starts, until) }
+}
+
 // Returns when a pan has to come off, which is at closing if its limit goes beyond that.
 pub fn Problem.expiry(self, item: Size, on: Minute) -> Minute {
   on + min(@limits[item], @closes - on)

@@ -8,8 +8,10 @@
 // sends the pans that can't be any earlier, and then spends all its spare capacity in its first
 // minute. The only choice is which items get those extra pans.
 
+part proofs/search_path
+
 import ./buffet { Limit, Minute }
-import ./problem { Problem, Starts }
+import ./problem { Problem, Starts, are_spaced }
 
 pub type Answer = found(Starts) | impossible | stopped
 
@@ -27,6 +29,7 @@ type Node {
 
 type Search {
   problem: read Problem,
+  until: Minute,
   // The pans on the path to the current node, latest first.
   sent: List<(Size, Minute)> = [],
   untried: List<Node> = [],
@@ -35,9 +38,10 @@ type Search {
 
 // Looks for starts that cover problem.opens..until. It stops after more than `max_dead_ends`.
 pub fn cover(problem: Problem, until: Minute, max_dead_ends: Size) -> Answer {
-  require problem.opens < until
+  require problem.opens < until <= problem.closes
+  claim if result is :found(starts) { problem.allows(starts) and problem.lasts(starts, until) }
 
-  var search = Search { problem }, dead_ends = 0
+  var search = Search { problem, until }, dead_ends = 0
   search.untried.push(Node {
     slot: problem.kitchen.slots_before(until),
     spare: 0,
@@ -47,6 +51,9 @@ pub fn cover(problem: Problem, until: Minute, max_dead_ends: Size) -> Answer {
   })
 
   while search.untried.pop() is some(node) {
+    invariant search.problem == problem and search.until == until
+    invariant search.has_sound_branches(search.sent.size)
+
     if dead_ends > max_dead_ends { return :stopped }
     if search.descend(node) { return :found(search.starts()) }
     dead_ends += 1
@@ -57,8 +64,19 @@ pub fn cover(problem: Problem, until: Minute, max_dead_ends: Size) -> Answer {
 
 // Takes the likeliest choice each time, and saves the other. Returns whether that reached opening.
 fn Search.descend(edit self, take node: Node) -> Bool {
+  proved require node.sent_count <= @sent.size and @has_sound_branches(node.sent_count)
+  proved require is_sound(@problem, @until, node, @sent[..node.sent_count])
+  claim @problem == old @problem and @until == old @until
+  claim @has_sound_branches(@sent.size)
+  claim if result { is_whole(@problem, @until, @sent) }
+
   @sent.truncate(node.sent_count)
   while node.served_from.any(minute => minute > @problem.opens) {
+    invariant @problem == old @problem and @until == old @until
+    invariant is_sound(@problem, @until, node, @sent)
+    invariant @has_sound_branches(@sent.size)
+    decreases (node.slot, node.spare)
+
     if node.spare > 0 and @most_urgent(node) is some(item) {
       // Of the items that share a limit, it's always best to serve the most urgent. So the other
       // choice is to pass over them all.
@@ -79,6 +97,13 @@ fn Search.descend(edit self, take node: Node) -> Bool {
 // Returns the item to give an extra pan in this slot, if any could use one. That's the one whose
 // pan would be used for the largest share of its limit.
 fn Search.most_urgent(self, node: Node) -> Size? {
+  proved require node.served_from.size == @problem.limits.size
+  proved require @problem.kitchen.starts + 5 * node.slot < @until
+  claim if result is some(item) {
+    item < @problem.limits.size
+      and node.served_from[item] > max(@problem.opens, @problem.kitchen.starts + 5 * node.slot)
+  }
+
   now = @problem.kitchen.first_minute(node.slot)
   var best: Size? = none, best_used: i128 = 0, best_limit: i128 = 1
   for item, limit in @problem.limits {
@@ -96,13 +121,31 @@ fn Search.most_urgent(self, node: Node) -> Size? {
 
 // Moves back a slot, and sends the pans that can't go any earlier. Returns false if they don't fit.
 fn Search.enter_earlier_slot(edit self, edit node: Node) -> Bool {
+  proved require is_sound(@problem, @until, node, @sent)
+  claim @problem == old @problem and @until == old @until and @untried == old @untried
+  claim (old @sent).is_prefix_of(@sent)
+  claim if result {
+    is_sound(@problem, @until, node, @sent) and node.slot == old node.slot - 1
+  }
+
   if node.slot == 0 { return false }
   node.slot -= 1
   node.spare = @problem.kitchen.capacity[node.slot]
   node.passed_over.clear()
 
   for item, limit in @problem.limits {
+    invariant @problem == old @problem and @until == old @until and @untried == old @untried
+    invariant (old @sent).is_prefix_of(@sent) and node.slot == old node.slot - 1
+    invariant is_path(@problem, @until, node, @sent)
+    invariant every earlier in 0..item { can_wait(@problem, node, earlier) }
+
     while node.served_from[item] > @problem.opens {
+      invariant @problem == old @problem and @until == old @until and @untried == old @untried
+      invariant (old @sent).is_prefix_of(@sent) and node.slot == old node.slot - 1
+      invariant is_path(@problem, @until, node, @sent)
+      invariant every earlier in 0..item { can_wait(@problem, node, earlier) }
+      decreases node.spare
+
       on = node.served_from[item] - limit
       if on < @problem.kitchen.first_minute(node.slot) { break }
       if on > @problem.kitchen.last_minute(node.slot) or node.spare == 0 { return false }
@@ -114,6 +157,15 @@ fn Search.enter_earlier_slot(edit self, edit node: Node) -> Bool {
 }
 
 fn Search.send(edit self, edit node: Node, item: Size, on: Minute) {
+  proved require is_path(@problem, @until, node, @sent) and node.spare > 0
+  proved require item < @problem.limits.size and @problem.kitchen.is_in_slot(on, node.slot)
+  proved require 0 < node.served_from[item] - on <= @problem.limits[item]
+  claim is_path(@problem, @until, node, @sent)
+  claim @problem == old @problem and @until == old @until and @untried == old @untried
+  claim @sent == old @sent + [(item, on)]
+  claim node.slot == old node.slot and node.spare == old node.spare - 1
+  claim node.served_from == (old node.served_from).with_item_at(item, on)
+
   node.spare -= 1
   node.served_from[item] = on
   node.sent_count += 1
@@ -161,7 +213,22 @@ fn Search.summary(self, node: Node) -> (Size, List<(Limit, Minute)>) {
 }
 
 fn Search.starts(self) -> Starts {
+  proved require is_whole(@problem, @until, @sent)
+  claim @problem.allows(result) and @problem.lasts(result, @until)
+
   var starts: Starts = List.filled(@problem.limits.size, [])
-  for (item, on) in reverse @sent { starts[item].push(on) }
+  for at, (item, on) in reverse @sent {
+    invariant starts.size == @problem.limits.size
+    invariant every each, found in starts {
+      found + starts_of(@sent[..at], each) == starts_of(@sent, each)
+    }
+
+    invariant every slot in 0..@problem.kitchen.capacity.size {
+      @problem.load(starts, slot) == sent_in(@problem, @sent[at..], slot)
+    }
+
+    starts[item].push(on)
+  }
+
   starts
 }
