@@ -44,16 +44,25 @@ pub spec fn Problem.lasts(self, starts: Starts, until: Int) -> Bool {
 
 // Returns when a pan has to come off, which is at closing if its limit goes beyond that.
 pub fn Problem.expiry(self, item: Size, on: Minute) -> Minute {
+  proved require item < @limits.size
+  claim result == min(on + @limits[item], @closes)
+
   on + min(@limits[item], @closes - on)
 }
 
 // Returns the minute in which an item runs out, given starts that leave no hole before their last.
 pub fn Problem.item_reach(self, item: Size, starts: [Minute]) -> Minute {
+  proved require item < @limits.size
+
   if starts.last() is some(on) { @expiry(item, on) } else { @opens }
 }
 
 // Returns the first minute in which any item runs out, or closing.
 pub fn Problem.reach(self, starts: Starts) -> Minute {
+  proved require starts.size == @limits.size and @opens < @closes
+  claim result <= @closes and @lasts(starts, result)
+  claim result == @closes or not @lasts(starts, result + 1)
+
   var reach = @closes
   for item, item_starts in starts { reach = min(reach, @item_reach(item, item_starts)) }
   reach

@@ -1,8 +1,7 @@
-// Chooses the minutes at which pans leave the kitchen. It only proposes them: no rule of a plan
-// depends on this module being right.
+// Chooses the minutes at which pans leave the kitchen.
 
 import ./buffet { Minute }
-import ./problem { Problem, Starts }
+import ./problem { Problem, Starts, are_spaced }
 import ./search
 
 // `is_hopeless` says that a search has ruled out every way of lasting until closing.
@@ -10,12 +9,17 @@ pub data Proposal { starts: Starts, is_hopeless: Bool }
 
 // Returns starts that keep the whole menu on the line for as much of service as it can.
 pub fn propose(problem: Problem, max_dead_ends: Size) -> Proposal {
+  proved require problem.opens < problem.closes
+  claim problem.allows(result.starts)
+
   var starts = first_try(problem), reached = problem.reach(starts)
 
   // Ask for a little more each time, since a search is quickest when it starts near the trouble.
   // Once one has failed, bisect below it.
   var step = 1, out_of_reach = problem.closes + 1, is_hopeless = false
   while reached + 1 < out_of_reach {
+    invariant problem.allows(starts) and problem.lasts(starts, reached)
+    invariant problem.opens <= reached < out_of_reach <= problem.closes + 1 and step >= 1
     decreases out_of_reach - reached
 
     until = reached + min(step, (out_of_reach - reached) / 2)
@@ -45,11 +49,19 @@ pub fn propose(problem: Problem, max_dead_ends: Size) -> Proposal {
 
 // Books the items one after another. That's quick, and is enough unless the kitchen is stretched.
 fn first_try(problem: Problem) -> Starts {
+  claim problem.allows(result) and problem.lasts(result, problem.opens)
+
   var starts: Starts = List.filled(problem.limits.size, []), spare = copy problem.kitchen.capacity
 
   // The items with the shortest limits have the fewest slots to choose from, so they go first.
   items = List.filled_by(problem.limits.size, item => item)
   for item in items.sorted_by(item => problem.limits[item]) {
+    invariant problem.allows(starts) and problem.lasts(starts, problem.opens)
+    invariant spare.size == problem.kitchen.capacity.size
+    invariant every slot, capacity in problem.kitchen.capacity {
+      problem.load(starts, slot) + spare[slot] <= capacity
+    }
+
     starts[item] = book_late(problem, item, problem.closes, edit spare)
   }
 
@@ -60,14 +72,29 @@ fn first_try(problem: Problem) -> Starts {
 // This books each item again around the others, until none gains. That saves food, and leaves a gap
 // only for an item that it can't get any further.
 fn tidied(problem: Problem, take starts: Starts) -> Starts {
+  proved require problem.opens < problem.closes and problem.allows(starts)
+  claim problem.allows(result)
+  claim problem.reach(result) >= problem.reach(old starts)
+
   var spare = copy problem.kitchen.capacity
-  for item_starts in starts { reserve(problem, item_starts, edit spare) }
+  for item, item_starts in starts {
+    invariant is_left_over(problem, spare, starts[..item])
+
+    reserve(problem, item_starts, edit spare)
+  }
 
   var has_gained = true
   while has_gained {
+    invariant problem.allows(starts) and is_left_over(problem, spare, starts)
+    invariant problem.reach(starts) >= problem.reach(old starts)
+
+    spec reached = problem.reach(starts)
     has_gained = false
     until = min(problem.reach(starts) + 1, problem.closes)
     for item, edit current in starts {
+      invariant problem.allows(starts) and is_left_over(problem, spare, starts)
+      invariant problem.lasts(starts, reached)
+
       release(problem, current, edit spare)
       var best = book_late(problem, item, until, edit spare)
 
@@ -90,15 +117,45 @@ fn tidied(problem: Problem, take starts: Starts) -> Starts {
   starts
 }
 
+// `spare` is what these starts leave of each slot's capacity.
+spec fn is_left_over(problem: Problem, spare: [Size], starts: [List<Minute>]) -> Bool {
+  spare.size == problem.kitchen.capacity.size and every slot, capacity in problem.kitchen.capacity {
+    problem.load(starts, slot) + spare[slot] == capacity
+  }
+}
+
 // It's better to get closer to `until`, and after that to use fewer pans.
 fn score(problem: Problem, item: Size, until: Minute, starts: [Minute]) -> (Int, Int) {
+  proved require item < problem.limits.size
+
   (min(problem.item_reach(item, starts), until), -starts.size)
 }
 
 // Leaves out each pan that the item can do without, and still last to `until`.
 fn without_extras(problem: Problem, item: Size, until: Minute, starts: [Minute]) -> List<Minute> {
+  proved require problem.is_unbroken(item, starts)
+    and problem.opens < problem.closes
+    and until <= problem.closes
+  claim problem.is_unbroken(item, result) and result.size <= starts.size
+  claim min(problem.item_reach(item, result), until) >= min(problem.item_reach(item, starts), until)
+  claim every slot in 0..problem.kitchen.capacity.size {
+    problem.kitchen.load(result, slot) <= problem.kitchen.load(starts, slot)
+  }
+
   var kept = List<Minute>(), due = problem.opens
   for index, on in starts {
+    invariant problem.is_unbroken(item, kept) and kept.size <= index
+    invariant due == problem.item_reach(item, kept)
+    invariant if index < starts.size {
+      starts[index] <= due and (kept.last() is none or kept[kept.size - 1] < starts[index])
+    } else {
+      due == problem.item_reach(item, starts)
+    }
+
+    invariant every slot in 0..problem.kitchen.capacity.size {
+      problem.kitchen.load(kept, slot) <= problem.kitchen.load(starts[..index], slot)
+    }
+
     if due >= until { break }
     if starts.get(index + 1) is some(next) and next <= due { continue }
     kept.push(on)
@@ -109,19 +166,47 @@ fn without_extras(problem: Problem, item: Size, until: Minute, starts: [Minute])
 }
 
 fn reserve(problem: Problem, starts: [Minute], edit spare: List<Size>) {
+  spec kitchen = problem.kitchen
+  proved require spare.size == kitchen.capacity.size
+    and every on in starts { kitchen.is_working(on) }
+  proved require every slot, pans in spare { kitchen.load(starts, slot) <= pans }
+  claim spare.size == old spare.size
+  claim every slot, pans in spare { pans == (old spare)[slot] - kitchen.load(starts, slot) }
+
   for on in starts { spare[problem.kitchen.slot_of(on)] -= 1 }
 }
 
 fn release(problem: Problem, starts: [Minute], edit spare: List<Size>) {
+  spec kitchen = problem.kitchen
+  proved require spare.size == kitchen.capacity.size
+    and every on in starts { kitchen.is_working(on) }
+  proved require every slot, pans in spare {
+    pans + kitchen.load(starts, slot) <= kitchen.capacity[slot]
+  }
+
+  claim spare.size == old spare.size
+  claim every slot, pans in spare { pans == (old spare)[slot] + kitchen.load(starts, slot) }
+
   for on in starts { spare[problem.kitchen.slot_of(on)] += 1 }
 }
 
 // Books each of an item's pans as late as the spare capacity allows, which wastes the least food.
 // It stops once the item lasts to `until`, or when no slot can help.
 fn book_late(problem: Problem, item: Size, until: Minute, edit spare: List<Size>) -> List<Minute> {
+  proved require item < problem.limits.size and until <= problem.closes
+  proved require spare.size == problem.kitchen.capacity.size
+  claim problem.is_unbroken(item, result) and problem.item_lasts(item, result, problem.opens)
+  claim spare.size == old spare.size
+  claim every slot, pans in spare {
+    pans == (old spare)[slot] - problem.kitchen.load(result, slot)
+  }
+
   kitchen = problem.kitchen
   var starts = List<Minute>(), due = problem.opens
   while due < until {
+    invariant problem.is_unbroken(item, starts) and due == problem.item_reach(item, starts)
+    invariant due >= problem.opens and spare.size == old spare.size
+    invariant every slot, pans in spare { pans == (old spare)[slot] - kitchen.load(starts, slot) }
     decreases until - due
 
     slot = spare[..kitchen.slots_before(due + 1)].find_last_where(pans => pans > 0) else break
