@@ -81,6 +81,18 @@ pub fn plan(
 
   var rotations = List<Rotation>()
   for index, item in buffet.menu {
+    invariant rotations.size == index
+    invariant every at_index, rotation in rotations {
+      rotation.item == buffet.menu[at_index]
+        and rotation.pans.map(pan => pan.on) == proposal.starts[at_index]
+    }
+
+    invariant plans.within_limits(rotations, buffet, limit_of)
+    invariant every slot in 0..buffet.kitchen.capacity.size {
+      rotations.sum(rotation => plans.pans_sent(rotation, buffet.kitchen.starts + 5 * slot))
+        == problem.load(proposal.starts[..index], slot)
+    }
+
     rotations.push(Rotation.new(item, limits[index], proposal.starts[index], buffet.closes))
   }
 

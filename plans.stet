@@ -81,7 +81,7 @@ pub spec fn Gap.is_first(self, buffet: Buffet) -> Bool {
 
 internal fn Plan.new(buffet: Buffet, take rotations: List<Rotation>) -> Plan fails Gap {
   proved require are_for_menu(rotations, buffet.menu)
-  claim within_capacity(old rotations, buffet.kitchen)
+  proved require within_capacity(rotations, buffet.kitchen)
   claim succeeds == all_served(old rotations, buffet.opens, buffet.closes)
   claim if succeeds {
     result.buffet == buffet and result.rotations == old rotations
@@ -91,8 +91,6 @@ internal fn Plan.new(buffet: Buffet, take rotations: List<Rotation>) -> Plan fai
     attempt == old rotations and Gap { item, minute, attempt }.is_first(buffet)
   }
 
-  if not fits(rotations, buffet.kitchen) { panic("the schedule asks too much of the kitchen") }
-
   if rotations.find_min_by(rotation => rotation.runs_out(buffet.opens)) is some(index) {
     minute = rotations[index].runs_out(buffet.opens)
     if minute < buffet.closes {
@@ -101,40 +99,4 @@ internal fn Plan.new(buffet: Buffet, take rotations: List<Rotation>) -> Plan fai
   }
 
   Plan { buffet, rotations }
-}
-
-fn fits(rotations: [Rotation], kitchen: Kitchen) -> Bool {
-  claim result == within_capacity(rotations, kitchen)
-
-  var sent = List.filled(kitchen.capacity.size, 0)
-  for done, rotation in rotations {
-    invariant every slot, pans in sent {
-      pans == rotations[..done].sum(each => pans_sent(each, kitchen.starts + 5 * slot))
-    }
-
-    if not tally(rotation, kitchen, edit sent) { return false }
-  }
-
-  for slot, capacity in kitchen.capacity {
-    if sent[slot] > capacity { return false }
-  }
-
-  true
-}
-
-// Adds a rotation's pans to the count for each slot. Returns false if one is in no slot.
-fn tally(rotation: Rotation, kitchen: Kitchen, edit sent: [Int]) -> Bool {
-  claim result == every pan in rotation.pans { 0 <= pan.on - kitchen.starts < 5 * sent.size }
-  claim if result {
-    every slot, pans in sent {
-      pans == (old sent)[slot] + pans_sent(rotation, kitchen.starts + 5 * slot)
-    }
-  }
-
-  for pan in rotation.pans {
-    if pan.on < kitchen.starts or kitchen.slot_of(pan.on) >= sent.size { return false }
-    sent[kitchen.slot_of(pan.on)] += 1
-  }
-
-  true
 }

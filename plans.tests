@@ -1,14 +1,14 @@
 import ./buffet { Position }
 
 // Soup and rice, each with a limit of 10 minutes, are served from minute 10 to minute 30.
-fn plan_of(soup: [Minute], rice: [Minute], capacity: [Size] = [2; 5]) -> Plan {
+fn plan_of(soup: [Minute], rice: [Minute]) -> Plan {
   menu = [MenuItem { dish: "soup", position: "A" }, MenuItem { dish: "rice", position: "B" }]
   buffet = Buffet {
     menu,
     positions: menu.map(item => Position { name: item.position, method: "burner" }),
     opens: 10,
     closes: 30,
-    kitchen: Kitchen { starts: 5, capacity },
+    kitchen: Kitchen { starts: 5, capacity: [2; 5] },
   }
 
   Plan.new(buffet, [Rotation.new(menu[0], 10, soup, 30), Rotation.new(menu[1], 10, rice, 30)])
@@ -38,12 +38,4 @@ test "a gap says which item has no pan, and when" {
   }
 
   expect false
-}
-
-test "the capacity check counts all items, and refuses a pan that's in no slot" {
-  rotations = plan_of([10, 20], [9, 14, 24]).rotations
-  expect fits(rotations, Kitchen { starts: 5, capacity: [1, 2, 0, 2] })
-  expect not fits(rotations, Kitchen { starts: 5, capacity: [1, 1, 9, 2] })
-  expect not fits(rotations, Kitchen { starts: 5, capacity: [9, 9, 9] })
-  expect not fits(rotations, Kitchen { starts: 10, capacity: [9, 9, 9] })
 }
