@@ -77,10 +77,14 @@ pub spec fn Kitchen.load(self, minutes: [Minute], slot: Int) -> Int {
   minutes.count(minute => @is_in_slot(minute, slot))
 }
 
-internal fn Kitchen.first_minute(self, slot: Size) -> Minute { @starts + slot * slot_minutes }
+internal fn Kitchen.first_minute(self, slot: Size) -> Minute {
+  proved require @starts + slot * slot_minutes <= Size.largest()
+
+  @starts + slot * slot_minutes
+}
 
 // This is an Int, since a slot may end after the largest Minute.
-internal fn Kitchen.last_minute(self, slot: Size) -> Int { @first_minute(slot) + slot_minutes - 1 }
+internal fn Kitchen.last_minute(self, slot: Size) -> Int { @starts + (slot + 1) * slot_minutes - 1 }
 
 // Returns the slot that a minute is in, as if the slots went on forever.
 internal fn Kitchen.slot_of(self, minute: Minute) -> Size {
@@ -91,6 +95,8 @@ internal fn Kitchen.slot_of(self, minute: Minute) -> Size {
 
 // Returns how many slots start before this minute.
 internal fn Kitchen.slots_before(self, minute: Int) -> Size {
+  proved require minute - 1 <= Size.largest()
+
   if minute <= @starts { 0 } else { min(@slot_of(minute - 1) + 1, @capacity.size) }
 }
 

@@ -4,10 +4,11 @@
 pub module
 
 must be proved
+must not panic
 
 import ./buffet as input
 import ./plans
-import ./problem { Problem }
+import ./problem { Problem, Starts }
 import ./rotation
 import ./schedule
 
@@ -25,7 +26,7 @@ pub type Gap = plans.Gap
 
 // Returns the minute that a clock shows as hour:minute. 1:30 the next morning is at(25, 30).
 pub fn at(hour: Size, minute: Size = 0) -> Minute {
-  require minute < 60
+  require minute < 60 and hour <= (Size.largest() - minute) / 60
 
   hour * 60 + minute
 }
@@ -79,25 +80,35 @@ pub fn plan(
   problem = Problem { limits, opens: buffet.opens, closes: buffet.closes, kitchen: buffet.kitchen }
   proposal = schedule.propose(problem, max_dead_ends)
 
-  var rotations = List<Rotation>()
-  for index, item in buffet.menu {
-    invariant rotations.size == index
-    invariant every at_index, rotation in rotations {
-      rotation.item == buffet.menu[at_index]
-        and rotation.pans.map(pan => pan.on) == proposal.starts[at_index]
-    }
-
-    invariant plans.within_limits(rotations, buffet, limit_of)
-    invariant every slot in 0..buffet.kitchen.capacity.size {
-      rotations.sum(rotation => plans.pans_sent(rotation, buffet.kitchen.starts + 5 * slot))
-        == problem.load(proposal.starts[..index], slot)
-    }
-
-    rotations.push(Rotation.new(item, limits[index], proposal.starts[index], buffet.closes))
-  }
-
-  Plan.new(buffet, rotations) catch gap {
+  Plan.new(buffet, rotations_for(buffet.menu, problem, proposal.starts)) catch gap {
     if proposal.is_hopeless { fail gap }
     fail Undecided { gap, max_dead_ends }
   }
+}
+
+// Turns the minutes at which each item's pans go on into its rotation.
+fn rotations_for(menu: [MenuItem], problem: Problem, starts: Starts) -> List<Rotation> {
+  proved require menu.size == problem.limits.size and problem.allows(starts)
+  claim plans.are_for_menu(result, menu) and plans.within_capacity(result, problem.kitchen)
+  claim every index, rotation in result {
+    rotation.limit == problem.limits[index]
+      and every pan in rotation.pans { pan.off <= problem.closes }
+  }
+
+  var rotations = List<Rotation>()
+  for index, item in menu {
+    invariant rotations.size == index
+    invariant every done, rotation in rotations {
+      rotation.item == menu[done] and rotation.pans.map(pan => pan.on) == starts[done]
+    }
+
+    invariant every slot in 0..problem.kitchen.capacity.size {
+      rotations.sum(rotation => plans.pans_sent(rotation, problem.kitchen.starts + 5 * slot))
+        == problem.load(starts[..index], slot)
+    }
+
+    rotations.push(Rotation.new(item, problem.limits[index], starts[index], problem.closes))
+  }
+
+  rotations
 }

@@ -25,8 +25,8 @@ internal fn Rotation.new(
   starts: [Minute],
   closes: Minute,
 ) -> Rotation {
-  require every index in 1..starts.size { 0 < starts[index] - starts[index - 1] <= limit }
-  require every start in starts { start < closes }
+  proved require every index in 1..starts.size { 0 < starts[index] - starts[index - 1] <= limit }
+  proved require every start in starts { start < closes }
   claim result.item == item and result.limit == limit
   claim result.pans.map(pan => pan.on) == starts
   claim every pan in result.pans { pan.off <= closes }

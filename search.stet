@@ -125,8 +125,10 @@ fn Search.enter_earlier_slot(edit self, edit node: Node) -> Bool {
   claim @problem == old @problem and @until == old @until and @untried == old @untried
   claim (old @sent).is_prefix_of(@sent)
   claim if result {
-    is_sound(@problem, @until, node, @sent) and node.slot == old node.slot - 1
+    is_path(@problem, @until, node, @sent) and is_entered(@problem, @until, node)
   }
+
+  claim if result { node.slot == old node.slot - 1 }
 
   if node.slot == 0 { return false }
   node.slot -= 1
@@ -175,11 +177,22 @@ fn Search.send(edit self, edit node: Node, item: Size, on: Minute) {
 // Returns false if some run of slots, back from this one, would have to send more pans than it can
 // even if every pan stayed for as long as its limit and the kitchen's breaks allow.
 fn Search.has_enough_pans(self, node: Node) -> Bool {
+  proved require is_entered(@problem, @until, node)
+
   kitchen = @problem.kitchen
   var needed = List.filled(node.slot + 1, 0)
   for item, limit in @problem.limits {
+    invariant needed.size == node.slot + 1 and every pans in needed { 0 <= pans <= 5 * item }
+
     var minute = node.served_from[item]
     while minute > max(@problem.opens, kitchen.starts) {
+      invariant needed.size == node.slot + 1 and minute <= node.served_from[item]
+
+      // An item's pans all go on in different minutes.
+      invariant every slot, pans in needed {
+        0 <= pans <= 5 * item + (kitchen.starts + 5 * slot + 5 - minute).clamp(0, 5)
+      }
+
       decreases minute
 
       earliest = max(minute - limit, kitchen.starts)
@@ -203,6 +216,8 @@ fn Search.has_enough_pans(self, node: Node) -> Bool {
 
 // All that matters about a node whose slot is settled. Items that share a limit are alike.
 fn Search.summary(self, node: Node) -> (Size, List<(Limit, Minute)>) {
+  proved require node.served_from.size == @problem.limits.size
+
   var items = List<(Limit, Minute)>()
   for item, limit in @problem.limits {
     if node.served_from[item] > @problem.opens { items.push((limit, node.served_from[item])) }

@@ -58,9 +58,15 @@ spec fn can_wait(problem: Problem, node: Node, item: Int) -> Bool {
       or node.served_from[item] - problem.limits[item] < problem.kitchen.starts + 5 * node.slot)
 }
 
+// The node's slot is one of the kitchen's, and has sent each pan that couldn't be any earlier.
+spec fn is_entered(problem: Problem, until: Int, node: Node) -> Bool {
+  node.slot < problem.kitchen.capacity.size
+    and problem.kitchen.starts + 5 * node.slot < until
+    and every item in 0..problem.limits.size { can_wait(problem, node, item) }
+}
+
 spec fn is_sound(problem: Problem, until: Int, node: Node, sent: [(Size, Minute)]) -> Bool {
-  is_path(problem, until, node, sent)
-    and (node.spare == 0 or every item in 0..problem.limits.size { can_wait(problem, node, item) })
+  is_path(problem, until, node, sent) and (node.spare == 0 or is_entered(problem, until, node))
 }
 
 // Each untried node's pans are at the start of `sent`, and so are within the next node's.
