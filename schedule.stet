@@ -88,12 +88,23 @@ fn tidied(problem: Problem, take starts: Starts) -> Starts {
     invariant problem.allows(starts) and is_left_over(problem, spare, starts)
     invariant problem.reach(starts) >= problem.reach(old starts)
 
+    decreases (
+      problem.closes - problem.reach(starts),
+      count_short(problem, starts, min(problem.reach(starts) + 1, problem.closes)),
+      count_pans(starts),
+      Int(has_gained),
+    )
+
+    spec before = starts
     spec reached = problem.reach(starts)
     has_gained = false
     until = min(problem.reach(starts) + 1, problem.closes)
     for item, edit current in starts {
       invariant problem.allows(starts) and is_left_over(problem, spare, starts)
       invariant problem.lasts(starts, reached)
+      invariant count_short(problem, starts, until) < count_short(problem, before, until)
+        or (count_short(problem, starts, until) == count_short(problem, before, until)
+          and count_pans(starts) + Int(has_gained) <= count_pans(before))
 
       release(problem, current, edit spare)
       var best = book_late(problem, item, until, edit spare)
@@ -110,6 +121,8 @@ fn tidied(problem: Problem, take starts: Starts) -> Starts {
         has_gained = true
       }
 
+      // This says what the change does to the two counts, which keeps the proof quick.
+      proof replacing_one(problem, starts, item, best, until)
       current = best
     }
   }
@@ -122,6 +135,39 @@ spec fn is_left_over(problem: Problem, spare: [Size], starts: [List<Minute>]) ->
   spare.size == problem.kitchen.capacity.size and every slot, capacity in problem.kitchen.capacity {
     problem.load(starts, slot) + spare[slot] == capacity
   }
+}
+
+// How many items run out before `until`.
+spec fn count_short(problem: Problem, starts: [List<Minute>], until: Int) -> Int {
+  opaque
+
+  claim result >= 0
+
+  range_list(0, starts.size).count(item => not problem.item_lasts(item, starts[item], until))
+}
+
+spec fn count_pans(starts: [List<Minute>]) -> Int {
+  opaque
+
+  claim result >= 0
+
+  starts.sum(item_starts => item_starts.size)
+}
+
+proof fn replacing_one(
+  problem: Problem,
+  starts: Starts,
+  item: Int,
+  best: List<Minute>,
+  until: Int,
+) {
+  require 0 <= item < starts.size
+  claim count_pans(starts.with_item_at(item, best))
+    == count_pans(starts) - starts[item].size + best.size
+  claim count_short(problem, starts.with_item_at(item, best), until)
+    == count_short(problem, starts, until)
+      + Int(problem.item_lasts(item, starts[item], until))
+      - Int(problem.item_lasts(item, best, until))
 }
 
 // It's better to get closer to `until`, and after that to use fewer pans.
