@@ -8,9 +8,9 @@
 // sends the pans that can't be any earlier, and then spends all its spare capacity in its first
 // minute. The only choice is which items get those extra pans.
 
-part proofs/search_path
+part proofs/search_path, proofs/supply
 
-import ./buffet { Limit, Minute }
+import ./buffet { Kitchen, Limit, Minute }
 import ./problem { Problem, Starts, are_spaced }
 
 pub type Answer = found(Starts) | impossible | stopped
@@ -177,16 +177,35 @@ fn Search.send(edit self, edit node: Node, item: Size, on: Minute) {
 // Returns false if some run of slots, back from this one, would have to send more pans than it can
 // even if every pan stayed for as long as its limit and the kitchen's breaks allow.
 fn Search.has_enough_pans(self, node: Node) -> Bool {
+  spec is_possible = can_finish(@problem, node.served_from, node.slot, node.spare, node.passed_over)
+
   proved require is_entered(@problem, @until, node)
+    and node.served_from.size == @problem.limits.size
+  proved require every minute in node.served_from { minute <= @problem.closes }
+  claim if is_possible { result }
 
   kitchen = @problem.kitchen
   var needed = List.filled(node.slot + 1, 0)
+  spec var counted_from = node.served_from
+  proof room_at_first(@problem, node, needed)
   for item, limit in @problem.limits {
     invariant needed.size == node.slot + 1 and every pans in needed { 0 <= pans <= 5 * item }
+    invariant counted_from.size == node.served_from.size
+    invariant every later in item..counted_from.size {
+      counted_from[later] == node.served_from[later]
+    }
+
+    invariant if is_possible { leaves_room(@problem, node, counted_from, needed) }
 
     var minute = node.served_from[item]
     while minute > max(@problem.opens, kitchen.starts) {
       invariant needed.size == node.slot + 1 and minute <= node.served_from[item]
+      invariant counted_from.size == node.served_from.size and counted_from[item] == minute
+      invariant every later in item + 1..counted_from.size {
+        counted_from[later] == node.served_from[later]
+      }
+
+      invariant if is_possible { leaves_room(@problem, node, counted_from, needed) }
 
       // An item's pans all go on in different minutes.
       invariant every slot, pans in needed {
@@ -199,14 +218,19 @@ fn Search.has_enough_pans(self, node: Node) -> Bool {
       var slot = kitchen.slot_of(earliest)
       while slot < node.slot and kitchen.capacity[slot] == 0 { slot += 1 }
       on = max(earliest, kitchen.first_minute(slot))
+      proof room_after_one(@problem, node, counted_from, needed, item, slot, on)
       if on >= minute { return false }
       needed[slot] += 1
+      spec counted_from = counted_from.with_item_at(item, on)
       minute = on
     }
   }
 
+  proof room_at_last(@problem, node, counted_from, needed)
   var surplus: i128 = 0
   for slot, pans in reverse needed {
+    invariant surplus == room_from(kitchen, node, slot) - needed[slot..].sum()
+
     surplus += (if slot == node.slot { node.spare } else { kitchen.capacity[slot] }) - pans
     if surplus < 0 { return false }
   }

@@ -1,5 +1,3 @@
-import ./buffet { Kitchen }
-
 fn problem_of(limits: [Limit], opens: Minute, capacity: [Size]) -> Problem {
   Problem { limits, opens, closes: 1000, kitchen: Kitchen { starts: 0, capacity } }
 }
