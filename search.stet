@@ -8,7 +8,7 @@
 // sends the pans that can't be any earlier, and then spends all its spare capacity in its first
 // minute. The only choice is which items get those extra pans.
 
-part proofs/search_path, proofs/supply
+part proofs/search_path, proofs/supply, proofs/steps
 
 import ./buffet { Kitchen, Limit, Minute }
 import ./problem { Problem, Starts, are_spaced }
@@ -99,14 +99,29 @@ fn Search.descend(edit self, take node: Node) -> Bool {
 fn Search.most_urgent(self, node: Node) -> Size? {
   proved require node.served_from.size == @problem.limits.size
   proved require @problem.kitchen.starts + 5 * node.slot < @until
-  claim if result is some(item) {
-    item < @problem.limits.size
-      and node.served_from[item] > max(@problem.opens, @problem.kitchen.starts + 5 * node.slot)
+  claim if result is some(item) { is_most_urgent(@problem, node, item) }
+  claim if result is none {
+    every item in 0..@problem.limits.size { not wants_extra(@problem, node, item) }
   }
 
   now = @problem.kitchen.first_minute(node.slot)
   var best: Size? = none, best_used: i128 = 0, best_limit: i128 = 1
   for item, limit in @problem.limits {
+    invariant if best is some(chosen) {
+      chosen < item
+        and wants_extra(@problem, node, chosen)
+        and best_used == node.served_from[chosen] - now
+        and best_limit == @problem.limits[chosen]
+    } else {
+      best_used == 0 and best_limit == 1
+    }
+
+    invariant every other in 0..item {
+      if wants_extra(@problem, node, other) {
+        (node.served_from[other] - now) * best_limit <= best_used * @problem.limits[other]
+      }
+    }
+
     if node.served_from[item] <= @problem.opens or node.passed_over.has(limit) { continue }
     used = i128(node.served_from[item] - now)
     if used * best_limit > best_used * limit {
@@ -121,15 +136,25 @@ fn Search.most_urgent(self, node: Node) -> Size? {
 
 // Moves back a slot, and sends the pans that can't go any earlier. Returns false if they don't fit.
 fn Search.enter_earlier_slot(edit self, edit node: Node) -> Bool {
+  spec is_possible = can_finish(old @problem, old node.served_from, old node.slot, 0, [])
+
   proved require is_sound(@problem, @until, node, @sent)
+  proved require any minute in node.served_from { minute > @problem.opens }
   claim @problem == old @problem and @until == old @until and @untried == old @untried
   claim (old @sent).is_prefix_of(@sent)
   claim if result {
     is_path(@problem, @until, node, @sent) and is_entered(@problem, @until, node)
   }
 
-  claim if result { node.slot == old node.slot - 1 }
+  claim if result {
+    node.slot == old node.slot - 1 and node.passed_over.is_empty()
+  }
 
+  claim if is_possible {
+    result and can_finish(@problem, node.served_from, node.slot, node.spare, [])
+  }
+
+  proof entering(@problem, node.served_from, node.slot)
   if node.slot == 0 { return false }
   node.slot -= 1
   node.spare = @problem.kitchen.capacity[node.slot]
@@ -140,16 +165,24 @@ fn Search.enter_earlier_slot(edit self, edit node: Node) -> Bool {
     invariant (old @sent).is_prefix_of(@sent) and node.slot == old node.slot - 1
     invariant is_path(@problem, @until, node, @sent)
     invariant every earlier in 0..item { can_wait(@problem, node, earlier) }
+    invariant if is_possible {
+      can_finish(@problem, node.served_from, node.slot, node.spare, [])
+    }
 
     while node.served_from[item] > @problem.opens {
       invariant @problem == old @problem and @until == old @until and @untried == old @untried
       invariant (old @sent).is_prefix_of(@sent) and node.slot == old node.slot - 1
       invariant is_path(@problem, @until, node, @sent)
       invariant every earlier in 0..item { can_wait(@problem, node, earlier) }
+      invariant if is_possible {
+        can_finish(@problem, node.served_from, node.slot, node.spare, [])
+      }
+
       decreases node.spare
 
       on = node.served_from[item] - limit
       if on < @problem.kitchen.first_minute(node.slot) { break }
+      proof sending_forced(@problem, node, item, on)
       if on > @problem.kitchen.last_minute(node.slot) or node.spare == 0 { return false }
       @send(edit node, item, on)
     }
@@ -166,6 +199,7 @@ fn Search.send(edit self, edit node: Node, item: Size, on: Minute) {
   claim @problem == old @problem and @until == old @until and @untried == old @untried
   claim @sent == old @sent + [(item, on)]
   claim node.slot == old node.slot and node.spare == old node.spare - 1
+  claim node.passed_over == old node.passed_over
   claim node.served_from == (old node.served_from).with_item_at(item, on)
 
   node.spare -= 1
