@@ -77,6 +77,17 @@ pub spec fn Kitchen.load(self, minutes: [Minute], slot: Int) -> Int {
   minutes.count(minute => @is_in_slot(minute, slot))
 }
 
+pub spec fn Kitchen.total_load(self, starts: [List<Minute>], slot: Int) -> Int {
+  starts.sum(minutes => @load(minutes, slot))
+}
+
+// Every pan leaves in one of the slots, and no slot has more than its capacity.
+pub spec fn Kitchen.can_send(self, starts: [List<Minute>]) -> Bool {
+  (every minutes in starts {
+    every minute in minutes { @is_working(minute) }
+  }) and every slot, capacity in @capacity { @total_load(starts, slot) <= capacity }
+}
+
 internal fn Kitchen.first_minute(self, slot: Size) -> Minute {
   proved require @starts + slot * slot_minutes <= Size.largest()
 

@@ -105,7 +105,7 @@ fn rotations_for(menu: [MenuItem], problem: Problem, starts: Starts) -> List<Rot
 
     invariant every slot in 0..problem.kitchen.capacity.size {
       rotations.sum(rotation => plans.pans_sent(rotation, problem.kitchen.starts + 5 * slot))
-        == problem.load(starts[..index], slot)
+        == problem.kitchen.total_load(starts[..index], slot)
     }
 
     rotations.push(Rotation.new(item, problem.limits[index], starts[index], problem.closes))

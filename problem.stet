@@ -13,7 +13,7 @@ pub type Starts = List<List<Minute>>
 pub spec fn Problem.allows(self, starts: Starts) -> Bool {
   starts.size == @limits.size
     and (every item, item_starts in starts { @is_unbroken(item, item_starts) })
-    and every slot, capacity in @kitchen.capacity { @load(starts, slot) <= capacity }
+    and every slot, capacity in @kitchen.capacity { @kitchen.total_load(starts, slot) <= capacity }
 }
 
 pub spec fn Problem.is_unbroken(self, item: Int, starts: [Minute]) -> Bool {
@@ -28,10 +28,6 @@ pub spec fn are_spaced(starts: [Minute], limit: Int) -> Bool {
   every index in 1..starts.size { 0 < starts[index] - starts[index - 1] <= limit }
 }
 
-pub spec fn Problem.load(self, starts: [List<Minute>], slot: Int) -> Int {
-  starts.sum(item_starts => @kitchen.load(item_starts, slot))
-}
-
 // An item's last pan can stay on the line up to `until`.
 pub spec fn Problem.item_lasts(self, item: Int, starts: [Minute], until: Int) -> Bool {
   0 <= item < @limits.size
@@ -40,6 +36,20 @@ pub spec fn Problem.item_lasts(self, item: Int, starts: [Minute], until: Int) ->
 
 pub spec fn Problem.lasts(self, starts: Starts, until: Int) -> Bool {
   every item, item_starts in starts { @item_lasts(item, item_starts, until) }
+}
+
+// Some schedule keeps the whole menu on the line from opening to `until`.
+pub spec fn Problem.can_last(self, until: Int) -> Bool {
+  any starts: Starts { @is_covered_by(starts, until) }
+}
+
+// Unlike `allows`, this takes any pans that the kitchen can send, in any order.
+pub spec fn Problem.is_covered_by(self, starts: Starts, until: Int) -> Bool {
+  starts.size == @limits.size and @kitchen.can_send(starts) and every item, limit in @limits {
+    every minute in @opens..until {
+      any on in starts[item] { on <= minute < on + limit }
+    }
+  }
 }
 
 // Returns when a pan has to come off, which is at closing if its limit goes beyond that.

@@ -59,7 +59,7 @@ fn first_try(problem: Problem) -> Starts {
     invariant problem.allows(starts) and problem.lasts(starts, problem.opens)
     invariant spare.size == problem.kitchen.capacity.size
     invariant every slot, capacity in problem.kitchen.capacity {
-      problem.load(starts, slot) + spare[slot] <= capacity
+      problem.kitchen.total_load(starts, slot) + spare[slot] <= capacity
     }
 
     starts[item] = book_late(problem, item, problem.closes, edit spare)
@@ -133,7 +133,7 @@ fn tidied(problem: Problem, take starts: Starts) -> Starts {
 // `spare` is what these starts leave of each slot's capacity.
 spec fn is_left_over(problem: Problem, spare: [Size], starts: [List<Minute>]) -> Bool {
   spare.size == problem.kitchen.capacity.size and every slot, capacity in problem.kitchen.capacity {
-    problem.load(starts, slot) + spare[slot] == capacity
+    problem.kitchen.total_load(starts, slot) + spare[slot] == capacity
   }
 }
 

@@ -8,7 +8,7 @@
 // sends the pans that can't be any earlier, and then spends all its spare capacity in its first
 // minute. The only choice is which items get those extra pans.
 
-part proofs/search_path, proofs/supply, proofs/steps
+part proofs/search_path, proofs/supply, proofs/steps, proofs/complete
 
 import ./buffet { Kitchen, Limit, Minute }
 import ./problem { Problem, Starts, are_spaced }
@@ -40,6 +40,7 @@ type Search {
 pub fn cover(problem: Problem, until: Minute, max_dead_ends: Size) -> Answer {
   require problem.opens < until <= problem.closes
   claim if result is :found(starts) { problem.allows(starts) and problem.lasts(starts, until) }
+  claim if result is :impossible { not problem.can_last(until) }
 
   var search = Search { problem, until }, dead_ends = 0
   search.untried.push(Node {
@@ -50,7 +51,12 @@ pub fn cover(problem: Problem, until: Minute, max_dead_ends: Size) -> Answer {
     sent_count: 0,
   })
 
+  proof starting(problem, until, search.untried[0])
   while search.untried.pop() is some(node) {
+    spec lowest = lowest_rank(problem, search.untried)
+
+    invariant if problem.can_last(until) { lowest <= problem.kitchen.capacity.size }
+    invariant search.has_seen_only_above(lowest)
     invariant search.problem == problem and search.until == until
     invariant search.has_sound_branches(search.sent.size)
 
@@ -64,25 +70,39 @@ pub fn cover(problem: Problem, until: Minute, max_dead_ends: Size) -> Answer {
 
 // Takes the likeliest choice each time, and saves the other. Returns whether that reached opening.
 fn Search.descend(edit self, take node: Node) -> Bool {
+  spec lowest = min(lowest_rank(old @problem, old @untried), rank(old @problem, old node))
+
+  proved require @has_seen_only_above(min(lowest_rank(@problem, @untried), rank(@problem, node)))
   proved require node.sent_count <= @sent.size and @has_sound_branches(node.sent_count)
   proved require is_sound(@problem, @until, node, @sent[..node.sent_count])
   claim @problem == old @problem and @until == old @until
   claim @has_sound_branches(@sent.size)
   claim if result { is_whole(@problem, @until, @sent) }
+  claim if not result {
+    lowest_rank(@problem, @untried) <= lowest
+      and @has_seen_only_above(lowest_rank(@problem, @untried))
+  }
 
   @sent.truncate(node.sent_count)
   while node.served_from.any(minute => minute > @problem.opens) {
     invariant @problem == old @problem and @until == old @until
     invariant is_sound(@problem, @until, node, @sent)
     invariant @has_sound_branches(@sent.size)
+    invariant min(lowest_rank(@problem, @untried), rank(@problem, node)) <= lowest
+    invariant @has_seen_only_above(min(lowest_rank(@problem, @untried), rank(@problem, node)))
     decreases (node.slot, node.spare)
 
     if node.spare > 0 and @most_urgent(node) is some(item) {
+      proof sending_or_not(@problem, node, item, @problem.kitchen.first_minute(node.slot))
+      proof worth_of_extra(@problem, node, item, @problem.kitchen.first_minute(node.slot))
+
       // Of the items that share a limit, it's always best to serve the most urgent. So the other
       // choice is to pass over them all.
       @untried.push(Node { ..node, passed_over: node.passed_over + [@problem.limits[item]] })
       @send(edit node, item, @problem.kitchen.first_minute(node.slot))
     } else {
+      proof settling(@problem, node)
+
       // A branch that left no capacity unused has already been tried, and was at least as good.
       if node.spare > 0 and not node.passed_over.is_empty() { return false }
       if not @seen.add(@summary(node)) or not @enter_earlier_slot(edit node) { return false }
@@ -141,6 +161,7 @@ fn Search.enter_earlier_slot(edit self, edit node: Node) -> Bool {
   proved require is_sound(@problem, @until, node, @sent)
   proved require any minute in node.served_from { minute > @problem.opens }
   claim @problem == old @problem and @until == old @until and @untried == old @untried
+  claim identical(@seen, old @seen)
   claim (old @sent).is_prefix_of(@sent)
   claim if result {
     is_path(@problem, @until, node, @sent) and is_entered(@problem, @until, node)
@@ -275,13 +296,25 @@ fn Search.has_enough_pans(self, node: Node) -> Bool {
 // All that matters about a node whose slot is settled. Items that share a limit are alike.
 fn Search.summary(self, node: Node) -> (Size, List<(Limit, Minute)>) {
   proved require node.served_from.size == @problem.limits.size
+  claim result.0 == node.slot
+  claim can_finish_summary(@problem, node.slot, result.1)
+    == can_finish(@problem, node.served_from, node.slot, 0, [])
 
   var items = List<(Limit, Minute)>()
   for item, limit in @problem.limits {
+    invariant every each in @problem.limits {
+      every minute in @problem.opens..@problem.closes {
+        unserved_of(items, each, minute) == range_list(0, item).count(
+          done => @problem.limits[done] == each and minute < (node.served_from.get(done) else 0)
+        )
+      }
+    }
+
     if node.served_from[item] > @problem.opens { items.push((limit, node.served_from[item])) }
   }
 
   items.sort()
+  proof summarizing(@problem, items, node.served_from, node.slot)
   (node.slot, items)
 }
 
@@ -297,7 +330,7 @@ fn Search.starts(self) -> Starts {
     }
 
     invariant every slot in 0..@problem.kitchen.capacity.size {
-      @problem.load(starts, slot) == sent_in(@problem, @sent[at..], slot)
+      @problem.kitchen.total_load(starts, slot) == sent_in(@problem, @sent[at..], slot)
     }
 
     starts[item].push(on)

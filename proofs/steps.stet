@@ -28,14 +28,6 @@ spec fn is_in_service(problem: Problem, served_from: [Minute]) -> Bool {
     and every minute in served_from { minute <= problem.closes }
 }
 
-// More capacity, or fewer limits passed over, can't hurt.
-proof fn loosening(problem: Problem, node: Node, spare: Int) {
-  require node.spare <= spare
-  claim if can_finish(problem, node.served_from, node.slot, node.spare, node.passed_over) {
-    can_finish(problem, node.served_from, node.slot, spare, [])
-  }
-}
-
 // A slot that's settled is the same as the one before it, with all its capacity still spare.
 proof fn entering(problem: Problem, served_from: [Minute], slot: Int) {
   require is_in_service(problem, served_from), any minute in served_from { minute > problem.opens }
@@ -142,6 +134,20 @@ proof fn leaving_spare(problem: Problem, node: Node) {
     finished_by(problem, Supply { pans }, node.served_from, node.slot, 0, [])
     finished_by(problem, Supply { pans }, node.served_from, node.slot, max(node.spare - 1, 0), [])
   }
+}
+
+// A node that sends no more in its slot is only promising if the earlier slots can finish it. It
+// never is if it leaves capacity unused after passing over a limit.
+proof fn settling(problem: Problem, node: Node) {
+  require is_in_service(problem, node.served_from)
+  require node.spare == 0
+    or every item in 0..problem.limits.size { not wants_extra(problem, node, item) }
+  claim if is_promising(problem, node) {
+    can_finish(problem, node.served_from, node.slot, 0, [])
+      and (node.spare == 0 or node.passed_over.is_empty())
+  }
+
+  if node.spare > 0 { leaving_spare(problem, node) }
 }
 
 // Either this slot's pans include one with the item's limit, which may as well go to that item in
