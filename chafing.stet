@@ -12,6 +12,7 @@ import ./plans
 import ./problem { Problem, Starts }
 import ./rotation
 import ./schedule
+import ./search
 
 pub type Minute = input.Minute
 pub type Limit = input.Limit
@@ -63,6 +64,16 @@ pub fn plan(
   claim if succeeds { result.buffet == buffet }
   claim if succeeds { plans.within_limits(result.rotations, buffet, limit_of) }
 
+  // Nobody is told that the kitchen can't keep up when it can.
+  claim if fails Gap { .. } { not buffet.can_be_served(limit_of, buffet.closes) }
+  claim if succeeds { buffet.can_be_served(limit_of, buffet.closes) }
+
+  // Unless a search is stopped, the answer is decided, and no schedule would get past its gap.
+  claim if fails Undecided { .. } { search.cover returned :stopped }
+  claim if fails Gap { minute, .. } {
+    search.cover returned :stopped or not buffet.can_be_served(limit_of, minute + 1)
+  }
+
   // A refusal names the first gap of an attempt that keeps all the other rules.
   claim if fails Gap { item, minute, attempt } {
     Gap { item, minute, attempt }.is_first(buffet)
@@ -90,7 +101,13 @@ pub fn plan(
 // Turns the minutes at which each item's pans go on into its rotation.
 fn rotations_for(menu: [MenuItem], problem: Problem, starts: Starts) -> List<Rotation> {
   proved require menu.size == problem.limits.size and problem.allows(starts)
+  proved require problem.opens < problem.closes
   claim plans.are_for_menu(result, menu) and plans.within_capacity(result, problem.kitchen)
+  claim plans.all_served(result, problem.opens, problem.reach(starts))
+  claim if plans.all_served(result, problem.opens, problem.closes) {
+    problem.can_last(problem.closes)
+  }
+
   claim every index, rotation in result {
     rotation.limit == problem.limits[index]
       and every pan in rotation.pans { pan.off <= problem.closes }

@@ -30,6 +30,9 @@ internal fn Rotation.new(
   claim result.item == item and result.limit == limit
   claim result.pans.map(pan => pan.on) == starts
   claim every pan in result.pans { pan.off <= closes }
+  claim if starts.last() is some(last) {
+    every minute in starts[0]..min(last + limit, closes) { result.is_served(minute) }
+  }
 
   var pans = List<Pan>()
   for index, on in starts {

@@ -11,6 +11,11 @@ pub data Proposal { starts: Starts, is_hopeless: Bool }
 pub fn propose(problem: Problem, max_dead_ends: Size) -> Proposal {
   proved require problem.opens < problem.closes
   claim problem.allows(result.starts)
+  claim if result.is_hopeless { not problem.can_last(problem.closes) }
+  claim if not search.cover returned :stopped {
+    problem.reach(result.starts) == problem.closes
+      or (result.is_hopeless and not problem.can_last(problem.reach(result.starts) + 1))
+  }
 
   var starts = first_try(problem), reached = problem.reach(starts)
 
@@ -20,6 +25,11 @@ pub fn propose(problem: Problem, max_dead_ends: Size) -> Proposal {
   while reached + 1 < out_of_reach {
     invariant problem.allows(starts) and problem.lasts(starts, reached)
     invariant problem.opens <= reached < out_of_reach <= problem.closes + 1 and step >= 1
+    invariant if is_hopeless { not problem.can_last(problem.closes) }
+    invariant if not search.cover returned :stopped and out_of_reach <= problem.closes {
+      is_hopeless and not problem.can_last(out_of_reach)
+    }
+
     decreases out_of_reach - reached
 
     until = reached + min(step, (out_of_reach - reached) / 2)
