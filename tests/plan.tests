@@ -147,6 +147,22 @@ test "a lookup reads the caller's table" {
   expect chafing.plan(buffet, (_, _) => none) fails :no_limit(_)
 }
 
+port Handbook {
+  minutes(dish: Str, method: Str) readonly -> Int
+}
+
+type FakeHandbook {}
+
+FakeHandbook is Handbook {
+  fn minutes(self, _dish: Str, _method: Str) -> Int { 20 }
+}
+
+test "the lookup is asked once for each menu item" with Handbook = FakeHandbook {} {
+  case = Case { limits: [20, 20, 20], opens: 10, closes: 90, starts: 0, capacity: [1; 18] }
+  _ = chafing.plan(case.buffet(), (dish, method) => Handbook.minutes(dish, method))
+  expect Handbook.minutes.calls.map(call => call.args.dish) == ["0", "1", "2"]
+}
+
 test "the opening pans count against the kitchen" {
   case = Case { limits: [60, 60, 60], opens: 10, closes: 40, starts: 10, capacity: [2; 6] }
   expect plan_of(case) fails Gap { item: MenuItem { dish: "2", .. }, minute: 10, .. }

@@ -36,33 +36,45 @@ test "a line break in a dish's name can't add a line to the sheet" {
   expect sheet.lines().size == 9
 }
 
+// Reads a time such as 17:05 or 01:30+1.
 fn minute_of(clock: Str) -> Int {
-  (clock[..2].to_int() else panic("no hour")) * 60 + (clock[3..].to_int() else panic("no minute"))
+  (time, days) = clock.cut('+')
+  expect time.size == 5 and time[2] == ':'
+  hour = time[..2].to_int() else panic("no hour")
+  minute = time[3..].to_int() else panic("no minute")
+  expect hour < 24 and minute < 60
+  ((days else "0").to_int() else panic("no day")) * 1440 + hour * 60 + minute
 }
 
-test "staff who follow the sheet put on and take off exactly the plan's pans" (seed: u64) {
-  var rng = random.new(seed), limits = List<Int>()
-  for _ in 0..=rng.below(4) { limits.push(12 + rng.below(60)) }
-  case = Case { limits, opens: 10, closes: 11 + rng.below(200), starts: 0, capacity: [2; 42] }
+// Does just what each line of a plan's sheet says, and checks that the plan's pans are the result.
+fn follow_sheet(case: Case) {
   plan = chafing.plan(case.buffet(), (dish, _) => case.limit_of(dish))
+  sheet = plan.run_sheet()
+  heading = sheet.lines()[0].words().list()
+  expect (minute_of(heading[2]), minute_of(heading[4])) == (case.opens, case.closes)
 
   // `promised` is when the sheet said that each dish's current pan would come off.
-  var pans = List.filled(limits.size, List<Pan>()), now = 0
+  var pans = List.filled(case.limits.size, List<Pan>()), last_visit = (-1, 0)
   var put_on = Map<Int, Int>(), promised = Map<Int, Int>()
-  for line in plan.run_sheet().lines()[3..] {
+  for line in sheet.lines()[3..] {
     words = line.words().list()
-    expect minute_of(words[0]) >= now
     now = minute_of(words[0])
     dish = words[2].to_int() else panic("no dish")
     expect words[1] == "P{dish}"
+    expect (now, dish) > last_visit
+    last_visit = (now, dish)
 
-    if line.lower_ascii().contains("take off pan {pans[dish].size + 1}") {
+    if put_on.swap_remove(dish) is some(on) {
       expect promised.get(dish) == now
-      pans[dish].push(Pan { on: put_on.swap_remove(dish) else panic("no pan is on"), off: now })
+      pans[dish].push(Pan { on, off: now })
     }
 
-    if line.contains("Put on pan {pans[dish].size + 1}") {
-      expect not put_on.has(dish)
+    taken_off = pans[dish].size
+    if words[3] == "Take" {
+      expect words[3..].join(" ") == "Take off pan {taken_off}"
+    } else {
+      swap = if taken_off == 0 { "" } else { ", take off pan {taken_off}" }
+      expect words[3..words.size - 1].join(" ") == "Put on pan {taken_off + 1}{swap}"
       put_on[dish] = now
       promised[dish] = minute_of(words[words.size - 1])
     }
@@ -70,4 +82,22 @@ test "staff who follow the sheet put on and take off exactly the plan's pans" (s
 
   expect put_on.is_empty()
   expect pans == plan.rotations.map(rotation => rotation.pans)
+}
+
+test "staff who follow the sheet put on and take off exactly the plan's pans" (seed: u64) {
+  var rng = random.new(seed), limits = List<Int>()
+  for _ in 0..=rng.below(4) { limits.push(12 + rng.below(60)) }
+  follow_sheet(Case {
+    limits,
+    opens: 10,
+    closes: 11 + rng.below(200),
+    starts: 0,
+    capacity: [2; 42],
+  })
+}
+
+test "the sheet for 30 dishes and three days can be followed too" {
+  limits = List.filled_by(30, n => [3, 45, 60, 90, 120, 240, 20][n % 7])
+  capacity = List.filled(at(62) / 5, Size(20))
+  follow_sheet(Case { limits, opens: at(18), closes: at(79), starts: at(17), capacity })
 }
