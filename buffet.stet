@@ -217,7 +217,6 @@ fn first_repeat(names: [Text]) -> Text? {
     invariant every each in names[..index] { seen.has(each) }
     invariant are_distinct(names[..index])
 
-    proof count_of_concat(names[..index], names[index..], name)
     prove names[index..].has(name)
     if not seen.add(name) { return name }
   }

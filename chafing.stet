@@ -64,7 +64,8 @@ pub fn plan(
   claim if succeeds { result.buffet == buffet }
   claim if succeeds { plans.within_limits(result.rotations, buffet, limit_of) }
 
-  // Nobody is told that the kitchen can't keep up when it can.
+  // Nobody is told that the kitchen can't keep up when it can. The second claim shows that
+  // can_be_served isn't too strict, since every plan meets it.
   claim if fails Gap { .. } { not buffet.can_be_served(limit_of, buffet.closes) }
   claim if succeeds { buffet.can_be_served(limit_of, buffet.closes) }
 

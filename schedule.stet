@@ -1,7 +1,9 @@
 // Chooses the minutes at which pans leave the kitchen.
 
+part proofs/tidying
+
 import ./buffet { Minute }
-import ./problem { Problem, Starts, are_spaced }
+import ./problem { Problem, Starts }
 import ./search
 
 // `is_hopeless` says that a search has ruled out every way of lasting until closing.
@@ -96,8 +98,8 @@ fn tidied(problem: Problem, take starts: Starts) -> Starts {
   var has_gained = true
   while has_gained {
     invariant problem.allows(starts) and is_left_over(problem, spare, starts)
-    invariant problem.reach(starts) >= problem.reach(old starts)
 
+    // A pass that gains puts off the first gap, leaves fewer items at it, or saves a pan.
     decreases (
       problem.closes - problem.reach(starts),
       count_short(problem, starts, min(problem.reach(starts) + 1, problem.closes)),
@@ -140,46 +142,6 @@ fn tidied(problem: Problem, take starts: Starts) -> Starts {
   starts
 }
 
-// `spare` is what these starts leave of each slot's capacity.
-spec fn is_left_over(problem: Problem, spare: [Size], starts: [List<Minute>]) -> Bool {
-  spare.size == problem.kitchen.capacity.size and every slot, capacity in problem.kitchen.capacity {
-    problem.kitchen.total_load(starts, slot) + spare[slot] == capacity
-  }
-}
-
-// How many items run out before `until`.
-spec fn count_short(problem: Problem, starts: [List<Minute>], until: Int) -> Int {
-  opaque
-
-  claim result >= 0
-
-  range_list(0, starts.size).count(item => not problem.item_lasts(item, starts[item], until))
-}
-
-spec fn count_pans(starts: [List<Minute>]) -> Int {
-  opaque
-
-  claim result >= 0
-
-  starts.sum(item_starts => item_starts.size)
-}
-
-proof fn replacing_one(
-  problem: Problem,
-  starts: Starts,
-  item: Int,
-  best: List<Minute>,
-  until: Int,
-) {
-  require 0 <= item < starts.size
-  claim count_pans(starts.with_item_at(item, best))
-    == count_pans(starts) - starts[item].size + best.size
-  claim count_short(problem, starts.with_item_at(item, best), until)
-    == count_short(problem, starts, until)
-      + Int(problem.item_lasts(item, starts[item], until))
-      - Int(problem.item_lasts(item, best, until))
-}
-
 // It's better to get closer to `until`, and after that to use fewer pans.
 fn score(problem: Problem, item: Size, until: Minute, starts: [Minute]) -> (Int, Int) {
   proved require item < problem.limits.size
@@ -200,7 +162,6 @@ fn without_extras(problem: Problem, item: Size, until: Minute, starts: [Minute])
 
   var kept = List<Minute>(), due = problem.opens
   for index, on in starts {
-    invariant problem.is_unbroken(item, kept) and kept.size <= index
     invariant due == problem.item_reach(item, kept)
     invariant if index < starts.size {
       starts[index] <= due and (kept.last() is none or kept[kept.size - 1] < starts[index])
@@ -261,8 +222,6 @@ fn book_late(problem: Problem, item: Size, until: Minute, edit spare: List<Size>
   var starts = List<Minute>(), due = problem.opens
   while due < until {
     invariant problem.is_unbroken(item, starts) and due == problem.item_reach(item, starts)
-    invariant due >= problem.opens and spare.size == old spare.size
-    invariant every slot, pans in spare { pans == (old spare)[slot] - kitchen.load(starts, slot) }
     decreases until - due
 
     slot = spare[..kitchen.slots_before(due + 1)].find_last_where(pans => pans > 0) else break

@@ -29,6 +29,7 @@ type Node {
 
 type Search {
   problem: read Problem,
+  // The minute that the menu has to last to. Only the claims read it.
   until: Minute,
   // The pans on the path to the current node, latest first.
   sent: List<(Size, Minute)> = [],
@@ -55,10 +56,14 @@ pub fn cover(problem: Problem, until: Minute, max_dead_ends: Size) -> Answer {
   while search.untried.pop() is some(node) {
     spec lowest = lowest_rank(problem, search.untried)
 
+    // If there's a schedule, a node that leads to one is still untried, and none was lost to
+    // `seen`.
     invariant if problem.can_last(until) { lowest <= problem.kitchen.capacity.size }
     invariant search.has_seen_only_above(lowest)
-    invariant search.problem == problem and search.until == until
+
+    // Each untried node is the end of a real schedule.
     invariant search.has_sound_branches(search.sent.size)
+    invariant search.problem == problem and search.until == until
 
     if dead_ends > max_dead_ends { return :stopped }
     if search.descend(node) { return :found(search.starts()) }
@@ -85,7 +90,6 @@ fn Search.descend(edit self, take node: Node) -> Bool {
 
   @sent.truncate(node.sent_count)
   while node.served_from.any(minute => minute > @problem.opens) {
-    invariant @problem == old @problem and @until == old @until
     invariant is_sound(@problem, @until, node, @sent)
     invariant @has_sound_branches(@sent.size)
     invariant min(lowest_rank(@problem, @untried), rank(@problem, node)) <= lowest
@@ -182,23 +186,12 @@ fn Search.enter_earlier_slot(edit self, edit node: Node) -> Bool {
   node.passed_over.clear()
 
   for item, limit in @problem.limits {
-    invariant @problem == old @problem and @until == old @until and @untried == old @untried
-    invariant (old @sent).is_prefix_of(@sent) and node.slot == old node.slot - 1
-    invariant is_path(@problem, @until, node, @sent)
-    invariant every earlier in 0..item { can_wait(@problem, node, earlier) }
     invariant if is_possible {
       can_finish(@problem, node.served_from, node.slot, node.spare, [])
     }
 
     while node.served_from[item] > @problem.opens {
-      invariant @problem == old @problem and @until == old @until and @untried == old @untried
-      invariant (old @sent).is_prefix_of(@sent) and node.slot == old node.slot - 1
-      invariant is_path(@problem, @until, node, @sent)
       invariant every earlier in 0..item { can_wait(@problem, node, earlier) }
-      invariant if is_possible {
-        can_finish(@problem, node.served_from, node.slot, node.spare, [])
-      }
-
       decreases node.spare
 
       on = node.served_from[item] - limit
@@ -241,11 +234,12 @@ fn Search.has_enough_pans(self, node: Node) -> Bool {
 
   kitchen = @problem.kitchen
   var needed = List.filled(node.slot + 1, 0)
+
+  // This is what `served_from` would be, if the pans that have been counted were sent.
   spec var counted_from = node.served_from
   proof room_at_first(@problem, node, needed)
   for item, limit in @problem.limits {
     invariant needed.size == node.slot + 1 and every pans in needed { 0 <= pans <= 5 * item }
-    invariant counted_from.size == node.served_from.size
     invariant every later in item..counted_from.size {
       counted_from[later] == node.served_from[later]
     }
@@ -256,11 +250,6 @@ fn Search.has_enough_pans(self, node: Node) -> Bool {
     while minute > max(@problem.opens, kitchen.starts) {
       invariant needed.size == node.slot + 1 and minute <= node.served_from[item]
       invariant counted_from.size == node.served_from.size and counted_from[item] == minute
-      invariant every later in item + 1..counted_from.size {
-        counted_from[later] == node.served_from[later]
-      }
-
-      invariant if is_possible { leaves_room(@problem, node, counted_from, needed) }
 
       // An item's pans all go on in different minutes.
       invariant every slot, pans in needed {

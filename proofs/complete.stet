@@ -49,11 +49,6 @@ spec fn finish_summary(
 proof fn summarizing(problem: Problem, items: [(Limit, Minute)], served_from: [Minute], slot: Int) {
   require summarize(problem, items, served_from)
   claim can_finish_summary(problem, slot, items) == can_finish(problem, served_from, slot, 0, [])
-
-  prove every supply: Supply {
-    finish_summary(problem, supply.pans, slot, items)
-      == finish(problem, supply.pans, served_from, slot, 0, [])
-  }
 }
 
 // A summary that was seen either can't be finished, or led to a promising node in an earlier slot.
@@ -73,13 +68,7 @@ spec fn bookings(problem: Problem, starts: [List<Minute>], until: Int, count: In
       .map(on => Booking { limit: problem.limits[count - 1], on })
 }
 
-proof fn booking_items(
-  problem: Problem,
-  starts: Starts,
-  until: Int,
-  served_from: [Minute],
-  count: Int,
-) {
+proof fn booking_items(problem: Problem, starts: Starts, until: Int, count: Int) {
   require problem.is_covered_by(starts, until), 0 <= count <= starts.size
 
   pans = bookings(problem, starts, until, count)
@@ -95,16 +84,12 @@ proof fn booking_items(
   }
 
   if count > 0 {
-    booking_items(problem, starts, until, served_from, count - 1)
+    booking_items(problem, starts, until, count - 1)
     own = starts[count - 1]
       .filter(on => on < until)
       .map(on => Booking { limit: problem.limits[count - 1], on })
     prove every minute in problem.opens..until {
       on_line(own, problem.limits[count - 1], minute) > 0
-    }
-
-    prove every slot in 0..problem.kitchen.capacity.size {
-      booked_in(problem.kitchen, own, slot) <= problem.kitchen.load(starts[count - 1], slot)
     }
   }
 }
@@ -126,7 +111,7 @@ proof fn starting(problem: Problem, until: Int, node: Node) {
     }
   } by {
     pans = bookings(problem, starts, until, starts.size)
-    booking_items(problem, starts, until, node.served_from, starts.size)
+    booking_items(problem, starts, until, starts.size)
     prove every limit in problem.limits {
       every minute in problem.opens..problem.closes {
         unserved(problem, node.served_from, limit, minute)
@@ -135,6 +120,5 @@ proof fn starting(problem: Problem, until: Int, node: Node) {
     }
 
     prove fit(kitchen, pans, node.slot, 0)
-    finished_by(problem, Supply { pans }, node.served_from, node.slot, 0, [])
   }
 }

@@ -42,12 +42,9 @@ proof fn entering(problem: Problem, served_from: [Minute], slot: Int) {
         and can_finish(problem, served_from, slot - 1, problem.kitchen.capacity[slot - 1], [])
     }
   } by {
-    prove every pan in supply.pans { not problem.kitchen.is_in_slot(pan.on, slot) }
     if served_from.find_where(minute => minute > problem.opens) is some(item) {
       needs_a_pan(problem, supply.pans, served_from, item)
     }
-
-    finished_by(problem, supply, served_from, slot - 1, problem.kitchen.capacity[slot - 1], [])
   }
 }
 
@@ -74,7 +71,6 @@ proof fn sending_forced(problem: Problem, node: Node, item: Int, on: Minute) {
   } by {
     needs_a_pan(problem, supply.pans, node.served_from, item)
     at = oldest(supply.pans, problem.limits[item], node.served_from[item] - 1)
-    prove problem.kitchen.is_in_slot(supply.pans[at].on, node.slot)
     taking_oldest(problem, supply.pans, node.served_from, item, at, on)
     finished_by(
       problem,
@@ -122,17 +118,9 @@ proof fn leaving_spare(problem: Problem, node: Node) {
       every minute in problem.opens..problem.closes {
         unserved(problem, node.served_from, limit, minute) <= on_line(pans, limit, minute)
       }
-    } by {
-      if node.passed_over.has(limit) or minute < kitchen.starts + 5 * node.slot {
-        prove on_line(pans, limit, minute) == on_line(supply.pans, limit, minute)
-      } else {
-        prove unserved(problem, node.served_from, limit, minute) == 0
-      }
     }
 
     prove fit(kitchen, pans, node.slot, 0)
-    finished_by(problem, Supply { pans }, node.served_from, node.slot, 0, [])
-    finished_by(problem, Supply { pans }, node.served_from, node.slot, max(node.spare - 1, 0), [])
   }
 }
 
@@ -181,9 +169,6 @@ proof fn sending_or_not(problem: Problem, node: Node, item: Int, now: Minute) {
         serving_one(problem, node.served_from, item, now, limit, minute)
         prove on_line(pans.without(at), limit, minute)
           == on_line(pans, limit, minute) - Int(pans[at].serves(limit, minute))
-        prove if limit == problem.limits[item] and minute >= node.served_from[item] {
-          unserved(problem, node.served_from, limit, minute) == 0
-        }
       }
 
       finished_by(
@@ -194,8 +179,6 @@ proof fn sending_or_not(problem: Problem, node: Node, item: Int, now: Minute) {
         node.spare - 1,
         node.passed_over,
       )
-    } else {
-      finished_by(problem, supply, node.served_from, node.slot, node.spare, passed_over)
     }
   }
 }
@@ -220,16 +203,6 @@ proof fn worth_of_extra(problem: Problem, node: Node, item: Int, now: Minute) {
     if finish(problem, supply.pans, node.served_from, node.slot, node.spare - 1, []) {
       can_finish(problem, after, node.slot, node.spare - 1, [])
     }
-  } by {
-    prove every limit in problem.limits {
-      every minute in problem.opens..problem.closes {
-        unserved(problem, after, limit, minute) <= on_line(supply.pans, limit, minute)
-      }
-    } by {
-      serving_one(problem, node.served_from, item, now, limit, minute)
-    }
-
-    finished_by(problem, supply, after, node.slot, node.spare - 1, [])
   }
 
   prove every supply: Supply {

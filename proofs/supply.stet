@@ -148,13 +148,9 @@ proof fn taking_oldest(
     }
   } by {
     serving_one(problem, served_from, item, from, limit, minute)
-    prove on_line(pans.without(at), limit, minute)
-      == on_line(pans, limit, minute) - Int(pans[at].serves(limit, minute))
     if minute > last and pans[at].serves(limit, minute) {
       prove on_line(pans, limit, last) <= on_line(pans, limit, minute)
       serving_one(problem, served_from, item, from, limit, last)
-      prove unserved(problem, served_from.with_item_at(item, from), limit, minute)
-        <= unserved(problem, served_from.with_item_at(item, from), limit, last)
     }
   }
 }
@@ -210,9 +206,6 @@ proof fn fitting_run(kitchen: Kitchen, pans: [Booking], node: Node, slot: Int) {
   claim booked_from(kitchen, pans, slot) <= room_from(kitchen, node, slot)
   decreases node.slot - slot
 
-  prove booked_from(kitchen, pans, slot)
-    == booked_in(kitchen, pans, slot) + booked_from(kitchen, pans, slot + 1)
-
   if slot < node.slot { fitting_run(kitchen, pans, node, slot + 1) }
 }
 
@@ -233,8 +226,6 @@ proof fn room_at_first(problem: Problem, node: Node, needed: [Int]) {
     } by {
       fitting_run(problem.kitchen, supply.pans, node, slot)
     }
-
-    room_left_by(problem, supply, node, node.served_from, needed)
   }
 }
 
@@ -280,12 +271,7 @@ proof fn room_after_one(
     needs_a_pan(problem, pans, served_from, item)
     at = oldest(pans, problem.limits[item], served_from[item] - 1)
     prove booked_in(kitchen, pans, (pans[at].on - kitchen.starts) / 5) > 0
-    prove on <= pans[at].on
     taking_oldest(problem, pans, served_from, item, at, on)
-    prove fit(kitchen, pans.without(at), node.slot, node.spare)
-    prove every first in 0..needed.size {
-      more[first..].sum() == needed[first..].sum() + Int(first <= slot)
-    }
 
     room_left_by(
       problem,
