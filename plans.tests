@@ -1,14 +1,21 @@
 import ./buffet { Position }
 
+fn are_starts(starts: [Minute]) -> Bool {
+  starts.all(start => start < 30)
+    and every index in 1..starts.size { 0 < starts[index] - starts[index - 1] <= 10 }
+}
+
 // Soup and rice, each with a limit of 10 minutes, are served from minute 10 to minute 30.
 fn plan_of(soup: [Minute], rice: [Minute]) -> Plan {
+  require are_starts(soup) and are_starts(rice)
+
   menu = [MenuItem { dish: "soup", position: "A" }, MenuItem { dish: "rice", position: "B" }]
   buffet = Buffet {
     menu,
     positions: menu.map(item => Position { name: item.position, method: "burner" }),
     opens: 10,
     closes: 30,
-    kitchen: Kitchen { starts: 5, capacity: [2; 5] },
+    kitchen: Kitchen { starts: 0, capacity: [10; 6] },
   }
 
   Plan.new(buffet, [Rotation.new(menu[0], 10, soup, 30), Rotation.new(menu[1], 10, rice, 30)])

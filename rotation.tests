@@ -1,4 +1,7 @@
 fn soup(limit: Limit, starts: [Minute]) -> Rotation {
+  require every index in 1..starts.size { 0 < starts[index] - starts[index - 1] <= limit }
+  require every start in starts { start < 100 }
+
   Rotation.new(MenuItem { dish: "soup", position: "A" }, limit, starts, 100)
 }
 
