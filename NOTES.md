@@ -4,6 +4,7 @@
 - **Who decides which dish stands where?** The planner does: each menu item names one line position, and a position holds one item. A dish that's listed at two positions is two menu items, and both are kept stocked, so a gap at either refuses the plan.
 - **How long does a pan take to reach the line?** The spec gives no walking time, so a pan goes on, and its limit starts to run, in the minute that it leaves the kitchen.
 - **Do the opening pans count against the kitchen's capacity?** Yes. The kitchen's slots may start before service does, and a pan that goes on early uses up its limit while it waits.
+- **Which minute should a refusal name, if the search for the best one was stopped?** The first gap of the best attempt so far. The kitchen really can't cover the whole service, but it might last longer than that, and a different item might run out first. The other choice is to report `Undecided`, which would hide that no plan exists.
 
 ## Rules that must always hold
 1. No pan stays on the line longer than the limit that the lookup gives for it.

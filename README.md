@@ -50,16 +50,35 @@ demo/main.stet is a longer example, with a refusal.
 
 With capacity to spare, a week of 60 dishes is planned in milliseconds. A kitchen at the edge of what it can do takes a search, which ran for up to a second on an evening of 40 dishes, and several seconds on that week. If no search is stopped, a `Gap` is at the latest minute that any schedule could reach. Otherwise a longer search might put it off.
 
+A kitchen with nothing to spare is the hard case. Of 100 evenings of 6 to 30 dishes, each with just the pans that one known schedule needs, 64 were planned and 36 were `Undecided`.
+
 ## What's proved
-The scheduler itself isn't proved. Its answer is checked on every call, and a fault in it would end in a panic or a refusal. It's proved that every plan that's returned keeps these rules:
-- No pan stays on the line longer than the lookup's limit for its dish and holding method. That's proved for a lookup that reads any table of limits (proved.stet).
-- Every menu item has a pan on the line in every minute of service.
+These hold for a buffet of any size.
+
+Every plan, and every refusal's `attempt`, keeps these rules:
+- No pan stays on the line longer than the lookup's limit for its dish and holding method, or after closing.
 - A replacement pan goes on in the minute that its predecessor comes off.
 - Every pan leaves in one of the kitchen's slots, and no slot has more pans than its capacity.
 
-It's also proved that a refusal's gap is the first one in its `attempt`: the item has no pan in that minute of service, and every item had one until then.
+Each answer is true:
+- In a plan, every menu item has a pan on the line in every minute of service.
+- A refusal's gap is the first one in its `attempt`: the item has no pan in that minute of service, and every item had one until then.
+- `Gap` is only reported if no schedule at all could cover the service.
+- If no search is stopped, the answer is never `Undecided`, so a plan is found whenever one exists. Nor could any schedule then get past a `Gap`'s minute.
+- `Mistake` is reported if the buffet has one, and never otherwise, and it's one that the buffet has.
+
+Every call ends, and none panics unless it breaks a `require`: `at` needs a minute under 60 and a time that fits in a `Minute`, and `Kitchen.steady` can't end before it starts.
+
+### Where the proofs stop
+- What's said of `plan` is proved for a lookup that reads any table of limits (proved.stet). A lookup of your own could panic, never return, or answer differently when it's asked again.
+- Nothing is proved about how long a call takes, how much memory it needs, or how often a search is stopped. After one is, a `Gap`'s minute may be earlier than the best possible, and the `Gap` doesn't say so.
+- The proofs take Stet's own libraries to work as their claims say.
 
 ## What's only tested
-- That a plan is found whenever one exists, unless the answer is `Undecided`, and that no other schedule would get past a `Gap`. Small buffets are compared with a model that tries every possible schedule.
-- That the run sheet says exactly what the plan does, by following it line by line.
-- That no pan could simply be left out, and which `Mistake` is reported.
+- That the run sheet says exactly what the plan does, by following it word for word, for up to 30 dishes and three days.
+- That the default search is long enough to be of use. The small buffets that the tests draw are all decided, and get the same answer as a model that tries every schedule.
+- That pans go on late and none could simply be left out, and that a gap names a dish that's really stuck.
+- The sentence that each failure prints as, and that the lookup is asked once for each menu item.
+- What `at` and `Kitchen.steady` return.
+
+The tests also check the proved rules against that model, and on evenings of 6 to 30 dishes whose kitchens are made to fit a known schedule.
