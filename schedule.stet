@@ -1,7 +1,5 @@
 // Chooses the minutes at which pans leave the kitchen.
 
-part proofs/tidying
-
 import ./buffet { Minute }
 import ./problem { Problem, Starts }
 import ./search
@@ -95,28 +93,16 @@ fn tidied(problem: Problem, take starts: Starts) -> Starts {
     reserve(problem, item_starts, edit spare)
   }
 
-  var has_gained = true
-  while has_gained {
+  var shortfall = shortfall_of(problem, starts)
+  loop {
     invariant problem.allows(starts) and is_left_over(problem, spare, starts)
+    decreases (shortfall.0, shortfall.1, shortfall.2)
 
-    // A pass that gains puts off the first gap, leaves fewer items at it, or saves a pan.
-    decreases (
-      problem.closes - problem.reach(starts),
-      count_short(problem, starts, min(problem.reach(starts) + 1, problem.closes)),
-      count_pans(starts),
-      Int(has_gained),
-    )
-
-    spec before = starts
     spec reached = problem.reach(starts)
-    has_gained = false
     until = min(problem.reach(starts) + 1, problem.closes)
     for item, edit current in starts {
       invariant problem.allows(starts) and is_left_over(problem, spare, starts)
       invariant problem.lasts(starts, reached)
-      invariant count_short(problem, starts, until) < count_short(problem, before, until)
-        or (count_short(problem, starts, until) == count_short(problem, before, until)
-          and count_pans(starts) + Int(has_gained) <= count_pans(before))
 
       release(problem, current, edit spare)
       var best = book_late(problem, item, until, edit spare)
@@ -129,17 +115,36 @@ fn tidied(problem: Problem, take starts: Starts) -> Starts {
         best = thinned
       }
 
-      if score(problem, item, until, best) > score(problem, item, until, current) {
-        has_gained = true
-      }
-
-      // This says what the change does to the two counts, which keeps the proof quick.
-      proof replacing_one(problem, starts, item, best, until)
       current = best
     }
+
+    left = shortfall_of(problem, starts)
+    if left >= shortfall { return starts }
+    shortfall = left
+  }
+}
+
+// What tidying tries to reduce, in order: the minutes from the first gap to closing, the items that
+// run out in that minute, and the pans.
+fn shortfall_of(problem: Problem, starts: Starts) -> (Size, Size, i128) {
+  proved require problem.opens < problem.closes and starts.size == problem.limits.size
+  claim result.2 >= 0
+
+  reach = problem.reach(starts)
+  var stuck = 0, pans: i128 = 0
+  for item, item_starts in starts {
+    if problem.item_reach(item, item_starts) == reach { stuck += 1 }
+    pans += item_starts.size
   }
 
-  starts
+  (problem.closes - reach, stuck, pans)
+}
+
+// `spare` is what these starts leave of each slot's capacity.
+spec fn is_left_over(problem: Problem, spare: [Size], starts: [List<Minute>]) -> Bool {
+  spare.size == problem.kitchen.capacity.size and every slot, capacity in problem.kitchen.capacity {
+    problem.kitchen.total_load(starts, slot) + spare[slot] == capacity
+  }
 }
 
 // It's better to get closer to `until`, and after that to use fewer pans.
@@ -204,7 +209,12 @@ fn release(problem: Problem, starts: [Minute], edit spare: List<Size>) {
   claim spare.size == old spare.size
   claim every slot, pans in spare { pans == (old spare)[slot] + kitchen.load(starts, slot) }
 
-  for on in starts { spare[problem.kitchen.slot_of(on)] += 1 }
+  for on in starts {
+    slot = problem.kitchen.slot_of(on)
+
+    // `stet add` takes `+= 1` for a counter that could overflow, and warns of it despite the proof.
+    spare[slot] = spare[slot] + 1
+  }
 }
 
 // Books each of an item's pans as late as the spare capacity allows, which wastes the least food.

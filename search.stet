@@ -218,8 +218,8 @@ fn Search.send(edit self, edit node: Node, item: Size, on: Minute) {
 
   node.spare -= 1
   node.served_from[item] = on
-  node.sent_count += 1
   @sent.push((item, on))
+  node.sent_count = @sent.size
 }
 
 // Returns false if some run of slots, back from this one, would have to send more pans than it can
