@@ -101,8 +101,10 @@ fn tidied(problem: Problem, take starts: Starts) -> Starts {
     spec reached = problem.reach(starts)
     until = min(problem.reach(starts) + 1, problem.closes)
     for item, edit current in starts {
-      invariant problem.allows(starts) and is_left_over(problem, spare, starts)
-      invariant problem.lasts(starts, reached)
+      // Booking an item again keeps the kitchen's capacity, and never brings the gap forward.
+      invariant problem.allows(starts)
+        and is_left_over(problem, spare, starts)
+        and problem.lasts(starts, reached)
 
       release(problem, current, edit spare)
       var best = book_late(problem, item, until, edit spare)

@@ -56,9 +56,10 @@ pub fn cover(problem: Problem, until: Minute, max_dead_ends: Size) -> Answer {
   while search.untried.pop() is some(node) {
     spec lowest = lowest_rank(problem, search.untried)
 
-    // If there's a schedule, a node that leads to one is still untried, and none was lost to
-    // `seen`.
+    // If there's a schedule, a node that leads to one is still untried.
     invariant if problem.can_last(until) { lowest <= problem.kitchen.capacity.size }
+
+    // Dropping a node that's been seen can't lose the last such node.
     invariant search.has_seen_only_above(lowest)
 
     // Each untried node is the end of a real schedule.
@@ -191,6 +192,7 @@ fn Search.enter_earlier_slot(edit self, edit node: Node) -> Bool {
     }
 
     while node.served_from[item] > @problem.opens {
+      // The items before this one have sent all that they must in this slot.
       invariant every earlier in 0..item { can_wait(@problem, node, earlier) }
       decreases node.spare
 

@@ -200,12 +200,6 @@ proof fn worth_of_extra(problem: Problem, node: Node, item: Int, now: Minute) {
   }
 
   prove every supply: Supply {
-    if finish(problem, supply.pans, node.served_from, node.slot, node.spare - 1, []) {
-      can_finish(problem, after, node.slot, node.spare - 1, [])
-    }
-  }
-
-  prove every supply: Supply {
     if finish(problem, supply.pans, after, node.slot, node.spare - 2, []) {
       can_finish(problem, node.served_from, node.slot, node.spare - 1, [])
     }
