@@ -79,6 +79,13 @@ test "the gap doesn't name a dish that a spare pan could still have served" {
   expect plan_of(case) fails Gap { item: MenuItem { dish: "1", .. }, minute: 19, .. }
 }
 
+// No pan leaves from 40 to 60. Dish 1 would outlast that, if it changed places with dish 3.
+test "the gap doesn't name a dish that moving another's pan could still have served" {
+  capacity = List.filled(8, Size(1)) + List.filled(4, Size(0)) + List.filled(54, Size(1))
+  case = Case { limits: [240, 30, 20, 120], opens: 30, closes: 330, starts: 0, capacity }
+  expect plan_of(case) fails Gap { item: MenuItem { dish: "2", .. }, minute: 59, .. }
+}
+
 test "a search that's stopped doesn't blame the kitchen" {
   case = Case { limits: [10, 15, 100], opens: 14, closes: 300, starts: 0, capacity: [1; 60] }
   expect plan_of(case) fails Gap { .. }
