@@ -66,13 +66,26 @@ pub fn plan(
 
   // Nobody is told that the kitchen can't keep up when it can. The second claim shows that
   // can_be_served isn't too strict, since every plan meets it.
-  claim if fails Gap { .. } { not buffet.can_be_served(limit_of, buffet.closes) }
-  claim if succeeds { buffet.can_be_served(limit_of, buffet.closes) }
+  claim if fails Gap { .. } {
+    not buffet.can_be_served(limit_of, buffet.closes, further: 0)
+  }
+
+  claim if succeeds { buffet.can_be_served(limit_of, buffet.closes, further: 0) }
 
   // Unless a search is stopped, the answer is decided, and no schedule would get past its gap.
   claim if fails Undecided { .. } { search.cover returned :stopped }
   claim if fails Gap { minute, .. } {
-    search.cover returned :stopped or not buffet.can_be_served(limit_of, minute + 1)
+    search.cover returned :stopped or not buffet.can_be_served(limit_of, minute + 1, further: 0)
+  }
+
+  // Nor could one that gets that far serve the gap's item, except by dropping one that's before it
+  // on the menu.
+  claim if fails Gap { item, minute, .. } {
+    search.cover returned :stopped or every index, each in buffet.menu {
+      if each == item {
+        not buffet.can_be_served(limit_of, minute, further: index + 1)
+      }
+    }
   }
 
   // A refusal names the first gap of an attempt that keeps all the other rules.

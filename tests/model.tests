@@ -70,9 +70,10 @@ pub fn has_needless_pan(case: Case, rotations: [Rotation]) -> Bool {
 // pans have left in this slot.
 type State { off: List<Int>, sent: Int }
 
-// Returns the latest minute that any schedule's first gap can be in, or closing if there needn't be
-// one. It tries replacing each dish, and not replacing it, in every minute.
-pub fn best_reach(case: Case) -> Int {
+// Returns the latest that any schedule's first gap can be, by its minute and then by the menu's
+// order, or none if there needn't be one. It tries replacing each dish, and not replacing it, in
+// every minute.
+pub fn best_gap(case: Case) -> (Int, Text)? {
   var states = Set.of([State { off: List.filled(case.limits.size, 0), sent: 0 }])
   for minute in 0..case.closes {
     since = minute - case.starts
@@ -91,9 +92,13 @@ pub fn best_reach(case: Case) -> Int {
       }
     }
 
-    if minute >= case.opens { states.retain(state => state.off.all(off => off > minute)) }
-    if states.is_empty() { return minute }
+    if minute < case.opens { continue }
+    unserved = states.filter_map(state => state.off.find_where(off => off <= minute))
+    states.retain(state => state.off.all(off => off > minute))
+    if states.is_empty() and unserved.max() is some(dish) { return (minute, "{dish}") }
   }
 
-  case.closes
+  none
 }
+
+pub fn best_reach(case: Case) -> Int { best_gap(case)?.0 else case.closes }

@@ -10,18 +10,20 @@ fn plan_within(case: Case, max_dead_ends: Size) -> Plan {
   chafing.plan(case.buffet(), (dish, _) => case.limit_of(dish), max_dead_ends)
 }
 
-// Plans a case, checks the answer against the rules, and returns the minute that it lasts to.
-fn checked_reach(case: Case) -> Int {
+// Plans a case, checks the answer against the rules, and returns the minute and dish of its gap.
+fn checked_gap(case: Case) -> (Int, Text)? {
   plan = plan_of(case) catch Gap(gap) {
     model.expect_first_gap(case, gap)
-    return gap.minute
+    return (gap.minute, gap.item.dish)
   }
 
   model.expect_safe(case, plan.rotations)
   expect model.first_gap(case, plan.rotations) is none
   expect not model.has_needless_pan(case, plan.rotations)
-  case.closes
+  none
 }
+
+fn checked_reach(case: Case) -> Int { checked_gap(case)?.0 else case.closes }
 
 // Up to three dishes, for up to 50 minutes. The kitchen may start late, stop early or take breaks.
 fn small_case(edit rng: random.Rng) -> Case {
@@ -35,7 +37,7 @@ fn small_case(edit rng: random.Rng) -> Case {
 test "every plan keeps the rules, and no schedule gets past a refusal's first gap" (seed: u64) {
   var rng = random.new(seed)
   case = small_case(edit rng)
-  expect checked_reach(case) == model.best_reach(case)
+  expect checked_gap(case) == model.best_gap(case)
 }
 
 // Three or four dishes share about one pan a slot, so most choices matter.
@@ -51,9 +53,9 @@ test "a stretched kitchen is refused only if no schedule would do" {
   var rng = random.new(1), planned = 0
   for _ in 0..300 {
     case = stretched_case(edit rng)
-    reach = checked_reach(case)
-    expect reach == model.best_reach(case)
-    if reach == case.closes { planned += 1 }
+    gap = checked_gap(case)
+    expect gap == model.best_gap(case)
+    if gap is none { planned += 1 }
   }
 
   // Both answers have to be common, or the comparison would show little.
