@@ -19,7 +19,7 @@
 - Slots count from the kitchen's own start, which needn't be a multiple of five minutes. A pan may leave in any minute of a slot, and none leaves after the last slot.
 - `Kitchen.steady` leaves out a last slot that would be shorter than five minutes.
 - Pans go on as late as the kitchen allows, to waste little food, but a plan isn't promised to use the fewest possible. Every last pan comes off at closing.
-- If several items run out in the same minute, the gap names the first of them on the menu.
+- If several items could run out in a gap's minute, the menu's order decides who gets a pan, and the gap names the first item that can't have one. Items after it may run out then too.
 - A position may be left empty, and an empty menu gives an empty plan.
 - Names are compared exactly, so "Left" and "left" are two positions.
 - The run sheet lists visits by time, and then in the menu's order. A time on a later day is written as 01:30+1.

@@ -64,7 +64,7 @@ Each answer is true:
 - In a plan, every menu item has a pan on the line in every minute of service.
 - A refusal's gap is the first one in its `attempt`: the item has no pan in that minute of service, and every item had one until then.
 - `Gap` is only reported if no schedule at all could cover the service.
-- If no search is stopped, the answer is never `Undecided`, so a plan is found whenever one exists. Nor could any schedule then get past a `Gap`'s minute.
+- If no search is stopped, the answer is never `Undecided`, so a plan is found whenever one exists. Nor could any schedule then get past a `Gap`'s minute, or reach it and serve its item without dropping one that's before it on the menu.
 - `Mistake` is reported if the buffet has one, and never otherwise, and it's one that the buffet has.
 
 Every call ends, and none panics unless it breaks a `require`: `at` needs a minute under 60 and a time that fits in a `Minute`, and `Kitchen.steady` can't end before it starts.
@@ -77,7 +77,7 @@ Every call ends, and none panics unless it breaks a `require`: `at` needs a minu
 ## What's only tested
 - That the run sheet says exactly what the plan does, by following it word for word, for up to 30 dishes and three days.
 - That the default search is long enough to be of use. The small buffets that the tests draw are all decided, and get the same answer as a model that tries every schedule.
-- That pans go on late and none could simply be left out, and that a gap names a dish that's really stuck.
+- That pans go on late and none could simply be left out.
 - The sentence that each failure prints as, and that the lookup is asked once for each menu item.
 - What `at` and `Kitchen.steady` return.
 

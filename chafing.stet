@@ -107,6 +107,30 @@ pub fn plan(
   proposal = schedule.propose(problem, max_dead_ends)
 
   Plan.new(buffet, rotations_for(buffet.menu, problem, proposal.starts)) catch gap {
+    spec reach = problem.reach(proposal.starts)
+    prove reach <= gap.minute
+    prove every index, item in buffet.menu {
+      if item == gap.item {
+        not problem.item_lasts(index, proposal.starts[index], gap.minute + 1)
+      }
+    }
+
+    prove every index in 0..=buffet.menu.size {
+      if buffet.can_be_served(limit_of, gap.minute, index) { problem.can_last(gap.minute, index) }
+    }
+
+    prove if schedule.is_best(problem, proposal.starts) {
+      every index, item in buffet.menu {
+        if item == gap.item { not problem.can_last(gap.minute, index + 1) }
+      }
+    }
+
+    prove if schedule.is_best(problem, proposal.starts) {
+      every index, item in buffet.menu {
+        if item == gap.item { not buffet.can_be_served(limit_of, gap.minute, index + 1) }
+      }
+    }
+
     if proposal.is_hopeless { fail gap }
     fail Undecided { gap, max_dead_ends }
   }
@@ -119,7 +143,13 @@ fn rotations_for(menu: [MenuItem], problem: Problem, starts: Starts) -> List<Rot
   claim plans.are_for_menu(result, menu) and plans.within_capacity(result, problem.kitchen)
   claim plans.all_served(result, problem.opens, problem.reach(starts))
   claim if plans.all_served(result, problem.opens, problem.closes) {
-    problem.can_last(problem.closes)
+    problem.can_last(problem.closes, 0)
+  }
+
+  claim every index, rotation in result {
+    every minute in problem.opens..problem.closes {
+      if problem.item_lasts(index, starts[index], minute + 1) { rotation.is_served(minute) }
+    }
   }
 
   claim every index, rotation in result {

@@ -8,6 +8,15 @@ pub data Problem { limits: List<Limit>, opens: Minute, closes: Minute, kitchen: 
 // For each item, the minutes at which its pans go on, in order.
 pub type Starts = List<List<Minute>>
 
+// How far a schedule has to get. The whole menu lasts to `until`, and its first `further` items
+// last a minute more.
+pub data Goal { until: Minute, further: Size = 0 }
+
+pub fn Goal.until_for(self, item: Int) -> Int { @until + Int(item < @further) }
+
+// No item has to last longer than this.
+pub fn Goal.end(self) -> Int { @until_for(0) }
+
 // The kitchen could send these pans, and each item's are in order and leave no hole from opening
 // until the last of them.
 pub spec fn Problem.allows(self, starts: Starts) -> Bool {
@@ -38,18 +47,47 @@ pub spec fn Problem.lasts(self, starts: Starts, until: Int) -> Bool {
   every item, item_starts in starts { @item_lasts(item, item_starts, until) }
 }
 
-// Some schedule keeps the whole menu on the line from opening to `until`.
-pub spec fn Problem.can_last(self, until: Int) -> Bool {
-  any starts: Starts { @is_covered_by(starts, until) }
+pub spec fn Problem.meets(self, starts: Starts, goal: Goal) -> Bool {
+  every item, item_starts in starts { @item_lasts(item, item_starts, goal.until_for(item)) }
+}
+
+// Some schedule keeps the whole menu on the line from opening to `until`, and its first `further`
+// items for a minute more.
+pub spec fn Problem.can_last(self, until: Int, further: Int) -> Bool {
+  any starts: Starts { @is_covered_by(starts, until, further) }
 }
 
 // Unlike `allows`, this takes any pans that the kitchen can send, in any order.
-pub spec fn Problem.is_covered_by(self, starts: Starts, until: Int) -> Bool {
+pub spec fn Problem.is_covered_by(self, starts: Starts, until: Int, further: Int) -> Bool {
   starts.size == @limits.size and @kitchen.can_send(starts) and every item, limit in @limits {
-    every minute in @opens..until {
+    every minute in @opens..until + Int(item < further) {
       any on in starts[item] { on <= minute < on + limit }
     }
   }
+}
+
+// Starts that leave no hole cover every minute that they last to.
+pub proof fn covering(problem: Problem, starts: Starts, until: Int) {
+  require problem.allows(starts), problem.lasts(starts, until)
+  claim problem.can_last(until, 0)
+
+  prove every item, limit in problem.limits {
+    every minute in problem.opens..until {
+      any on in starts[item] { on <= minute < on + limit }
+    }
+  } by {
+    covering_minute(starts[item], limit, minute)
+  }
+
+  prove problem.is_covered_by(starts, until, 0)
+}
+
+proof fn covering_minute(starts: [Minute], limit: Int, minute: Int) {
+  require are_spaced(starts, limit), starts.size > 0
+  require starts[0] <= minute < starts[starts.size - 1] + limit
+  claim any on in starts { on <= minute < on + limit }
+
+  if minute < starts[starts.size - 1] { covering_minute(starts[..starts.size - 1], limit, minute) }
 }
 
 // Returns when a pan has to come off, which is at closing if its limit goes beyond that.

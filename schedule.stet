@@ -1,7 +1,7 @@
 // Chooses the minutes at which pans leave the kitchen.
 
 import ./buffet { Minute }
-import ./problem { Problem, Starts }
+import ./problem { Goal, Problem, Starts, covering }
 import ./search
 
 // `is_hopeless` says that a search has ruled out every way of lasting until closing.
@@ -11,10 +11,10 @@ pub data Proposal { starts: Starts, is_hopeless: Bool }
 pub fn propose(problem: Problem, max_dead_ends: Size) -> Proposal {
   proved require problem.opens < problem.closes
   claim problem.allows(result.starts)
-  claim if result.is_hopeless { not problem.can_last(problem.closes) }
+  claim if result.is_hopeless { not problem.can_last(problem.closes, 0) }
   claim if not search.cover returned :stopped {
     problem.reach(result.starts) == problem.closes
-      or (result.is_hopeless and not problem.can_last(problem.reach(result.starts) + 1))
+      or (result.is_hopeless and is_best(problem, result.starts))
   }
 
   var starts = first_try(problem), reached = problem.reach(starts)
@@ -25,15 +25,15 @@ pub fn propose(problem: Problem, max_dead_ends: Size) -> Proposal {
   while reached + 1 < out_of_reach {
     invariant problem.allows(starts) and problem.lasts(starts, reached)
     invariant problem.opens <= reached < out_of_reach <= problem.closes + 1 and step >= 1
-    invariant if is_hopeless { not problem.can_last(problem.closes) }
+    invariant if is_hopeless { not problem.can_last(problem.closes, 0) }
     invariant if not search.cover returned :stopped and out_of_reach <= problem.closes {
-      is_hopeless and not problem.can_last(out_of_reach)
+      is_hopeless and not problem.can_last(out_of_reach, 0)
     }
 
     decreases out_of_reach - reached
 
     until = reached + min(step, (out_of_reach - reached) / 2)
-    answer = search.cover(problem, until, max_dead_ends)
+    answer = search.cover(problem, Goal { until }, max_dead_ends)
     if answer is :found(better) {
       starts = better
       step = 2 * (until - reached)
@@ -47,14 +47,52 @@ pub fn propose(problem: Problem, max_dead_ends: Size) -> Proposal {
   // If the searches were stopped, the whole of service may still be easy to decide, as when the
   // kitchen takes a long break later on.
   if out_of_reach < problem.closes and not is_hopeless {
-    match search.cover(problem, problem.closes, max_dead_ends) {
+    match search.cover(problem, Goal { until: problem.closes }, max_dead_ends) {
       :found(whole) => starts = whole
       :impossible => is_hopeless = true
       :stopped => {}
     }
   }
 
-  Proposal { starts: tidied(problem, starts), is_hopeless }
+  starts = tidied(problem, starts)
+  if is_hopeless { starts = with_gap_put_off(problem, starts, max_dead_ends) }
+  Proposal { starts, is_hopeless }
+}
+
+// No schedule has a later first gap than these starts, by minute and then by the menu's order.
+pub spec fn is_best(problem: Problem, starts: Starts) -> Bool {
+  if starts.size != problem.limits.size or problem.opens >= problem.closes { return false }
+  reach = problem.reach(starts)
+  not problem.can_last(reach + 1, 0) and every item, item_starts in starts {
+    problem.item_lasts(item, item_starts, reach + 1) or not problem.can_last(reach, item + 1)
+  }
+}
+
+// Several items may run out in a gap's minute, and the first on the menu is named. This takes each
+// of them past that minute in turn, until it comes to one that the kitchen can't serve.
+fn with_gap_put_off(problem: Problem, take starts: Starts, max_dead_ends: Size) -> Starts {
+  proved require problem.opens < problem.closes and problem.allows(starts)
+  proved require problem.lasts(starts, problem.opens) and not problem.can_last(problem.closes, 0)
+  claim problem.allows(result)
+  claim if not search.cover returned :stopped
+      and not problem.can_last(problem.reach(old starts) + 1, 0) {
+    is_best(problem, result)
+  }
+
+  until = problem.reach(starts)
+  proof covering(problem, starts, until)
+  prove until < problem.closes
+  for item in 0..problem.limits.size {
+    invariant problem.allows(starts) and problem.meets(starts, Goal { until, further: item })
+
+    if problem.item_reach(item, starts[item]) > until { continue }
+    goal = Goal { until, further: item + 1 }
+    :found(better) = search.cover(problem, goal, max_dead_ends) else return starts
+    starts = tidied(problem, better)
+  }
+
+  proof covering(problem, starts, problem.reach(starts))
+  starts
 }
 
 // Books the items one after another. That's quick, and is enough unless the kitchen is stretched.
@@ -83,8 +121,9 @@ fn first_try(problem: Problem) -> Starts {
 // only for an item that it can't get any further.
 fn tidied(problem: Problem, take starts: Starts) -> Starts {
   proved require problem.opens < problem.closes and problem.allows(starts)
+  spec gap = problem.reach(old starts)
   claim problem.allows(result)
-  claim problem.reach(result) >= problem.reach(old starts)
+  claim problem.reach(result) >= gap and keeps_past(problem, old starts, result, gap)
 
   var spare = copy problem.kitchen.capacity
   for item, item_starts in starts {
@@ -96,6 +135,7 @@ fn tidied(problem: Problem, take starts: Starts) -> Starts {
   var shortfall = shortfall_of(problem, starts)
   loop {
     invariant problem.allows(starts) and is_left_over(problem, spare, starts)
+    invariant problem.lasts(starts, gap) and keeps_past(problem, old starts, starts, gap)
     decreases (shortfall.0, shortfall.1, shortfall.2)
 
     spec reached = problem.reach(starts)
@@ -105,6 +145,7 @@ fn tidied(problem: Problem, take starts: Starts) -> Starts {
       invariant problem.allows(starts)
         and is_left_over(problem, spare, starts)
         and problem.lasts(starts, reached)
+      invariant keeps_past(problem, old starts, starts, gap)
 
       release(problem, current, edit spare)
       var best = book_late(problem, item, until, edit spare)
@@ -123,6 +164,15 @@ fn tidied(problem: Problem, take starts: Starts) -> Starts {
     left = shortfall_of(problem, starts)
     if left >= shortfall { return starts }
     shortfall = left
+  }
+}
+
+// Each item that had a pan in this minute of service still has one.
+spec fn keeps_past(problem: Problem, before: Starts, after: Starts, minute: Int) -> Bool {
+  after.size == before.size and every item, item_starts in before {
+    if minute < problem.closes and problem.item_lasts(item, item_starts, minute + 1) {
+      problem.item_lasts(item, after[item], minute + 1)
+    }
   }
 }
 

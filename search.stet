@@ -1,4 +1,4 @@
-// Decides whether any schedule keeps the whole menu on the line up to a given minute.
+// Decides whether any schedule keeps the menu on the line up to a given minute.
 //
 // No fast method is known for every case (it's a form of pinwheel scheduling), so this is a
 // depth-first search. It goes backward in time, because it's asked about minutes where an earlier
@@ -11,7 +11,7 @@
 part proofs/search_path, proofs/supply, proofs/steps, proofs/complete
 
 import ./buffet { Kitchen, Limit, Minute }
-import ./problem { Problem, Starts, are_spaced }
+import ./problem { Goal, Problem, Starts, are_spaced }
 
 pub type Answer = found(Starts) | impossible | stopped
 
@@ -29,42 +29,44 @@ type Node {
 
 type Search {
   problem: read Problem,
-  // The minute that the menu has to last to. Only the claims read it.
-  until: Minute,
+  // Only the claims read this.
+  goal: Goal,
   // The pans on the path to the current node, latest first.
   sent: List<(Size, Minute)> = [],
   untried: List<Node> = [],
   seen: Set<(Size, List<(Limit, Minute)>)> = Set(),
 }
 
-// Looks for starts that cover problem.opens..until. It stops after more than `max_dead_ends`.
-pub fn cover(problem: Problem, until: Minute, max_dead_ends: Size) -> Answer {
-  require problem.opens < until <= problem.closes
-  claim if result is :found(starts) { problem.allows(starts) and problem.lasts(starts, until) }
-  claim if result is :impossible { not problem.can_last(until) }
+// Looks for starts that meet the goal. It stops after more than `max_dead_ends`.
+pub fn cover(problem: Problem, goal: Goal, max_dead_ends: Size) -> Answer {
+  require problem.opens < goal.end() <= problem.closes
+  claim if result is :found(starts) { problem.allows(starts) and problem.meets(starts, goal) }
+  claim if result is :impossible { not problem.can_last(goal.until, goal.further) }
 
-  var search = Search { problem, until }, dead_ends = 0
+  var search = Search { problem, goal }, dead_ends = 0
   search.untried.push(Node {
-    slot: problem.kitchen.slots_before(until),
+    slot: problem.kitchen.slots_before(goal.end()),
     spare: 0,
-    served_from: List.filled(problem.limits.size, until),
+    served_from: List.filled_by(problem.limits.size, item => goal.until_for(item)),
     passed_over: [],
     sent_count: 0,
   })
 
-  proof starting(problem, until, search.untried[0])
+  proof starting(problem, goal, search.untried[0])
   while search.untried.pop() is some(node) {
     spec lowest = lowest_rank(problem, search.untried)
 
     // If there's a schedule, a node that leads to one is still untried.
-    invariant if problem.can_last(until) { lowest <= problem.kitchen.capacity.size }
+    invariant if problem.can_last(goal.until, goal.further) {
+      lowest <= problem.kitchen.capacity.size
+    }
 
     // Dropping a node that's been seen can't lose the last such node.
     invariant search.has_seen_only_above(lowest)
 
     // Each untried node is the end of a real schedule.
     invariant search.has_sound_branches(search.sent.size)
-    invariant search.problem == problem and search.until == until
+    invariant search.problem == problem and search.goal == goal
 
     if dead_ends > max_dead_ends { return :stopped }
     if search.descend(node) { return :found(search.starts()) }
@@ -80,10 +82,10 @@ fn Search.descend(edit self, take node: Node) -> Bool {
 
   proved require @has_seen_only_above(min(lowest_rank(@problem, @untried), rank(@problem, node)))
   proved require node.sent_count <= @sent.size and @has_sound_branches(node.sent_count)
-  proved require is_sound(@problem, @until, node, @sent[..node.sent_count])
-  claim @problem == old @problem and @until == old @until
+  proved require is_sound(@problem, @goal, node, @sent[..node.sent_count])
+  claim @problem == old @problem and @goal == old @goal
   claim @has_sound_branches(@sent.size)
-  claim if result { is_whole(@problem, @until, @sent) }
+  claim if result { is_whole(@problem, @goal, @sent) }
   claim if not result {
     lowest_rank(@problem, @untried) <= lowest
       and @has_seen_only_above(lowest_rank(@problem, @untried))
@@ -91,7 +93,7 @@ fn Search.descend(edit self, take node: Node) -> Bool {
 
   @sent.truncate(node.sent_count)
   while node.served_from.any(minute => minute > @problem.opens) {
-    invariant is_sound(@problem, @until, node, @sent)
+    invariant is_sound(@problem, @goal, node, @sent)
     invariant @has_sound_branches(@sent.size)
     invariant min(lowest_rank(@problem, @untried), rank(@problem, node)) <= lowest
     invariant @has_seen_only_above(min(lowest_rank(@problem, @untried), rank(@problem, node)))
@@ -123,7 +125,7 @@ fn Search.descend(edit self, take node: Node) -> Bool {
 // pan would be used for the largest share of its limit.
 fn Search.most_urgent(self, node: Node) -> Size? {
   proved require node.served_from.size == @problem.limits.size
-  proved require @problem.kitchen.starts + 5 * node.slot < @until
+  proved require @problem.kitchen.starts + 5 * node.slot < @goal.end()
   claim if result is some(item) { is_most_urgent(@problem, node, item) }
   claim if result is none {
     every item in 0..@problem.limits.size { not wants_extra(@problem, node, item) }
@@ -163,13 +165,13 @@ fn Search.most_urgent(self, node: Node) -> Size? {
 fn Search.enter_earlier_slot(edit self, edit node: Node) -> Bool {
   spec is_possible = can_finish(old @problem, old node.served_from, old node.slot, 0, [])
 
-  proved require is_sound(@problem, @until, node, @sent)
+  proved require is_sound(@problem, @goal, node, @sent)
   proved require any minute in node.served_from { minute > @problem.opens }
-  claim @problem == old @problem and @until == old @until and @untried == old @untried
+  claim @problem == old @problem and @goal == old @goal and @untried == old @untried
   claim identical(@seen, old @seen)
   claim (old @sent).is_prefix_of(@sent)
   claim if result {
-    is_path(@problem, @until, node, @sent) and is_entered(@problem, @until, node)
+    is_path(@problem, @goal, node, @sent) and is_entered(@problem, @goal, node)
   }
 
   claim if result {
@@ -208,11 +210,11 @@ fn Search.enter_earlier_slot(edit self, edit node: Node) -> Bool {
 }
 
 fn Search.send(edit self, edit node: Node, item: Size, on: Minute) {
-  proved require is_path(@problem, @until, node, @sent) and node.spare > 0
+  proved require is_path(@problem, @goal, node, @sent) and node.spare > 0
   proved require item < @problem.limits.size and @problem.kitchen.is_in_slot(on, node.slot)
   proved require 0 < node.served_from[item] - on <= @problem.limits[item]
-  claim is_path(@problem, @until, node, @sent)
-  claim @problem == old @problem and @until == old @until and @untried == old @untried
+  claim is_path(@problem, @goal, node, @sent)
+  claim @problem == old @problem and @goal == old @goal and @untried == old @untried
   claim @sent == old @sent + [(item, on)]
   claim node.slot == old node.slot and node.spare == old node.spare - 1
   claim node.passed_over == old node.passed_over
@@ -229,8 +231,7 @@ fn Search.send(edit self, edit node: Node, item: Size, on: Minute) {
 fn Search.has_enough_pans(self, node: Node) -> Bool {
   spec is_possible = can_finish(@problem, node.served_from, node.slot, node.spare, node.passed_over)
 
-  proved require is_entered(@problem, @until, node)
-    and node.served_from.size == @problem.limits.size
+  proved require is_entered(@problem, @goal, node) and node.served_from.size == @problem.limits.size
   proved require every minute in node.served_from { minute <= @problem.closes }
   claim if is_possible { result }
 
@@ -310,8 +311,8 @@ fn Search.summary(self, node: Node) -> (Size, List<(Limit, Minute)>) {
 }
 
 fn Search.starts(self) -> Starts {
-  proved require is_whole(@problem, @until, @sent)
-  claim @problem.allows(result) and @problem.lasts(result, @until)
+  proved require is_whole(@problem, @goal, @sent)
+  claim @problem.allows(result) and @problem.meets(result, @goal)
 
   var starts: Starts = List.filled(@problem.limits.size, [])
   for at, (item, on) in reverse @sent {

@@ -3,33 +3,40 @@ fn problem_of(limits: [Limit], opens: Minute, capacity: [Size]) -> Problem {
 }
 
 test "pans stay for their whole limit where the kitchen has nothing to spare" {
-  expect cover(problem_of([10], 2, [1, 0, 1, 0]), 22, 0) == :found([[2, 12]])
+  expect cover(problem_of([10], 2, [1, 0, 1, 0]), Goal { until: 22 }, 0) == :found([[2, 12]])
 }
 
 test "a pan is sent early to get over a break, even in a slot that's just sent one" {
-  expect cover(problem_of([7], 2, [1, 0, 1]), 16, 9) is :impossible
-  expect cover(problem_of([7], 2, [2, 0, 1]), 18, 9) == :found([[0, 4, 11]])
+  expect cover(problem_of([7], 2, [1, 0, 1]), Goal { until: 16 }, 9) is :impossible
+  expect cover(problem_of([7], 2, [2, 0, 1]), Goal { until: 18 }, 9) == :found([[0, 4, 11]])
 }
 
 test "nothing is covered after the kitchen's last pan runs out, or before its first" {
-  expect cover(problem_of([10], 0, [9]), 14, 9) is :found(_)
-  expect cover(problem_of([10], 0, [9]), 15, 9) is :impossible
+  expect cover(problem_of([10], 0, [9]), Goal { until: 14 }, 9) is :found(_)
+  expect cover(problem_of([10], 0, [9]), Goal { until: 15 }, 9) is :impossible
   late = Problem { ..problem_of([10], 0, []), kitchen: Kitchen { starts: 1, capacity: [9] } }
-  expect cover(late, each(1, 5), 9) is :impossible
+  expect cover(late, Goal { until: each(1, 5) }, 9) is :impossible
+}
+
+test "the first items on the menu can be asked to last a minute more than the rest" {
+  problem = problem_of([10, 20, 10], 0, [3, 0, 1])
+  expect cover(problem, Goal { until: 10, further: 2 }, 9) == :found([[0, 10], [0], [0]])
+  expect cover(problem, Goal { until: 10, further: 3 }, 9) is :impossible
 }
 
 test "limits of 10, 20 and 20 minutes share one pan a slot, with none left over" {
-  expect cover(problem_of([10, 20, 20], 14, [1; 200]), 1000, 1000) is :found(_)
+  expect cover(problem_of([10, 20, 20], 14, [1; 200]), Goal { until: 1000 }, 1000) is :found(_)
 }
 
 // These need only 0.88 of a pan in each slot, but the first two leave no slot free.
 test "limits of 10, 15 and 100 minutes can't share one pan a slot" {
   problem = problem_of([10, 15, 100], 14, [1; 200])
-  expect cover(problem, 300, 10_000) is :impossible
-  expect cover(problem, 300, 1) is :stopped
+  expect cover(problem, Goal { until: 300 }, 10_000) is :impossible
+  expect cover(problem, Goal { until: 300 }, 1) is :stopped
 }
 
 test "a break that's longer than a limit is seen from hours away, with no choices to try" {
   capacity = List.filled(20, Size(2)) + [0, 0, 0, 0] + List.filled(100, Size(2))
-  expect cover(problem_of([20, 30, 45, 60, 90], 14, capacity), 600, 0) is :impossible
+  expect cover(problem_of([20, 30, 45, 60, 90], 14, capacity), Goal { until: 600 }, 0)
+    is :impossible
 }

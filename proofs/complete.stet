@@ -68,9 +68,16 @@ spec fn bookings(problem: Problem, starts: [List<Minute>], until: Int, count: In
       .map(on => Booking { limit: problem.limits[count - 1], on })
 }
 
-proof fn booking_items(problem: Problem, starts: Starts, until: Int, count: Int) {
-  require problem.is_covered_by(starts, until), 0 <= count <= starts.size
+// How many of the first `count` items have this limit, and need a pan in this minute.
+spec fn wanting(problem: Problem, goal: Goal, count: Int, limit: Int, minute: Int) -> Int {
+  range_list(0, count)
+    .count(item => problem.limits.get(item) == limit and minute < goal.until_for(item))
+}
 
+proof fn booking_items(problem: Problem, starts: Starts, goal: Goal, count: Int) {
+  require problem.is_covered_by(starts, goal.until, goal.further), 0 <= count <= starts.size
+
+  until = goal.end()
   pans = bookings(problem, starts, until, count)
   claim every pan in pans { problem.kitchen.is_working(pan.on) and pan.on < until }
   claim every slot in 0..problem.kitchen.capacity.size {
@@ -78,44 +85,47 @@ proof fn booking_items(problem: Problem, starts: Starts, until: Int, count: Int)
   }
 
   claim every limit in problem.limits {
-    every minute in problem.opens..until {
-      problem.limits[..count].count_of(limit) <= on_line(pans, limit, minute)
+    every minute in problem.opens..problem.closes {
+      wanting(problem, goal, count, limit, minute) <= on_line(pans, limit, minute)
     }
   }
 
   if count > 0 {
-    booking_items(problem, starts, until, count - 1)
+    booking_items(problem, starts, goal, count - 1)
     own = starts[count - 1]
       .filter(on => on < until)
       .map(on => Booking { limit: problem.limits[count - 1], on })
-    prove every minute in problem.opens..until {
+    prove every minute in problem.opens..goal.until_for(count - 1) {
       on_line(own, problem.limits[count - 1], minute) > 0
     }
   }
 }
 
-// Any schedule that lasts to `until` would finish the search's first node.
-proof fn starting(problem: Problem, until: Int, node: Node) {
+// Any schedule that meets the goal would finish the search's first node.
+proof fn starting(problem: Problem, goal: Goal, node: Node) {
   kitchen = problem.kitchen
+  until = goal.end()
 
   require node.served_from.size == problem.limits.size,
-    every minute in node.served_from { minute == until }
+    every item, minute in node.served_from { minute == goal.until_for(item) }
   require node.slot <= kitchen.capacity.size,
     node.slot == kitchen.capacity.size or until <= kitchen.starts + 5 * node.slot
 
-  claim if problem.can_last(until) { can_finish(problem, node.served_from, node.slot, 0, []) }
+  claim if problem.can_last(goal.until, goal.further) {
+    can_finish(problem, node.served_from, node.slot, 0, [])
+  }
 
   prove every starts: Starts {
-    if problem.is_covered_by(starts, until) {
+    if problem.is_covered_by(starts, goal.until, goal.further) {
       can_finish(problem, node.served_from, node.slot, 0, [])
     }
   } by {
     pans = bookings(problem, starts, until, starts.size)
-    booking_items(problem, starts, until, starts.size)
+    booking_items(problem, starts, goal, starts.size)
     prove every limit in problem.limits {
       every minute in problem.opens..problem.closes {
         unserved(problem, node.served_from, limit, minute)
-          <= if minute < until { problem.limits.count_of(limit) } else { 0 }
+          <= wanting(problem, goal, starts.size, limit, minute)
       }
     }
 

@@ -26,18 +26,18 @@ spec fn is_chain(problem: Problem, limit: Int, starts: [Minute], from: Int, unti
 }
 
 // The pans that were sent serve each item from when the node says, and fit the kitchen.
-spec fn is_path(problem: Problem, until: Int, node: Node, sent: [(Size, Minute)]) -> Bool {
+spec fn is_path(problem: Problem, goal: Goal, node: Node, sent: [(Size, Minute)]) -> Bool {
   kitchen = problem.kitchen
-  problem.opens < until <= problem.closes
+  problem.opens < goal.end() <= problem.closes
     and node.sent_count == sent.size
     and node.served_from.size == problem.limits.size
     and node.slot <= kitchen.capacity.size
-    and (node.slot == 0 or kitchen.starts + 5 * (node.slot - 1) < until)
+    and (node.slot == 0 or kitchen.starts + 5 * (node.slot - 1) < goal.end())
     and (node.spare == 0
-      or (node.slot < kitchen.capacity.size and kitchen.starts + 5 * node.slot < until))
+      or (node.slot < kitchen.capacity.size and kitchen.starts + 5 * node.slot < goal.end()))
     and (every pan in sent { pan.0 < problem.limits.size })
     and (every item, limit in problem.limits {
-      is_chain(problem, limit, starts_of(sent, item), node.served_from[item], until)
+      is_chain(problem, limit, starts_of(sent, item), node.served_from[item], goal.until_for(item))
     })
     and every slot, capacity in kitchen.capacity {
       sent_in(problem, sent, slot)
@@ -59,31 +59,31 @@ spec fn can_wait(problem: Problem, node: Node, item: Int) -> Bool {
 }
 
 // The node's slot is one of the kitchen's, and has sent each pan that couldn't be any earlier.
-spec fn is_entered(problem: Problem, until: Int, node: Node) -> Bool {
+spec fn is_entered(problem: Problem, goal: Goal, node: Node) -> Bool {
   node.slot < problem.kitchen.capacity.size
-    and problem.kitchen.starts + 5 * node.slot < until
+    and problem.kitchen.starts + 5 * node.slot < goal.end()
     and every item in 0..problem.limits.size { can_wait(problem, node, item) }
 }
 
-spec fn is_sound(problem: Problem, until: Int, node: Node, sent: [(Size, Minute)]) -> Bool {
-  is_path(problem, until, node, sent) and (node.spare == 0 or is_entered(problem, until, node))
+spec fn is_sound(problem: Problem, goal: Goal, node: Node, sent: [(Size, Minute)]) -> Bool {
+  is_path(problem, goal, node, sent) and (node.spare == 0 or is_entered(problem, goal, node))
 }
 
 // Each untried node's pans are at the start of `sent`, and so are within the next node's.
 spec fn Search.has_sound_branches(self, sent_count: Int) -> Bool {
   every index, node in @untried {
     node.sent_count <= min(sent_count, @sent.size)
-      and is_sound(@problem, @until, node, @sent[..node.sent_count])
+      and is_sound(@problem, @goal, node, @sent[..node.sent_count])
       and every earlier in 0..index { @untried[earlier].sent_count <= node.sent_count }
   }
 }
 
-// The pans that were sent serve every item from opening to `until`, and fit the kitchen.
-spec fn is_whole(problem: Problem, until: Int, sent: [(Size, Minute)]) -> Bool {
+// The pans that were sent serve every item from opening to the goal, and fit the kitchen.
+spec fn is_whole(problem: Problem, goal: Goal, sent: [(Size, Minute)]) -> Bool {
   (every pan in sent { pan.0 < problem.limits.size })
     and (every item in 0..problem.limits.size {
       problem.is_unbroken(item, starts_of(sent, item))
-        and problem.item_lasts(item, starts_of(sent, item), until)
+        and problem.item_lasts(item, starts_of(sent, item), goal.until_for(item))
     })
     and every slot, capacity in problem.kitchen.capacity {
       sent_in(problem, sent, slot) <= capacity
