@@ -125,6 +125,19 @@ test "a stopped search doesn't hide that a later break rules out every plan" {
   expect plan_within(case, 1) fails Gap { .. }
 }
 
+test "a gap that a longer search might put off says so" {
+  case = Case { limits: [20, 30, 60, 20, 30], opens: 20, closes: 190, starts: 0, capacity: [1; 24] }
+  expect plan_of(case) fails Gap { minute: 129, .. }
+  _ = plan_within(case, 1) catch refusal {
+    expect "{refusal}"
+      == "the kitchen can't keep up, but the search for where stopped at max_dead_ends, and so far "
+        + "2 at P2 has no pan at 01:04"
+    return
+  }
+
+  expect false
+}
+
 test "however short the search, the kitchen is blamed only if no schedule would do" (seed: u64) {
   var rng = random.new(seed)
   case = small_case(edit rng)
