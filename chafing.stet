@@ -72,31 +72,34 @@ pub fn plan(
 
   claim if succeeds { buffet.can_be_served(limit_of, buffet.closes, further: 0) }
 
-  // Unless a search is stopped, the answer is decided, and no schedule would get past its gap.
+  // Unless a search is stopped, the answer is decided, and its gap is exact.
   claim if fails Undecided { .. } { search.cover returned :stopped }
-  claim if fails Gap { minute, .. } {
-    search.cover returned :stopped or not buffet.can_be_served(limit_of, minute + 1, further: 0)
-  }
+  claim if fails Gap { is_exact, .. } { is_exact or search.cover returned :stopped }
 
-  // Nor could one that gets that far serve the gap's item, except by dropping one that's before it
-  // on the menu.
-  claim if fails Gap { item, minute, .. } {
-    search.cover returned :stopped or every index, each in buffet.menu {
-      if each == item {
-        not buffet.can_be_served(limit_of, minute, further: index + 1)
-      }
+  // Nobody is told for certain that an item runs out when it needn't. No schedule gets past an
+  // exact gap's minute, or reaches it and serves its item without dropping one that's before it on
+  // the menu.
+  claim if fails Gap { item, minute, is_exact, .. } {
+    if is_exact {
+      not buffet.can_be_served(limit_of, minute + 1, further: 0)
+        and every index, each in buffet.menu {
+          if each == item {
+            not buffet.can_be_served(limit_of, minute, further: index + 1)
+          }
+        }
     }
   }
 
   // A refusal names the first gap of an attempt that keeps all the other rules.
-  claim if fails Gap { item, minute, attempt } {
-    Gap { item, minute, attempt }.is_first(buffet)
+  claim if fails Gap { item, minute, attempt, is_exact } {
+    Gap { item, minute, attempt, is_exact }.is_first(buffet)
       and plans.within_limits(attempt, buffet, limit_of)
       and plans.within_capacity(attempt, buffet.kitchen)
   }
 
   claim if fails Undecided { gap, max_dead_ends: stopped_at } {
     gap.is_first(buffet)
+      and not gap.is_exact
       and plans.within_limits(gap.attempt, buffet, limit_of)
       and plans.within_capacity(gap.attempt, buffet.kitchen)
       and stopped_at == max_dead_ends

@@ -14,8 +14,10 @@ pub type Plan { pub readonly buffet: Buffet, pub readonly rotations: List<Rotati
 // Returns a table of what the line staff do and when, ready to print.
 pub fn Plan.run_sheet(self) -> Text { sheet.text(@buffet, @rotations) }
 
-// Where coverage would first fail. `attempt` has the rotations that got this far.
-pub data Gap { item: MenuItem, minute: Minute, attempt: List<Rotation> }
+// Where coverage would first fail. `attempt` has the rotations that got this far. If `is_exact`, no
+// schedule gets any further. Otherwise a search was stopped, and a longer one might put the gap
+// off.
+pub data Gap { item: MenuItem, minute: Minute, attempt: List<Rotation>, is_exact: Bool }
 
 Gap is Shown {
   fn text(self) -> Text { "the kitchen can't keep up: {@description()}" }
@@ -87,14 +89,12 @@ internal fn Plan.new(buffet: Buffet, take rotations: List<Rotation>) -> Plan fai
     result.buffet == buffet and result.rotations == old rotations
   }
 
-  claim if fails Gap { item, minute, attempt } {
-    attempt == old rotations and Gap { item, minute, attempt }.is_first(buffet)
-  }
+  claim if fails gap { gap.attempt == old rotations and gap.is_first(buffet) }
 
   if rotations.find_min_by(rotation => rotation.runs_out(buffet.opens)) is some(index) {
     minute = rotations[index].runs_out(buffet.opens)
     if minute < buffet.closes {
-      fail Gap { item: rotations[index].item, minute, attempt: rotations }
+      fail Gap { item: rotations[index].item, minute, attempt: rotations, is_exact: true }
     }
   }
 

@@ -48,6 +48,7 @@ fn checked_outcome(evening: Evening, max_dead_ends: Size) -> Outcome {
     match e {
       Gap(gap) => {
         expect evening.lasts_to < case.closes
+        expect gap.minute >= evening.lasts_to or not gap.is_exact
         model.expect_first_gap(case, gap)
         return :gap_at(gap.minute)
       }

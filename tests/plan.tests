@@ -14,6 +14,7 @@ fn plan_within(case: Case, max_dead_ends: Size) -> Plan {
 fn checked_gap(case: Case) -> (Int, Text)? {
   plan = plan_of(case) catch Gap(gap) {
     model.expect_first_gap(case, gap)
+    expect gap.is_exact
     return (gap.minute, gap.item.dish)
   }
 
@@ -150,6 +151,26 @@ test "however short the search, the kitchen is blamed only if no schedule would 
 
     return
   }
+}
+
+test "however short the search, a gap is only called exact if it's the latest possible" {
+  set_time_limit(120s)
+  var rng = random.new(2), exact = 0, early = 0
+  for _ in 0..100 {
+    // The kitchen stops well before closing, so every case is refused.
+    case = Case { ..stretched_case(edit rng), closes: 80 }
+    _ = plan_within(case, 0) catch Gap(gap) {
+      is_latest = model.best_gap(case) == (gap.minute, gap.item.dish)
+      expect is_latest or not gap.is_exact
+      if gap.is_exact { exact += 1 }
+      if not is_latest { early += 1 }
+      continue
+    }
+
+    expect false
+  }
+
+  expect exact >= 20 and early >= 5
 }
 
 test "a lookup reads the caller's table" {
