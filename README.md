@@ -45,10 +45,10 @@ demo/main.stet is a longer example, with a refusal.
 | Failure | What it means |
 |-|-|
 | `Mistake` | Service doesn't close after it opens, a position is unknown, shared or named twice, or a limit is missing or under a minute. |
-| `Gap` | No schedule covers all of service. `item` and `minute` say where the best one found first fails, and `attempt` has its pans. |
+| `Gap` | No schedule covers all of service. `item` and `minute` say where the best one found first fails, and `attempt` has its pans. If `is_exact` is false, a search was stopped, and a larger `max_dead_ends` might put the gap off. Its sentence then says so. |
 | `Undecided` | The search was stopped before it could tell whether a plan exists. `gap` says where its best attempt fails. Add capacity, or pass a larger `max_dead_ends` than the default of 100,000. |
 
-With capacity to spare, a week of 60 dishes is planned in milliseconds. A kitchen at the edge of what it can do takes a search, which ran for up to a second on an evening of 40 dishes, and several seconds on that week. If no search is stopped, a `Gap` is at the latest minute that any schedule could reach. Otherwise a longer search might put it off.
+With capacity to spare, a week of 60 dishes is planned in milliseconds. A kitchen at the edge of what it can do takes a search, which ran for up to a second on an evening of 40 dishes, and several seconds on that week.
 
 A kitchen with nothing to spare is the hard case. Of 100 evenings of 6 to 30 dishes, each with just the pans that one known schedule needs, 64 were planned and 36 were `Undecided`.
 
@@ -64,14 +64,15 @@ Each answer is true:
 - In a plan, every menu item has a pan on the line in every minute of service.
 - A refusal's gap is the first one in its `attempt`: the item has no pan in that minute of service, and every item had one until then.
 - `Gap` is only reported if no schedule at all could cover the service.
-- If no search is stopped, the answer is never `Undecided`, so a plan is found whenever one exists. Nor could any schedule then get past a `Gap`'s minute, or reach it and serve its item without dropping one that's before it on the menu.
+- If a `Gap` is exact, no schedule could get past its minute, or reach it and serve its item without dropping one that's before it on the menu.
+- If no search is stopped, every `Gap` is exact and the answer is never `Undecided`, so a plan is found whenever one exists.
 - `Mistake` is reported if the buffet has one, and never otherwise, and it's one that the buffet has.
 
 Every call ends, and none panics unless it breaks a `require`: `at` needs a minute under 60 and a time that fits in a `Minute`, and `Kitchen.steady` can't end before it starts.
 
 ### Where the proofs stop
 - What's said of `plan` is proved for a lookup that reads any table of limits (proved.stet). A lookup of your own could panic, never return, or answer differently when it's asked again.
-- Nothing is proved about how long a call takes, how much memory it needs, or how often a search is stopped. After one is, a `Gap`'s minute may be earlier than the best possible, and the `Gap` doesn't say so.
+- Nothing is proved about how long a call takes, how much memory it needs, or how often a search is stopped.
 - The proofs take Stet's own libraries to work as their claims say.
 
 ## What's only tested

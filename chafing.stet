@@ -50,7 +50,7 @@ Undecided is Shown {
 //
 // A stretched kitchen takes some searches, which can be very long. Each is stopped after
 // max_dead_ends. If that leaves it unknown whether a plan exists, the failure is Undecided and not
-// a Gap. If it's known that none does, a longer search might only have put the Gap off.
+// a Gap. If it's known that none does, but not where the kitchen gives out, the Gap isn't exact.
 pub fn plan(
   buffet: Buffet,
   limit_of: readonly fn(dish: Str, method: Str) -> Int?,
@@ -109,7 +109,8 @@ pub fn plan(
   problem = Problem { limits, opens: buffet.opens, closes: buffet.closes, kitchen: buffet.kitchen }
   proposal = schedule.propose(problem, max_dead_ends)
 
-  Plan.new(buffet, rotations_for(buffet.menu, problem, proposal.starts)) catch gap {
+  rotations = rotations_for(buffet.menu, problem, proposal.starts)
+  Plan.new(buffet, rotations, proposal.is_exact) catch gap {
     spec reach = problem.reach(proposal.starts)
     prove reach <= gap.minute
     prove every index, item in buffet.menu {

@@ -20,7 +20,11 @@ pub fn Plan.run_sheet(self) -> Text { sheet.text(@buffet, @rotations) }
 pub data Gap { item: MenuItem, minute: Minute, attempt: List<Rotation>, is_exact: Bool }
 
 Gap is Shown {
-  fn text(self) -> Text { "the kitchen can't keep up: {@description()}" }
+  fn text(self) -> Text {
+    if @is_exact { return "the kitchen can't keep up: {@description()}" }
+    "the kitchen can't keep up, but the search for where stopped at max_dead_ends, and so far "
+      + @description()
+  }
 }
 
 internal fn Gap.description(self) -> Text {
@@ -81,7 +85,9 @@ pub spec fn Gap.is_first(self, buffet: Buffet) -> Bool {
     }
 }
 
-internal fn Plan.new(buffet: Buffet, take rotations: List<Rotation>) -> Plan fails Gap {
+// `is_exact` is for the gap, if the rotations have one.
+internal fn Plan.new(buffet: Buffet, take rotations: List<Rotation>, is_exact: Bool) -> Plan
+    fails Gap {
   proved require are_for_menu(rotations, buffet.menu)
   proved require within_capacity(rotations, buffet.kitchen)
   claim succeeds == all_served(old rotations, buffet.opens, buffet.closes)
@@ -89,12 +95,14 @@ internal fn Plan.new(buffet: Buffet, take rotations: List<Rotation>) -> Plan fai
     result.buffet == buffet and result.rotations == old rotations
   }
 
-  claim if fails gap { gap.attempt == old rotations and gap.is_first(buffet) }
+  claim if fails gap {
+    gap.attempt == old rotations and gap.is_first(buffet) and gap.is_exact == is_exact
+  }
 
   if rotations.find_min_by(rotation => rotation.runs_out(buffet.opens)) is some(index) {
     minute = rotations[index].runs_out(buffet.opens)
     if minute < buffet.closes {
-      fail Gap { item: rotations[index].item, minute, attempt: rotations, is_exact: true }
+      fail Gap { item: rotations[index].item, minute, attempt: rotations, is_exact }
     }
   }
 

@@ -18,7 +18,8 @@ fn plan_of(soup: [Minute], rice: [Minute]) -> Plan {
     kitchen: Kitchen { starts: 0, capacity: [10; 6] },
   }
 
-  Plan.new(buffet, [Rotation.new(menu[0], 10, soup, 30), Rotation.new(menu[1], 10, rice, 30)])
+  rotations = [Rotation.new(menu[0], 10, soup, 30), Rotation.new(menu[1], 10, rice, 30)]
+  Plan.new(buffet, rotations, is_exact: true)
 }
 
 test "rotations that last until closing make a plan" {

@@ -4,17 +4,18 @@ import ./buffet { Minute }
 import ./problem { Goal, Problem, Starts, covering }
 import ./search
 
-// `is_hopeless` says that a search has ruled out every way of lasting until closing.
-pub data Proposal { starts: Starts, is_hopeless: Bool }
+// `is_hopeless` says that a search has ruled out every way of lasting until closing, and
+// `is_exact` that one has ruled out every way past the first gap in these starts.
+pub data Proposal { starts: Starts, is_hopeless: Bool, is_exact: Bool = false }
 
 // Returns starts that keep the whole menu on the line for as much of service as it can.
 pub fn propose(problem: Problem, max_dead_ends: Size) -> Proposal {
   proved require problem.opens < problem.closes
   claim problem.allows(result.starts)
   claim if result.is_hopeless { not problem.can_last(problem.closes, 0) }
+  claim if result.is_exact { result.is_hopeless and is_best(problem, result.starts) }
   claim if not search.cover returned :stopped {
-    problem.reach(result.starts) == problem.closes
-      or (result.is_hopeless and is_best(problem, result.starts))
+    problem.reach(result.starts) == problem.closes or result.is_exact
   }
 
   var starts = first_try(problem), reached = problem.reach(starts)
@@ -55,8 +56,9 @@ pub fn propose(problem: Problem, max_dead_ends: Size) -> Proposal {
   }
 
   starts = tidied(problem, starts)
-  if is_hopeless { starts = with_gap_put_off(problem, starts, max_dead_ends) }
-  Proposal { starts, is_hopeless }
+  if not is_hopeless { return Proposal { starts, is_hopeless } }
+  is_exact = put_gap_off(problem, edit starts, max_dead_ends)
+  Proposal { starts, is_hopeless, is_exact }
 }
 
 // No schedule has a later first gap than these starts, by minute and then by the menu's order.
@@ -69,15 +71,16 @@ pub spec fn is_best(problem: Problem, starts: Starts) -> Bool {
 }
 
 // Several items may run out in a gap's minute, and the first on the menu is named. This takes each
-// of them past that minute in turn, until it comes to one that the kitchen can't serve.
-fn with_gap_put_off(problem: Problem, take starts: Starts, max_dead_ends: Size) -> Starts {
+// of them past that minute in turn, until it comes to one that the kitchen can't serve. Returns
+// whether it found one.
+fn put_gap_off(problem: Problem, edit starts: Starts, max_dead_ends: Size) -> Bool {
   proved require problem.opens < problem.closes and problem.allows(starts)
   proved require problem.lasts(starts, problem.opens) and not problem.can_last(problem.closes, 0)
-  claim problem.allows(result)
-  claim if not search.cover returned :stopped
-      and not problem.can_last(problem.reach(old starts) + 1, 0) {
-    is_best(problem, result)
-  }
+  claim problem.allows(starts)
+  claim if result { is_best(problem, starts) }
+  claim result
+    or search.cover returned :stopped
+    or problem.can_last(problem.reach(old starts) + 1, 0)
 
   until = problem.reach(starts)
   proof covering(problem, starts, until)
@@ -86,13 +89,15 @@ fn with_gap_put_off(problem: Problem, take starts: Starts, max_dead_ends: Size) 
     invariant problem.allows(starts) and problem.meets(starts, Goal { until, further: item })
 
     if problem.item_reach(item, starts[item]) > until { continue }
-    goal = Goal { until, further: item + 1 }
-    :found(better) = search.cover(problem, goal, max_dead_ends) else return starts
-    starts = tidied(problem, better)
+    match search.cover(problem, Goal { until, further: item + 1 }, max_dead_ends) {
+      :found(better) => starts = tidied(problem, better)
+      :impossible => return true
+      :stopped => return false
+    }
   }
 
   proof covering(problem, starts, problem.reach(starts))
-  starts
+  false
 }
 
 // Books the items one after another. That's quick, and is enough unless the kitchen is stretched.
