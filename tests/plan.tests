@@ -89,6 +89,13 @@ test "the gap doesn't name a dish that moving another's pan could still have ser
   expect plan_of(case) fails Gap { item: MenuItem { dish: "2", .. }, minute: 59, .. }
 }
 
+// If dish 0's third pan went on at 54, it would need a fourth for the last minute.
+test "a pan isn't swapped early while a later slot goes unused" {
+  capacity = [1, 1, 0, 1, 1, 0] + List.filled(9, Size(1))
+  case = Case { limits: [20, 30, 15], opens: 20, closes: 75, starts: 0, capacity }
+  expect plan_of(case).rotations[0].pans.map(pan => pan.on) == [20, 40, 59]
+}
+
 test "a search that's stopped doesn't blame the kitchen" {
   case = Case { limits: [10, 15, 100], opens: 14, closes: 300, starts: 0, capacity: [1; 60] }
   expect plan_of(case) fails Gap { .. }
