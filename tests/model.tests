@@ -66,6 +66,29 @@ pub fn has_needless_pan(case: Case, rotations: [Rotation]) -> Bool {
   false
 }
 
+// Whether some pan could go on in a later minute, with all the others left as they are.
+pub fn has_early_pan(case: Case, rotations: [Rotation]) -> Bool {
+  var sent = Map<Int, Int>()
+  for rotation in rotations {
+    for pan in rotation.pans { sent.increment((pan.on - case.starts) / 5) }
+  }
+
+  for n, rotation in rotations {
+    var due = case.opens
+    for pan in rotation.pans {
+      for minute in pan.on + 1..=due {
+        slot = (minute - case.starts) / 5
+        is_own_slot = slot == (pan.on - case.starts) / 5
+        if is_own_slot or (sent.get(slot) else 0) < (case.capacity.get(slot) else 0) { return true }
+      }
+
+      due = pan.on + min(case.limits[n], case.closes - pan.on)
+    }
+  }
+
+  false
+}
+
 // How things stand in one possible schedule: when each dish's pan has to come off, and how many
 // pans have left in this slot.
 type State { off: List<Int>, sent: Int }
