@@ -18,7 +18,7 @@
 - Service includes the minute it opens and not the minute it closes. Likewise a pan with a 40-minute limit that goes on at 18:00 is off by 18:40.
 - Slots count from the kitchen's own start, which needn't be a multiple of five minutes. A pan may leave in any minute of a slot, and none leaves after the last slot.
 - `Kitchen.steady` leaves out a last slot that would be shorter than five minutes.
-- Pans go on as late as the kitchen allows, to waste little food, but a plan isn't promised to use the fewest possible. Every last pan comes off at closing.
+- No pan could go on later with the others left as they are. That wastes little food, but a plan isn't promised to use the fewest possible. Every last pan comes off at closing.
 - If several items could run out in a gap's minute, the menu's order decides who gets a pan, and the gap names the first item that can't have one. Items after it may run out then too.
 - A position may be left empty, and an empty menu gives an empty plan.
 - Names are compared exactly, so "Left" and "left" are two positions.

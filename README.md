@@ -78,7 +78,7 @@ Every call ends, and none panics unless it breaks a `require`: `at` needs a minu
 ## What's only tested
 - That the run sheet says exactly what the plan does, by following it word for word, for up to 30 dishes and three days.
 - That the default search is long enough to be of use. The small buffets that the tests draw are all decided, and get the same answer as a model that tries every schedule.
-- That pans go on late and none could simply be left out.
+- That none of a plan's pans could simply go on later, or be left out.
 - The sentence that each failure prints as, and that the lookup is asked once for each menu item.
 - What `at` and `Kitchen.steady` return.
 

@@ -115,17 +115,18 @@ fn first_try(problem: Problem) -> Starts {
       problem.kitchen.total_load(starts, slot) + spare[slot] <= capacity
     }
 
-    starts[item] = book_late(problem, item, problem.closes, edit spare)
+    starts[item] = book_late(problem, item, problem.closes, [], edit spare)
   }
 
   starts
 }
 
 // The search spends all of the kitchen's capacity, and lets every item run out in the same minute.
-// This books each item again around the others, until none gains. That saves food, and leaves a gap
-// only for an item that it can't get any further.
+// This moves each item's pans later, and books more for one that runs out first, until nothing
+// changes. That saves food, and often puts the gap off without a search.
 fn tidied(problem: Problem, take starts: Starts) -> Starts {
   proved require problem.opens < problem.closes and problem.allows(starts)
+  proved require problem.lasts(starts, problem.opens)
   spec gap = problem.reach(old starts)
   claim problem.allows(result)
   claim problem.reach(result) >= gap and keeps_past(problem, old starts, result, gap)
@@ -146,24 +147,14 @@ fn tidied(problem: Problem, take starts: Starts) -> Starts {
     spec reached = problem.reach(starts)
     until = min(problem.reach(starts) + 1, problem.closes)
     for item, edit current in starts {
-      // Booking an item again keeps the kitchen's capacity, and never brings the gap forward.
+      // Moving an item's pans keeps the kitchen's capacity, and never brings the gap forward.
       invariant problem.allows(starts)
         and is_left_over(problem, spare, starts)
         and problem.lasts(starts, reached)
       invariant keeps_past(problem, old starts, starts, gap)
 
-      release(problem, current, edit spare)
-      var best = book_late(problem, item, until, edit spare)
-
-      // Booking late can miss a way over a break that the search found.
-      thinned = without_extras(problem, item, until, current)
-      if score(problem, item, until, thinned) > score(problem, item, until, best) {
-        release(problem, best, edit spare)
-        reserve(problem, thinned, edit spare)
-        best = thinned
-      }
-
-      current = best
+      later = delayed(problem, item, until, current, edit spare)
+      current = book_late(problem, item, until, later, edit spare)
     }
 
     left = shortfall_of(problem, starts)
@@ -182,19 +173,22 @@ spec fn keeps_past(problem: Problem, before: Starts, after: Starts, minute: Int)
 }
 
 // What tidying tries to reduce, in order: the minutes from the first gap to closing, the items that
-// run out in that minute, and the pans.
+// run out in that minute, and how early the pans go on. The last falls whenever a pan
+// is put off or left out.
 fn shortfall_of(problem: Problem, starts: Starts) -> (Size, Size, i128) {
   proved require problem.opens < problem.closes and starts.size == problem.limits.size
   claim result.2 >= 0
 
   reach = problem.reach(starts)
-  var stuck = 0, pans: i128 = 0
+  var stuck = 0, earliness: i128 = 0
   for item, item_starts in starts {
     if problem.item_reach(item, item_starts) == reach { stuck += 1 }
-    pans += item_starts.size
+
+    // No schedule that fits in memory reaches this cap, but the proof doesn't know that.
+    for on in item_starts { earliness = min(earliness, 1 << 126) + (Size.largest() - on) }
   }
 
-  (problem.closes - reach, stuck, pans)
+  (problem.closes - reach, stuck, earliness)
 }
 
 // `spare` is what these starts leave of each slot's capacity.
@@ -204,41 +198,55 @@ spec fn is_left_over(problem: Problem, spare: [Size], starts: [List<Minute>]) ->
   }
 }
 
-// It's better to get closer to `until`, and after that to use fewer pans.
-fn score(problem: Problem, item: Size, until: Minute, starts: [Minute]) -> (Int, Int) {
-  proved require item < problem.limits.size
-
-  (min(problem.item_reach(item, starts), until), -starts.size)
-}
-
-// Leaves out each pan that the item can do without, and still last to `until`.
-fn without_extras(problem: Problem, item: Size, until: Minute, starts: [Minute]) -> List<Minute> {
+// Puts each of an item's pans off for as long as the spare capacity allows, and leaves out those
+// that it can do without and still last to `until`. A pan keeps its place in the kitchen until its
+// turn, since it may be the only way over a break.
+fn delayed(
+  problem: Problem,
+  item: Size,
+  until: Minute,
+  starts: [Minute],
+  edit spare: List<Size>,
+) -> List<Minute> {
+  spec kitchen = problem.kitchen
   proved require problem.is_unbroken(item, starts)
-    and problem.opens < problem.closes
-    and until <= problem.closes
-  claim problem.is_unbroken(item, result) and result.size <= starts.size
-  claim min(problem.item_reach(item, result), until) >= min(problem.item_reach(item, starts), until)
-  claim every slot in 0..problem.kitchen.capacity.size {
-    problem.kitchen.load(result, slot) <= problem.kitchen.load(starts, slot)
+    and problem.item_lasts(item, starts, problem.opens)
+  proved require problem.opens < until <= problem.closes and spare.size == kitchen.capacity.size
+  proved require every slot, pans in spare {
+    pans + kitchen.load(starts, slot) <= kitchen.capacity[slot]
+  }
+
+  claim problem.is_unbroken(item, result) and spare.size == old spare.size
+  claim problem.item_reach(item, result) >= min(problem.item_reach(item, starts), until)
+  claim every slot, pans in spare {
+    pans + kitchen.load(result, slot) == (old spare)[slot] + kitchen.load(starts, slot)
   }
 
   var kept = List<Minute>(), due = problem.opens
   for index, on in starts {
-    invariant due == problem.item_reach(item, kept)
-    invariant if index < starts.size {
-      starts[index] <= due and (kept.last() is none or kept[kept.size - 1] < starts[index])
-    } else {
-      due == problem.item_reach(item, starts)
+    invariant problem.is_unbroken(item, kept) and due == problem.item_reach(item, kept)
+    invariant due >= until
+      or if index < starts.size {
+        starts[index] <= due and (kept.last() is none or kept[kept.size - 1] < starts[index])
+      } else {
+        due >= problem.item_reach(item, starts)
+      }
+
+    invariant spare.size == kitchen.capacity.size and every slot, pans in spare {
+      pans + kitchen.load(kept, slot) == (old spare)[slot] + kitchen.load(starts[..index], slot)
     }
 
-    invariant every slot in 0..problem.kitchen.capacity.size {
-      problem.kitchen.load(kept, slot) <= problem.kitchen.load(starts[..index], slot)
-    }
+    // `stet add` takes `+= 1` for a counter that could overflow, and warns of it despite the proof.
+    own = problem.kitchen.slot_of(on)
+    spare[own] = spare[own] + 1
+    if due >= until or (starts.get(index + 1) is some(next) and next <= due) { continue }
 
-    if due >= until { break }
-    if starts.get(index + 1) is some(next) and next <= due { continue }
-    kept.push(on)
-    due = problem.expiry(item, on)
+    var slot = problem.kitchen.slots_before(due + 1) - 1
+    while slot > own and spare[slot] == 0 { slot -= 1 }
+    later = min(due, problem.kitchen.last_minute(slot))
+    spare[slot] -= 1
+    kept.push(later)
+    due = problem.expiry(item, later)
   }
 
   kept
@@ -255,38 +263,28 @@ fn reserve(problem: Problem, starts: [Minute], edit spare: List<Size>) {
   for on in starts { spare[problem.kitchen.slot_of(on)] -= 1 }
 }
 
-fn release(problem: Problem, starts: [Minute], edit spare: List<Size>) {
-  spec kitchen = problem.kitchen
-  proved require spare.size == kitchen.capacity.size
-    and every on in starts { kitchen.is_working(on) }
-  proved require every slot, pans in spare {
-    pans + kitchen.load(starts, slot) <= kitchen.capacity[slot]
-  }
-
-  claim spare.size == old spare.size
-  claim every slot, pans in spare { pans == (old spare)[slot] + kitchen.load(starts, slot) }
-
-  for on in starts {
-    slot = problem.kitchen.slot_of(on)
-
-    // `stet add` takes `+= 1` for a counter that could overflow, and warns of it despite the proof.
-    spare[slot] = spare[slot] + 1
-  }
-}
-
-// Books each of an item's pans as late as the spare capacity allows, which wastes the least food.
-// It stops once the item lasts to `until`, or when no slot can help.
-fn book_late(problem: Problem, item: Size, until: Minute, edit spare: List<Size>) -> List<Minute> {
-  proved require item < problem.limits.size and until <= problem.closes
-  proved require spare.size == problem.kitchen.capacity.size
-  claim problem.is_unbroken(item, result) and problem.item_lasts(item, result, problem.opens)
-  claim spare.size == old spare.size
+// Adds to an item's pans, booking each as late as the spare capacity allows, which wastes the least
+// food. It stops once the item lasts to `until`, or when no slot can help.
+fn book_late(
+  problem: Problem,
+  item: Size,
+  until: Minute,
+  take starts: List<Minute>,
+  edit spare: List<Size>,
+) -> List<Minute> {
+  proved require problem.is_unbroken(item, starts)
+    and problem.item_lasts(item, starts, problem.opens)
+  proved require until <= problem.closes and spare.size == problem.kitchen.capacity.size
+  claim problem.is_unbroken(item, result) and spare.size == old spare.size
+  claim problem.item_reach(item, result) >= problem.item_reach(item, old starts)
+  claim problem.item_lasts(item, result, problem.opens)
   claim every slot, pans in spare {
-    pans == (old spare)[slot] - problem.kitchen.load(result, slot)
+    pans + problem.kitchen.load(result, slot)
+      == (old spare)[slot] + problem.kitchen.load(old starts, slot)
   }
 
   kitchen = problem.kitchen
-  var starts = List<Minute>(), due = problem.opens
+  var due = problem.item_reach(item, starts)
   while due < until {
     invariant problem.is_unbroken(item, starts) and due == problem.item_reach(item, starts)
     decreases until - due

@@ -37,6 +37,11 @@ test "tidying keeps an early pan that's the only way over a break" {
   expect tidied(problem_of([7], 5, 23, [1, 1, 0, 1]), [[4, 9, 16]]) == [[4, 9, 16]]
 }
 
+test "tidying moves a pan into the slot that a later item leaves, and so saves one" {
+  problem = problem_of([10, 15], 0, 20, [2, 1, 1, 2])
+  expect tidied(problem, [[0, 5, 15], [0, 10]]) == [[0, 10], [0, 15]]
+}
+
 test "tidying takes an item past the gap if it can, so that another is named" {
   expect tidied(problem_of([20, 10], 0, 60, [2, 0, 1, 1]), [[0], [0, 10]]) == [[0, 19], [0, 10]]
 }
