@@ -35,6 +35,14 @@ test "limits of 10, 15 and 100 minutes can't share one pan a slot" {
   expect cover(problem, Goal { until: 300 }, 1) is :stopped
 }
 
+test "items that share a limit can change places, and the search still knows that it's been there" {
+  problem = problem_of([20, 30, 20], 10, [1; 20])
+  search = Search { problem, goal: Goal { until: 100 } }
+  node = Node { slot: 7, spare: 0, served_from: [40, 45, 50], passed_over: [], sent_count: 0 }
+  expect search.summary(node) == search.summary(Node { ..node, served_from: [50, 45, 40] })
+  expect search.summary(node) != search.summary(Node { ..node, served_from: [45, 40, 50] })
+}
+
 test "a break that's longer than a limit is seen from hours away, with no choices to try" {
   capacity = List.filled(20, Size(2)) + [0, 0, 0, 0] + List.filled(100, Size(2))
   expect cover(problem_of([20, 30, 45, 60, 90], 14, capacity), Goal { until: 600 }, 0)
