@@ -121,6 +121,14 @@ test "by default, the search goes on long enough to decide a stretched evening" 
   expect plan_of(case) fails Gap { minute: 189, .. }
 }
 
+test "a larger max_dead_ends decides an evening that the default can't" {
+  set_time_limit(120s)
+  limits: List<Int> = [20, 25, 40, 50, 60, 70, 70, 90]
+  case = Case { limits, opens: 40, closes: 245, starts: 0, capacity: [1; 49] }
+  expect plan_of(case) fails Undecided { max_dead_ends: 100_000, .. }
+  expect plan_within(case, 200_000) fails Gap { minute: 239, .. }
+}
+
 test "a plan is still found if the search for part of service is stopped" {
   case = Case { limits: [10, 20, 15], opens: 5, closes: 30, starts: 0, capacity: [2, 1, 1, 1, 2] }
   plan = plan_within(case, 0)
@@ -228,6 +236,8 @@ test "a kitchen that has no slots, or starts late, fails at opening" {
 test "an empty menu needs no pans" {
   expect plan_of(Case { limits: [], opens: 0, closes: 9, starts: 0, capacity: [] }).rotations == []
 }
+
+expect at(0) == 0 and at(18, 7) == 1087 and at(25, 59) == 1559
 
 test "the largest times, limits and capacities don't overflow" {
   top = 1 << 56
