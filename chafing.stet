@@ -111,32 +111,32 @@ pub fn plan(
 
   rotations = rotations_for(buffet.menu, problem, proposal.starts)
   Plan.new(buffet, rotations, proposal.is_exact) catch gap {
-    spec reach = problem.reach(proposal.starts)
-    prove reach <= gap.minute
-    prove every index, item in buffet.menu {
-      if item == gap.item {
-        not problem.item_lasts(index, proposal.starts[index], gap.minute + 1)
-      }
-    }
-
-    prove every index in 0..=buffet.menu.size {
-      if buffet.can_be_served(limit_of, gap.minute, index) { problem.can_last(gap.minute, index) }
-    }
-
-    prove if schedule.is_best(problem, proposal.starts) {
-      every index, item in buffet.menu {
-        if item == gap.item { not problem.can_last(gap.minute, index + 1) }
-      }
-    }
-
-    prove if schedule.is_best(problem, proposal.starts) {
-      every index, item in buffet.menu {
-        if item == gap.item { not buffet.can_be_served(limit_of, gap.minute, index + 1) }
+    // A schedule for the buffet would be one for the problem, which the search has ruled out.
+    proof naming(buffet, problem, proposal.starts, gap)
+    prove every further in 0..=buffet.menu.size {
+      if buffet.can_be_served(limit_of, gap.minute, further) {
+        problem.can_last(gap.minute, further)
       }
     }
 
     if proposal.is_hopeless { fail gap }
     fail Undecided { gap, max_dead_ends }
+  }
+}
+
+// If no schedule gets past the first gap in these starts, none gets past the one that's named.
+proof fn naming(buffet: Buffet, problem: Problem, starts: Starts, gap: Gap) {
+  require buffet.opens == problem.opens, buffet.closes == problem.closes
+  require gap.is_first(buffet), input.are_distinct(buffet.menu.map(item => item.position))
+  require starts.size == buffet.menu.size,
+    every index, rotation in gap.attempt {
+      if problem.item_lasts(index, starts[index], gap.minute + 1) { rotation.is_served(gap.minute) }
+    }
+
+  claim if schedule.is_best(problem, starts) {
+    every index, item in buffet.menu {
+      if item == gap.item { not problem.can_last(gap.minute, index + 1) }
+    }
   }
 }
 

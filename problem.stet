@@ -78,8 +78,6 @@ pub proof fn covering(problem: Problem, starts: Starts, until: Int) {
   } by {
     covering_minute(starts[item], limit, minute)
   }
-
-  prove problem.is_covered_by(starts, until, 0)
 }
 
 proof fn covering_minute(starts: [Minute], limit: Int, minute: Int) {

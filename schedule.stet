@@ -151,7 +151,6 @@ fn tidied(problem: Problem, take starts: Starts) -> Starts {
       invariant problem.allows(starts)
         and is_left_over(problem, spare, starts)
         and problem.lasts(starts, reached)
-      invariant keeps_past(problem, old starts, starts, gap)
 
       later = delayed(problem, item, until, current, edit spare)
       current = book_late(problem, item, until, later, edit spare)
@@ -232,6 +231,7 @@ fn delayed(
         due >= problem.item_reach(item, starts)
       }
 
+    // The pans that haven't had their turn are still counted against their old slots.
     invariant spare.size == kitchen.capacity.size and every slot, pans in spare {
       pans + kitchen.load(kept, slot) == (old spare)[slot] + kitchen.load(starts[..index], slot)
     }

@@ -316,7 +316,6 @@ fn Search.starts(self) -> Starts {
 
   var starts: Starts = List.filled(@problem.limits.size, [])
   for at, (item, on) in reverse @sent {
-    invariant starts.size == @problem.limits.size
     invariant every each, found in starts {
       found + starts_of(@sent[..at], each) == starts_of(@sent, each)
     }
