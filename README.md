@@ -48,9 +48,9 @@ demo/main.stet is a longer example, with a refusal.
 | `Gap` | No schedule covers all of service. `item` and `minute` say where the best one found first fails, and `attempt` has its pans. If `is_exact` is false, a search was stopped, and a larger `max_dead_ends` might put the gap off. Its sentence then says so. |
 | `Undecided` | The search was stopped before it could tell whether a plan exists. `gap` says where its best attempt fails. Add capacity, or pass a larger `max_dead_ends` than the default of 100,000. |
 
-With capacity to spare, a week of 60 dishes is planned in milliseconds. A kitchen at the edge of what it can do takes a search, which ran for up to a second on an evening of 40 dishes, and several seconds on that week.
+With capacity to spare, a week of 60 dishes is planned in milliseconds. A refusal, or a kitchen at the edge of what it can do, takes some searches. Those ran for up to two seconds on an evening, and up to 20 on that week. Their time can grow with the square of the service's length: a refusal that took a second for a week took 20 for four weeks.
 
-A kitchen with nothing to spare is the hard case. Of 100 evenings of 6 to 30 dishes, each with just the pans that one known schedule needs, 64 were planned and 36 were `Undecided`.
+A kitchen with nothing to spare is the hard case. Of 200 evenings of 6 to 30 dishes, each with just the pans that one known schedule needs, 69 were `Undecided`. With a tenth more pans, 11 of 200 were. Adding capacity helps more than a longer search does, since ten times the default decided only 9 of 25.
 
 ## What's proved
 These hold for a buffet of any size.
@@ -77,7 +77,7 @@ Every call ends, and none panics unless it breaks a `require`: `at` needs a minu
 
 ## What's only tested
 - That the run sheet says exactly what the plan does, by following it word for word, for up to 30 dishes and three days.
-- That the default search is long enough to be of use. The small buffets that the tests draw are all decided, and get the same answer as a model that tries every schedule.
+- That the default search is long enough to be of use, and that a larger `max_dead_ends` makes it longer. The small buffets that the tests draw are all decided, and get the same answer as a model that tries every schedule.
 - That none of a plan's pans could simply go on later, or be left out.
 - The sentence that each failure prints as, and that the lookup is asked once for each menu item.
 - What `at` and `Kitchen.steady` return.
