@@ -10,6 +10,7 @@ must terminate
 import ./buffet as input
 import ./plans
 import ./problem { Problem, Starts }
+import ./record
 import ./rotation
 import ./schedule
 import ./search
@@ -21,6 +22,7 @@ pub type MenuItem = input.MenuItem
 pub type Position = input.Position
 pub type Kitchen = input.Kitchen
 pub type Mistake = input.Mistake
+pub type Entry = record.Entry
 pub type Pan = rotation.Pan
 pub type Rotation = rotation.Rotation
 pub type Plan = plans.Plan

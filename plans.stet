@@ -2,6 +2,7 @@
 // capacity rules are claims on its type.
 
 import ./buffet { Buffet, Kitchen, MenuItem, Minute, clock }
+import ./record { Entry }
 import ./rotation { Rotation }
 import ./sheet
 
@@ -13,6 +14,16 @@ pub type Plan { pub readonly buffet: Buffet, pub readonly rotations: List<Rotati
 
 // Returns a table of what the line staff do and when, ready to print.
 pub fn Plan.run_sheet(self) -> Text { sheet.text(@buffet, @rotations) }
+
+// Returns the record of having followed the plan up to, but not including, this minute.
+pub fn Plan.record_at(self, minute: Minute) -> List<Entry> {
+  @rotations.filter_map(rotation => {
+    pans = rotation.pans.filter(pan => pan.on < minute)
+    latest = try pans.last()
+    end = if latest.off < minute { latest.off } else { none }
+    Entry { item: rotation.item, pans_on: pans.map(pan => pan.on), end }
+  })
+}
 
 // Where coverage would first fail. `attempt` has the rotations that got this far. If `is_exact`, no
 // schedule gets any further. Otherwise a search was stopped, and a longer one might put the gap
