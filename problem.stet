@@ -2,8 +2,39 @@
 
 import ./buffet { Kitchen, Limit, Minute }
 
-// An item is an index into `limits`.
-pub data Problem { limits: List<Limit>, opens: Minute, closes: Minute, kitchen: Kitchen }
+// An item is an index into `limits`. For the rest of a service, `opens` is now, and the kitchen has
+// only what's left of its slots.
+pub data Problem {
+  limits: List<Limit>,
+  opens: Minute,
+  closes: Minute,
+  kitchen: Kitchen,
+  // No pan goes on before this minute, which may be partway through the kitchen's first slot.
+  earliest: Minute = 0,
+  // For each item, the minute up to which a pan that's already on the line can serve, or `opens` if
+  // there's none. It's empty before service.
+  held_until: List<Minute> = [],
+}
+  where earliest <= opens
+    and earliest < kitchen.starts + 5
+    and (held_until.is_empty() or held_until.size == limits.size)
+    and every item, until in held_until {
+      opens <= until <= closes and until < earliest + limits[item]
+    }
+
+// Returns the minute in which an item runs out if it gets no new pan.
+pub fn Problem.due(self, item: Int) -> Minute { @held_until.get(item) else @opens }
+
+// Returns the first minute of a slot in which a pan may go on.
+pub fn Problem.first_minute(self, slot: Size) -> Minute {
+  proved require @kitchen.starts + 5 * slot <= Size.largest()
+
+  max(@kitchen.first_minute(slot), @earliest)
+}
+
+pub spec fn Problem.can_put_on(self, minute: Int) -> Bool {
+  @kitchen.is_working(minute) and minute >= @earliest
+}
 
 // For each item, the minutes at which its pans go on, in order.
 pub type Starts = List<List<Minute>>
@@ -27,8 +58,8 @@ pub spec fn Problem.allows(self, starts: Starts) -> Bool {
 
 pub spec fn Problem.is_unbroken(self, item: Int, starts: [Minute]) -> Bool {
   0 <= item < @limits.size
-    and (starts.is_empty() or starts[0] <= @opens)
-    and (every on in starts { @kitchen.is_working(on) and on < @closes })
+    and (starts.is_empty() or starts[0] <= @due(item))
+    and (every on in starts { @can_put_on(on) and on < @closes })
     and are_spaced(starts, @limits[item])
 }
 
@@ -40,7 +71,7 @@ pub spec fn are_spaced(starts: [Minute], limit: Int) -> Bool {
 // An item's last pan can stay on the line up to `until`.
 pub spec fn Problem.item_lasts(self, item: Int, starts: [Minute], until: Int) -> Bool {
   0 <= item < @limits.size
-    and if starts.last() is some(on) { on + @limits[item] >= until } else { @opens >= until }
+    and if starts.last() is some(on) { on + @limits[item] >= until } else { @due(item) >= until }
 }
 
 pub spec fn Problem.lasts(self, starts: Starts, until: Int) -> Bool {
@@ -60,9 +91,10 @@ pub spec fn Problem.can_last(self, until: Int, further: Int) -> Bool {
 // Unlike `allows`, this takes any pans that the kitchen can send, in any order.
 pub spec fn Problem.is_covered_by(self, starts: Starts, until: Int, further: Int) -> Bool {
   starts.size == @limits.size and @kitchen.can_send(starts) and every item, limit in @limits {
-    every minute in @opens..until + Int(item < further) {
-      any on in starts[item] { on <= minute < on + limit }
-    }
+    (every on in starts[item] { on >= @earliest })
+      and every minute in @due(item)..until + Int(item < further) {
+        any on in starts[item] { on <= minute < on + limit }
+      }
   }
 }
 
@@ -72,7 +104,7 @@ pub proof fn covering(problem: Problem, starts: Starts, until: Int) {
   claim problem.can_last(until, 0)
 
   prove every item, limit in problem.limits {
-    every minute in problem.opens..until {
+    every minute in problem.due(item)..until {
       any on in starts[item] { on <= minute < on + limit }
     }
   } by {
@@ -100,7 +132,7 @@ pub fn Problem.expiry(self, item: Size, on: Minute) -> Minute {
 pub fn Problem.item_reach(self, item: Size, starts: [Minute]) -> Minute {
   proved require item < @limits.size
 
-  if starts.last() is some(on) { @expiry(item, on) } else { @opens }
+  if starts.last() is some(on) { @expiry(item, on) } else { @due(item) }
 }
 
 // Returns the first minute in which any item runs out, or closing.

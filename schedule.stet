@@ -221,7 +221,7 @@ fn delayed(
     pans + kitchen.load(result, slot) == (old spare)[slot] + kitchen.load(starts, slot)
   }
 
-  var kept = List<Minute>(), due = problem.opens
+  var kept = List<Minute>(), due = problem.due(item)
   for index, on in starts {
     invariant problem.is_unbroken(item, kept) and due == problem.item_reach(item, kept)
     invariant due >= until

@@ -45,3 +45,9 @@ test "tidying moves a pan into the slot that a later item leaves, and so saves o
 test "tidying takes an item past the gap if it can, so that another is named" {
   expect tidied(problem_of([20, 10], 0, 60, [2, 0, 1, 1]), [[0], [0, 10]]) == [[0, 19], [0, 10]]
 }
+
+test "a pan that's on the line is replaced when it's due, or not at all if it lasts" {
+  problem = Problem { ..problem_of([12, 40], 3, 30, [9; 6]), earliest: 3, held_until: [8, 30] }
+  expect first_try(problem) == [[8, 20], []]
+  expect tidied(problem, [[3, 10, 20], [3]]) == [[8, 20], []]
+}

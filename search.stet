@@ -7,6 +7,10 @@
 // A pan that goes on earlier covers more of what's left, and an extra pan never hurts. So each slot
 // sends the pans that can't be any earlier, and then spends all its spare capacity in its first
 // minute. The only choice is which items get those extra pans.
+//
+// During service, items that are otherwise alike differ in the pans that they have on the line.
+// Telling them apart would multiply the choices, so those pans are pooled: the search builds each
+// item's run of new pans, and `hand_over` then moves each run to an item that can wait for it.
 
 part proofs/search_path, proofs/supply, proofs/steps, proofs/complete
 
@@ -15,26 +19,37 @@ import ./problem { Goal, Problem, Starts, are_spaced }
 
 pub type Answer = found(Starts) | impossible | stopped
 
+// Items of one kind can change places. A kind is their limit, or its negative for those that are
+// set apart, which keeps a summary as small as it can be.
+type Kind = Int
+
+// During service, an item that has to last a minute more can't take another's run of pans.
+fn kind_of(problem: Problem, goal: Goal, item: Size) -> Kind {
+  proved require item < problem.limits.size
+
+  is_set_apart = item < goal.further and not problem.held_until.is_empty()
+  if is_set_apart { -problem.limits[item] } else { problem.limits[item] }
+}
+
 // A partial schedule, in which all the slots after `slot` are settled.
 type Node {
   slot: Size,
   spare: Size,
   // For each item, when its earliest pan so far goes on. It's covered from then on.
   served_from: List<Minute>,
-  // Items with these limits get no more extra pans in this slot.
-  passed_over: List<Limit>,
+  // Items of these kinds get no more extra pans in this slot.
+  passed_over: List<Kind>,
   // How many of the search's `sent` belong to this node.
   sent_count: Size,
 }
 
 type Search {
   problem: read Problem,
-  // Only the claims read this.
   goal: Goal,
   // The pans on the path to the current node, latest first.
   sent: List<(Size, Minute)> = [],
   untried: List<Node> = [],
-  seen: Set<(Size, List<(Limit, Minute)>)> = Set(),
+  seen: Set<(Size, List<(Kind, Minute)>)> = Set(),
 }
 
 // Looks for starts that meet the goal. It stops after more than `max_dead_ends`.
@@ -69,15 +84,15 @@ pub fn cover(problem: Problem, goal: Goal, max_dead_ends: Size) -> Answer {
     invariant search.problem == problem and search.goal == goal
 
     if dead_ends > max_dead_ends { return :stopped }
-    if search.descend(node) { return :found(search.starts()) }
+    if search.descend(node) is some(starts) { return :found(starts) }
     dead_ends += 1
   }
 
   :impossible
 }
 
-// Takes the likeliest choice each time, and saves the other. Returns whether that reached opening.
-fn Search.descend(edit self, take node: Node) -> Bool {
+// Takes the likeliest choice each time, and saves the other. Returns the starts that this leads to.
+fn Search.descend(edit self, take node: Node) -> Starts? {
   spec lowest = min(lowest_rank(old @problem, old @untried), rank(old @problem, old node))
 
   proved require @has_seen_only_above(min(lowest_rank(@problem, @untried), rank(@problem, node)))
@@ -85,8 +100,8 @@ fn Search.descend(edit self, take node: Node) -> Bool {
   proved require is_sound(@problem, @goal, node, @sent[..node.sent_count])
   claim @problem == old @problem and @goal == old @goal
   claim @has_sound_branches(@sent.size)
-  claim if result { is_whole(@problem, @goal, @sent) }
-  claim if not result {
+  claim if result is some(starts) { @problem.allows(starts) and @problem.meets(starts, @goal) }
+  claim if result is none {
     lowest_rank(@problem, @untried) <= lowest
       and @has_seen_only_above(lowest_rank(@problem, @untried))
   }
@@ -100,25 +115,73 @@ fn Search.descend(edit self, take node: Node) -> Bool {
     decreases (node.slot, node.spare)
 
     if node.spare > 0 and @most_urgent(node) is some(item) {
-      proof sending_or_not(@problem, node, item, @problem.kitchen.first_minute(node.slot))
-      proof worth_of_extra(@problem, node, item, @problem.kitchen.first_minute(node.slot))
+      proof sending_or_not(@problem, node, item, @problem.first_minute(node.slot))
+      proof worth_of_extra(@problem, node, item, @problem.first_minute(node.slot))
 
-      // Of the items that share a limit, it's always best to serve the most urgent. So the other
-      // choice is to pass over them all.
-      @untried.push(Node { ..node, passed_over: node.passed_over + [@problem.limits[item]] })
-      @send(edit node, item, @problem.kitchen.first_minute(node.slot))
+      // Of the items of one kind, it's always best to serve the most urgent. So the other choice is
+      // to pass over them all.
+      kind = kind_of(@problem, @goal, item)
+      @untried.push(Node { ..node, passed_over: node.passed_over + [kind] })
+      @send(edit node, item, @problem.first_minute(node.slot))
     } else {
       proof settling(@problem, node)
 
       // A branch that left no capacity unused has already been tried, and was at least as good.
-      if node.spare > 0 and not node.passed_over.is_empty() { return false }
-      if not @seen.add(@summary(node)) or not @enter_earlier_slot(edit node) { return false }
+      if node.spare > 0 and not node.passed_over.is_empty() { return none }
+      if node.slot == 0 { break }
+      if not @seen.add(@summary(node)) or not @enter_earlier_slot(edit node) { return none }
     }
 
-    if not @has_enough_pans(node) { return false }
+    if not @has_enough_pans(node) { return none }
   }
 
-  true
+  hand_over(@problem, @goal, @starts(), node.served_from)
+}
+
+// Moves each run of pans that begins after opening to an item of its kind whose pan on the line
+// lasts until then. Returns none if there aren't enough of those.
+fn hand_over(
+  problem: Problem,
+  goal: Goal,
+  take starts: Starts,
+  take served_from: List<Minute>,
+) -> Starts? {
+  proved require starts.size == problem.limits.size and served_from.size == problem.limits.size
+
+  var unused = copy problem.held_until
+  for item in 0..problem.limits.size {
+    while served_from[item] > problem.opens {
+      other = try shortest_held(problem, goal, unused, item, served_from[item])
+      starts.swap(item, other)
+      served_from[item] = served_from[other]
+      served_from[other] = problem.opens
+      unused[other] = problem.opens
+    }
+  }
+
+  starts
+}
+
+// Of the items of this one's kind whose pan is held until `minute` or later, returns the one whose
+// pan comes off first. That leaves the others for runs that begin later.
+fn shortest_held(
+  problem: Problem,
+  goal: Goal,
+  held_until: [Minute],
+  item: Size,
+  minute: Minute,
+) -> Size? {
+  proved require item < problem.limits.size and held_until.size <= problem.limits.size
+
+  kind = kind_of(problem, goal, item)
+  var best: Size? = none
+  for other, until in held_until {
+    if until < minute or kind_of(problem, goal, other) != kind { continue }
+    if best is some(chosen) and held_until[chosen] <= until { continue }
+    best = other
+  }
+
+  best
 }
 
 // Returns the item to give an extra pan in this slot, if any could use one. That's the one whose
@@ -131,7 +194,7 @@ fn Search.most_urgent(self, node: Node) -> Size? {
     every item in 0..@problem.limits.size { not wants_extra(@problem, node, item) }
   }
 
-  now = @problem.kitchen.first_minute(node.slot)
+  now = @problem.first_minute(node.slot)
   var best: Size? = none, best_used: i128 = 0, best_limit: i128 = 1
   for item, limit in @problem.limits {
     invariant if best is some(chosen) {
@@ -149,7 +212,11 @@ fn Search.most_urgent(self, node: Node) -> Size? {
       }
     }
 
-    if node.served_from[item] <= @problem.opens or node.passed_over.has(limit) { continue }
+    if node.served_from[item] <= @problem.opens
+        or node.passed_over.has(kind_of(@problem, @goal, item)) {
+      continue
+    }
+
     used = i128(node.served_from[item] - now)
     if used * best_limit > best_used * limit {
       best = item
@@ -166,7 +233,7 @@ fn Search.enter_earlier_slot(edit self, edit node: Node) -> Bool {
   spec is_possible = can_finish(old @problem, old node.served_from, old node.slot, 0, [])
 
   proved require is_sound(@problem, @goal, node, @sent)
-  proved require any minute in node.served_from { minute > @problem.opens }
+  proved require node.slot > 0
   claim @problem == old @problem and @goal == old @goal and @untried == old @untried
   claim identical(@seen, old @seen)
   claim (old @sent).is_prefix_of(@sent)
@@ -183,7 +250,6 @@ fn Search.enter_earlier_slot(edit self, edit node: Node) -> Bool {
   }
 
   proof entering(@problem, node.served_from, node.slot)
-  if node.slot == 0 { return false }
   node.slot -= 1
   node.spare = @problem.kitchen.capacity[node.slot]
   node.passed_over.clear()
@@ -199,7 +265,7 @@ fn Search.enter_earlier_slot(edit self, edit node: Node) -> Bool {
       decreases node.spare
 
       on = node.served_from[item] - limit
-      if on < @problem.kitchen.first_minute(node.slot) { break }
+      if on < @problem.first_minute(node.slot) { break }
       proof sending_forced(@problem, node, item, on)
       if on > @problem.kitchen.last_minute(node.slot) or node.spare == 0 { return false }
       @send(edit node, item, on)
@@ -236,7 +302,7 @@ fn Search.has_enough_pans(self, node: Node) -> Bool {
   claim if is_possible { result }
 
   kitchen = @problem.kitchen
-  var needed = List.filled(node.slot + 1, 0)
+  var needed = List.filled(node.slot + 1, 0), unused = copy @problem.held_until
 
   // This is what `served_from` would be, if the pans that have been counted were sent.
   spec var counted_from = node.served_from
@@ -261,7 +327,13 @@ fn Search.has_enough_pans(self, node: Node) -> Bool {
 
       decreases minute
 
-      earliest = max(minute - limit, kitchen.starts)
+      if minute - limit < @problem.earliest
+          and shortest_held(@problem, @goal, unused, item, minute) is some(other) {
+        unused[other] = @problem.opens
+        break
+      }
+
+      earliest = max(minute - limit, @problem.first_minute(0))
       var slot = kitchen.slot_of(earliest)
       while slot < node.slot and kitchen.capacity[slot] == 0 { slot += 1 }
       on = max(earliest, kitchen.first_minute(slot))
@@ -285,15 +357,15 @@ fn Search.has_enough_pans(self, node: Node) -> Bool {
   true
 }
 
-// All that matters about a node whose slot is settled. Items that share a limit are alike.
-fn Search.summary(self, node: Node) -> (Size, List<(Limit, Minute)>) {
+// All that matters about a node whose slot is settled. Items of one kind are alike.
+fn Search.summary(self, node: Node) -> (Size, List<(Kind, Minute)>) {
   proved require node.served_from.size == @problem.limits.size
   claim result.0 == node.slot
   claim can_finish_summary(@problem, node.slot, result.1)
     == can_finish(@problem, node.served_from, node.slot, 0, [])
 
-  var items = List<(Limit, Minute)>()
-  for item, limit in @problem.limits {
+  var items = List<(Kind, Minute)>()
+  for item in 0..@problem.limits.size {
     invariant every each in @problem.limits {
       every minute in @problem.opens..@problem.closes {
         unserved_of(items, each, minute) == range_list(0, item).count(
@@ -302,7 +374,9 @@ fn Search.summary(self, node: Node) -> (Size, List<(Limit, Minute)>) {
       }
     }
 
-    if node.served_from[item] > @problem.opens { items.push((limit, node.served_from[item])) }
+    if node.served_from[item] > @problem.opens {
+      items.push((kind_of(@problem, @goal, item), node.served_from[item]))
+    }
   }
 
   items.sort()

@@ -48,3 +48,36 @@ test "a break that's longer than a limit is seen from hours away, with no choice
   expect cover(problem_of([20, 30, 45, 60, 90], 14, capacity), Goal { until: 600 }, 0)
     is :impossible
 }
+
+// It's minute 2, and each item has a pan on the line.
+fn under_way(limits: [Limit], held_until: [Minute], capacity: [Size]) -> Problem {
+  require held_until.size == limits.size
+  require every item, until in held_until { 2 <= until <= 1000 and until - 2 < limits[item] }
+
+  Problem { ..problem_of(limits, 2, capacity), earliest: 2, held_until }
+}
+
+test "a pan on the line serves until it's due, and no new one goes on before now" {
+  expect cover(under_way([10], [7], []), Goal { until: 7 }, 9) == :found([[]])
+  expect cover(under_way([10], [7], []), Goal { until: 8 }, 9) is :impossible
+  expect cover(under_way([10], [7], [1]), Goal { until: 8 }, 9) == :found([[2]])
+}
+
+test "a run of new pans goes to the item that can wait for it" {
+  expect cover(under_way([20, 20], [4, 12], [1, 0, 1]), Goal { until: 22 }, 0)
+    == :found([[2], [10]])
+  expect cover(under_way([20, 20], [12, 4], [1, 0, 1]), Goal { until: 22 }, 0)
+    == :found([[10], [2]])
+}
+
+test "an item that has to last a minute more can't borrow another's pan" {
+  expect cover(under_way([20, 20], [10, 20], []), Goal { until: 10, further: 1 }, 9) is :impossible
+  expect cover(under_way([20, 20], [20, 10], []), Goal { until: 10, further: 1 }, 9) is :found(_)
+}
+
+// Three pans are due by minute 9, and two can leave by then.
+test "items that share a limit are still alike when their pans are due at different times" {
+  held_until = [7, 8, 9] + List.filled_by(20, n => Size(30 + n))
+  problem = under_way(List.filled(23, Limit(60)), held_until, [1, 1] + List.filled(60, Size(3)))
+  expect cover(problem, Goal { until: 300 }, 1000) is :impossible
+}
