@@ -11,6 +11,8 @@ pub data Position { name: Text, method: Text }
 // A dish, and the name of the position where it's served.
 pub data MenuItem { dish: Text, position: Text }
 
+internal fn MenuItem.name(self) -> Text { "{@dish} at {@position}" }
+
 // capacity[n] is the most pans that can leave in the nth five-minute slot, counting from `starts`.
 // None can leave before the first slot or after the last.
 pub data Kitchen { starts: Minute, capacity: List<Size> }
@@ -34,6 +36,13 @@ pub type Mistake =
   | shared_position(Text)
   | no_limit(MenuItem)
   | no_holding_time(MenuItem)
+  // The rest are only found when planning again.
+  | now_outside_service(Minute)
+  | repeated_entry(MenuItem)
+  | pans_out_of_order(MenuItem)
+  | pan_not_before_now(MenuItem)
+  | end_without_pan(MenuItem)
+  | end_not_after_pan(MenuItem)
 
 Mistake is Shown {
   fn text(self) -> Text {
@@ -45,6 +54,15 @@ Mistake is Shown {
       :no_limit(item) => "the lookup has no holding limit for {item.dish} at {item.position}"
       :no_holding_time(item) =>
         "the holding limit for {item.dish} at {item.position} is less than a minute"
+      :now_outside_service(now) => "now is {clock(now)}, which is outside service"
+      :repeated_entry(item) => "the record has two entries for {item.name()}"
+      :pans_out_of_order(item) =>
+        "the record has a pan of {item.name()} that isn't later than the one before it"
+      :pan_not_before_now(item) =>
+        "the record has a pan of {item.name()} that didn't go on before now"
+      :end_without_pan(item) => "the record has an end for {item.name()}, but no pan"
+      :end_not_after_pan(item) =>
+        "the record's end for {item.name()} isn't after its latest pan went on"
     }
   }
 }
@@ -161,10 +179,11 @@ pub spec fn Buffet.has(self, mistake: Mistake, limit_of: readonly fn(Str, Str) -
       and @method_at(item.position) is some(method)
       and limit_of(item.dish, method) is some(minutes)
       and minutes < 1
+    else => false
   }
 }
 
-pub spec fn are_distinct(names: [Text]) -> Bool {
+pub spec fn are_distinct<Name: Exact + Equal>(names: [Name]) -> Bool {
   every later in 0..names.size {
     every earlier in 0..later { names[earlier] != names[later] }
   }
@@ -209,11 +228,11 @@ pub fn Buffet.method_at(self, name: Str) -> Text? {
   @positions.first_where(position => position.name == name)?.method
 }
 
-fn first_repeat(names: [Text]) -> Text? {
+pub fn first_repeat<Name: Key + Copy>(names: [Name]) -> Name? {
   claim (result is none) == are_distinct(names)
   claim if result is some(name) { names.count_of(name) > 1 }
 
-  var seen = Set<Text>()
+  var seen = Set<Name>()
   for index, name in names {
     invariant every each in seen { names[..index].has(each) }
     invariant every each in names[..index] { seen.has(each) }

@@ -72,6 +72,19 @@ test "each mistake has its own sentence" {
   expect sentence(:no_holding_time(rice)) == "the holding limit for rice at B is less than a minute"
 }
 
+test "each mistake in a record has its own sentence" {
+  rice = MenuItem { dish: "rice", position: "B" }
+  expect sentence(:now_outside_service(1079)) == "now is 17:59, which is outside service"
+  expect sentence(:repeated_entry(rice)) == "the record has two entries for rice at B"
+  expect sentence(:pans_out_of_order(rice))
+    == "the record has a pan of rice at B that isn't later than the one before it"
+  expect sentence(:pan_not_before_now(rice))
+    == "the record has a pan of rice at B that didn't go on before now"
+  expect sentence(:end_without_pan(rice)) == "the record has an end for rice at B, but no pan"
+  expect sentence(:end_not_after_pan(rice))
+    == "the record's end for rice at B isn't after its latest pan went on"
+}
+
 test "a steady kitchen has only whole slots" {
   expect Kitchen.steady(600, 614, 3) == Kitchen { starts: 600, capacity: [3, 3] }
   expect Kitchen.steady(600, 600, 3).capacity.is_empty()

@@ -1,7 +1,80 @@
 // What has already happened in a service that's under way.
 
-import ./buffet { MenuItem, Minute }
+import ./buffet { Buffet, MenuItem, Minute, Mistake, are_distinct, first_repeat }
 
 // `pans_on` has the minutes at which an item's pans went on. `end` is when the latest of them came
 // off, or will be empty.
 pub data Entry { item: MenuItem, pans_on: List<Minute>, end: Minute? = none }
+
+// How far a service has got. Before service, there's no `now` and the record is empty.
+pub data Progress { now: Minute? = none, record: List<Entry> = [] }
+
+// Now is during service, no item has two entries, and each entry is of pans that went on one after
+// another before now, with any end after the latest.
+pub spec fn Progress.has_no_mistake(self, buffet: Buffet) -> Bool {
+  now = @now else return @record.is_empty()
+  buffet.opens <= now < buffet.closes
+    and are_distinct(@record.map(entry => entry.item))
+    and every entry in @record {
+      (every index in 1..entry.pans_on.size { entry.pans_on[index - 1] < entry.pans_on[index] })
+        and (every on in entry.pans_on { on < now })
+        and if entry.end is some(end) { entry.pans_on.last() is some(on) and on < end }
+    }
+}
+
+// What a mistake says is true of this record, or of now.
+pub spec fn Progress.has(self, mistake: Mistake, buffet: Buffet) -> Bool {
+  now = @now else return false
+  match mistake {
+    :now_outside_service(minute) => minute == now and (now < buffet.opens or now >= buffet.closes)
+    :repeated_entry(item) => @record.map(entry => entry.item).count_of(item) > 1
+    :pans_out_of_order(item) => any entry in @record {
+      entry.item == item
+        and any index in 1..entry.pans_on.size { entry.pans_on[index] <= entry.pans_on[index - 1] }
+    }
+    :pan_not_before_now(item) => any entry in @record {
+      entry.item == item and any on in entry.pans_on { on >= now }
+    }
+    :end_without_pan(item) => any entry in @record {
+      entry.item == item and entry.end is not none and entry.pans_on.is_empty()
+    }
+    :end_not_after_pan(item) => any entry in @record {
+      entry.item == item
+        and entry.end is some(end)
+        and entry.pans_on.last() is some(on)
+        and end <= on
+    }
+    else => false
+  }
+}
+
+pub fn Progress.new(buffet: Buffet, now: Minute, record: [Entry]) -> Progress fails Mistake {
+  spec progress = Progress { now, record }
+  claim succeeds == progress.has_no_mistake(buffet)
+  claim if succeeds { result == progress }
+  claim if fails mistake { progress.has(mistake, buffet) }
+
+  if now < buffet.opens or now >= buffet.closes { fail :now_outside_service(now) }
+  if first_repeat(record.map(entry => entry.item)) is some(item) { fail :repeated_entry(item) }
+  for Entry { item, pans_on, .. } in record {
+    for index in 1..pans_on.size {
+      if pans_on[index] <= pans_on[index - 1] { fail :pans_out_of_order(item) }
+    }
+  }
+
+  for Entry { item, pans_on, .. } in record {
+    if pans_on.any(on => on >= now) { fail :pan_not_before_now(item) }
+  }
+
+  for Entry { item, pans_on, end } in record {
+    if end is not none and pans_on.is_empty() { fail :end_without_pan(item) }
+  }
+
+  for entry in record {
+    if entry.end is some(end) and entry.pans_on.last() is some(on) and end <= on {
+      fail :end_not_after_pan(entry.item)
+    }
+  }
+
+  Progress { now, record }
+}
