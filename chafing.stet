@@ -10,7 +10,7 @@ must terminate
 import ./buffet as input
 import ./plans
 import ./problem { Problem, Starts }
-import ./record
+import ./record as records { Progress }
 import ./rotation
 import ./schedule
 import ./search
@@ -22,7 +22,7 @@ pub type MenuItem = input.MenuItem
 pub type Position = input.Position
 pub type Kitchen = input.Kitchen
 pub type Mistake = input.Mistake
-pub type Entry = record.Entry
+pub type Entry = records.Entry
 pub type Pan = rotation.Pan
 pub type Rotation = rotation.Rotation
 pub type Plan = plans.Plan
@@ -93,7 +93,7 @@ pub fn plan(
   }
 
   // A refusal names the first gap of an attempt that keeps all the other rules.
-  claim if fails Gap { item, minute, attempt, is_exact } {
+  claim if fails Gap { item, minute, attempt, is_exact, .. } {
     Gap { item, minute, attempt, is_exact }.is_first(buffet)
       and plans.within_limits(attempt, buffet, limit_of)
       and plans.within_capacity(attempt, buffet.kitchen)
@@ -107,12 +107,35 @@ pub fn plan(
       and stopped_at == max_dead_ends
   }
 
+  plan_from(buffet, limit_of, Progress {}, max_dead_ends)
+}
+
+// Plans the rest of a service that's under way, from the minute `now`. The buffet is as it now
+// stands, and `record` has the pans so far. Plan.record_at gives one that can be corrected.
+// The rest is as for `plan`, among the schedules that keep to that record.
+pub fn replan(
+  buffet: Buffet,
+  limit_of: readonly fn(dish: Str, method: Str) -> Int?,
+  now: Minute,
+  record: [Entry],
+  max_dead_ends: Size = 100_000,
+) -> Plan fails Mistake | Gap | Undecided {
+  plan_from(buffet, limit_of, Progress { now, record }, max_dead_ends)
+}
+
+fn plan_from(
+  buffet: Buffet,
+  limit_of: readonly fn(dish: Str, method: Str) -> Int?,
+  progress: Progress,
+  max_dead_ends: Size,
+) -> Plan fails Mistake | Gap | Undecided {
   limits = buffet.limits(limit_of)
-  problem = Problem { limits, opens: buffet.opens, closes: buffet.closes, kitchen: buffet.kitchen }
+  progress.check(buffet)
+  problem = problem_for(buffet, limits, progress)
   proposal = schedule.propose(problem, max_dead_ends)
 
-  rotations = rotations_for(buffet.menu, problem, proposal.starts)
-  Plan.new(buffet, rotations, proposal.is_exact) catch gap {
+  rotations = rotations_for(buffet.menu, progress, problem, proposal.starts)
+  Plan.new(buffet, progress, rotations, proposal.is_exact) catch gap {
     // A schedule for the buffet would be one for the problem, which the search has ruled out.
     proof naming(buffet, problem, proposal.starts, gap)
     prove every further in 0..=buffet.menu.size {
@@ -123,6 +146,24 @@ pub fn plan(
 
     if proposal.is_hopeless { fail gap }
     fail Undecided { gap, max_dead_ends }
+  }
+}
+
+fn problem_for(buffet: Buffet, limits: [Limit], progress: Progress) -> Problem {
+  var held_until = List<Minute>()
+  if progress.now is some(now) {
+    for index, item in buffet.menu {
+      held_until.push(progress.held_pan(item, limits[index], buffet.closes)?.off else now)
+    }
+  }
+
+  Problem {
+    limits,
+    opens: progress.opens(buffet),
+    closes: buffet.closes,
+    kitchen: progress.kitchen_left(buffet.kitchen),
+    earliest: progress.earliest(),
+    held_until,
   }
 }
 
@@ -143,7 +184,12 @@ proof fn naming(buffet: Buffet, problem: Problem, starts: Starts, gap: Gap) {
 }
 
 // Turns the minutes at which each item's pans go on into its rotation.
-fn rotations_for(menu: [MenuItem], problem: Problem, starts: Starts) -> List<Rotation> {
+fn rotations_for(
+  menu: [MenuItem],
+  progress: Progress,
+  problem: Problem,
+  starts: Starts,
+) -> List<Rotation> {
   proved require menu.size == problem.limits.size and problem.allows(starts)
   proved require problem.opens < problem.closes
   claim plans.are_for_menu(result, menu) and plans.within_capacity(result, problem.kitchen)
@@ -175,7 +221,16 @@ fn rotations_for(menu: [MenuItem], problem: Problem, starts: Starts) -> List<Rot
         == problem.kitchen.total_load(starts[..index], slot)
     }
 
-    rotations.push(Rotation.new(item, problem.limits[index], starts[index], problem.closes))
+    limit = problem.limits[index]
+    rotations.push(
+      if progress.held_pan(item, limit, problem.closes) is some(held) {
+        // A pan that's never replaced may be empty before its limit.
+        ends = if starts[index].is_empty() { held.off } else { problem.closes }
+        Rotation.new(item, limit, [held.on] + starts[index], ends)
+      } else {
+        Rotation.new(item, limit, starts[index], problem.closes)
+      }
+    )
   }
 
   rotations

@@ -2,14 +2,20 @@
 // capacity rules are claims on its type.
 
 import ./buffet { Buffet, Kitchen, MenuItem, Minute, clock }
-import ./record { Entry }
+import ./record { Entry, Progress }
 import ./rotation { Rotation }
 import ./sheet
 
-// It has one rotation for each menu item, in the menu's order.
-pub type Plan { pub readonly buffet: Buffet, pub readonly rotations: List<Rotation> }
+// It has one rotation for each menu item, in the menu's order. If it was made during service, a
+// rotation begins with the pan that was on the line, unless that item is `overdue`.
+pub type Plan {
+  pub readonly buffet: Buffet,
+  internal readonly progress: Progress,
+  pub readonly rotations: List<Rotation>,
+  pub readonly overdue: List<MenuItem>,
+}
   claim are_for_menu(@rotations, @buffet.menu)
-  claim all_served(@rotations, @buffet.opens, @buffet.closes)
+  claim all_served(@rotations, @progress.opens(@buffet), @buffet.closes)
   claim within_capacity(@rotations, @buffet.kitchen)
 
 // Returns a table of what the line staff do and when, ready to print.
@@ -27,8 +33,14 @@ pub fn Plan.record_at(self, minute: Minute) -> List<Entry> {
 
 // Where coverage would first fail. `attempt` has the rotations that got this far. If `is_exact`, no
 // schedule gets any further. Otherwise a search was stopped, and a longer one might put the gap
-// off.
-pub data Gap { item: MenuItem, minute: Minute, attempt: List<Rotation>, is_exact: Bool }
+// off. The `overdue` items have a pan that has to come off now.
+pub data Gap {
+  item: MenuItem,
+  minute: Minute,
+  attempt: List<Rotation>,
+  is_exact: Bool,
+  overdue: List<MenuItem> = [],
+}
 
 Gap is Shown {
   fn text(self) -> Text {
@@ -39,7 +51,11 @@ Gap is Shown {
 }
 
 internal fn Gap.description(self) -> Text {
-  "{@item.dish} at {@item.position} has no pan at {clock(@minute)}"
+  gap = "{@item.name()} has no pan at {clock(@minute)}"
+  names = @overdue.map(item => item.name())
+  last = names.last() else return gap
+  if names.size == 1 { return "{gap}; {last} is overdue" }
+  "{gap}; {names[..names.size - 1].join(", ")} and {last} are overdue"
 }
 
 pub spec fn are_for_menu(rotations: [Rotation], menu: [MenuItem]) -> Bool {
@@ -97,8 +113,12 @@ pub spec fn Gap.is_first(self, buffet: Buffet) -> Bool {
 }
 
 // `is_exact` is for the gap, if the rotations have one.
-internal fn Plan.new(buffet: Buffet, take rotations: List<Rotation>, is_exact: Bool) -> Plan
-    fails Gap {
+internal fn Plan.new(
+  buffet: Buffet,
+  progress: Progress,
+  take rotations: List<Rotation>,
+  is_exact: Bool,
+) -> Plan fails Gap {
   proved require are_for_menu(rotations, buffet.menu)
   proved require within_capacity(rotations, buffet.kitchen)
   claim succeeds == all_served(old rotations, buffet.opens, buffet.closes)
@@ -110,12 +130,16 @@ internal fn Plan.new(buffet: Buffet, take rotations: List<Rotation>, is_exact: B
     gap.attempt == old rotations and gap.is_first(buffet) and gap.is_exact == is_exact
   }
 
-  if rotations.find_min_by(rotation => rotation.runs_out(buffet.opens)) is some(index) {
-    minute = rotations[index].runs_out(buffet.opens)
+  overdue = rotations
+    .filter(rotation => progress.is_overdue(rotation.item, rotation.limit))
+    .map(rotation => rotation.item)
+  opens = progress.opens(buffet)
+  if rotations.find_min_by(rotation => rotation.runs_out(opens)) is some(index) {
+    minute = rotations[index].runs_out(opens)
     if minute < buffet.closes {
-      fail Gap { item: rotations[index].item, minute, attempt: rotations, is_exact }
+      fail Gap { item: rotations[index].item, minute, attempt: rotations, is_exact, overdue }
     }
   }
 
-  Plan { buffet, rotations }
+  Plan { buffet, progress, rotations, overdue }
 }

@@ -19,7 +19,7 @@ fn plan_of(soup: [Minute], rice: [Minute]) -> Plan {
   }
 
   rotations = [Rotation.new(menu[0], 10, soup, 30), Rotation.new(menu[1], 10, rice, 30)]
-  Plan.new(buffet, rotations, is_exact: true)
+  Plan.new(buffet, Progress {}, rotations, is_exact: true)
 }
 
 test "rotations that last until closing make a plan" {

@@ -1,6 +1,7 @@
 // What has already happened in a service that's under way.
 
-import ./buffet { Buffet, MenuItem, Minute, Mistake, are_distinct, first_repeat }
+import ./buffet { Buffet, Kitchen, Limit, MenuItem, Minute, Mistake, are_distinct, first_repeat }
+import ./rotation { Pan }
 
 // `pans_on` has the minutes at which an item's pans went on. `end` is when the latest of them came
 // off, or will be empty.
@@ -8,11 +9,12 @@ pub data Entry { item: MenuItem, pans_on: List<Minute>, end: Minute? = none }
 
 // How far a service has got. Before service, there's no `now` and the record is empty.
 pub data Progress { now: Minute? = none, record: List<Entry> = [] }
+  where now is not none or record.is_empty()
 
 // Now is during service, no item has two entries, and each entry is of pans that went on one after
 // another before now, with any end after the latest.
 pub spec fn Progress.has_no_mistake(self, buffet: Buffet) -> Bool {
-  now = @now else return @record.is_empty()
+  now = @now else return true
   buffet.opens <= now < buffet.closes
     and are_distinct(@record.map(entry => entry.item))
     and every entry in @record {
@@ -48,33 +50,76 @@ pub spec fn Progress.has(self, mistake: Mistake, buffet: Buffet) -> Bool {
   }
 }
 
-pub fn Progress.new(buffet: Buffet, now: Minute, record: [Entry]) -> Progress fails Mistake {
-  spec progress = Progress { now, record }
-  claim succeeds == progress.has_no_mistake(buffet)
-  claim if succeeds { result == progress }
-  claim if fails mistake { progress.has(mistake, buffet) }
+pub fn Progress.check(self, buffet: Buffet) fails Mistake {
+  claim succeeds == @has_no_mistake(buffet)
+  claim if fails mistake { @has(mistake, buffet) }
 
+  now = @now else return
   if now < buffet.opens or now >= buffet.closes { fail :now_outside_service(now) }
-  if first_repeat(record.map(entry => entry.item)) is some(item) { fail :repeated_entry(item) }
-  for Entry { item, pans_on, .. } in record {
+  if first_repeat(@record.map(entry => entry.item)) is some(item) { fail :repeated_entry(item) }
+  for Entry { item, pans_on, .. } in @record {
     for index in 1..pans_on.size {
       if pans_on[index] <= pans_on[index - 1] { fail :pans_out_of_order(item) }
     }
   }
 
-  for Entry { item, pans_on, .. } in record {
+  for Entry { item, pans_on, .. } in @record {
     if pans_on.any(on => on >= now) { fail :pan_not_before_now(item) }
   }
 
-  for Entry { item, pans_on, end } in record {
+  for Entry { item, pans_on, end } in @record {
     if end is not none and pans_on.is_empty() { fail :end_without_pan(item) }
   }
 
-  for entry in record {
+  for entry in @record {
     if entry.end is some(end) and entry.pans_on.last() is some(on) and end <= on {
       fail :end_not_after_pan(entry.item)
     }
   }
+}
 
-  Progress { now, record }
+// Returns the first minute in which a pan may go on.
+pub fn Progress.earliest(self) -> Minute { @now else 0 }
+
+// Returns the first minute that has to be covered.
+pub fn Progress.opens(self, buffet: Buffet) -> Minute { max(buffet.opens, @earliest()) }
+
+pub fn Progress.entry_for(self, item: MenuItem) -> read Entry? {
+  @record.first_where(entry => entry.item == item)
+}
+
+// Returns when the latest pan went on, if it's still on the line.
+pub fn Entry.on_line_since(self, now: Minute) -> Minute? {
+  if @end is some(end) and end < now { return none }
+  @pans_on.last()
+}
+
+pub fn Progress.is_overdue(self, item: MenuItem, limit: Limit) -> Bool {
+  now = @earliest()
+  @entry_for(item) is some(entry) and entry.on_line_since(now) is some(on) and now - on > limit
+}
+
+// Returns the item's pan that's on the line and isn't overdue, with the latest that it can come
+// off.
+pub fn Progress.held_pan(self, item: MenuItem, limit: Limit, closes: Minute) -> Pan? {
+  entry = try @entry_for(item)
+  on = try entry.on_line_since(@earliest())
+  if @is_overdue(item, limit) { return none }
+  Pan { on, off: min(on + min(limit, closes - on), entry.end else closes) }
+}
+
+// Returns the kitchen from now's slot on, less the pans that have already left in that slot. The
+// earlier slots are dropped, so that a search takes no longer for them.
+pub fn Progress.kitchen_left(self, kitchen: Kitchen) -> Kitchen {
+  if @earliest() < kitchen.starts { return kitchen }
+  slot = kitchen.slot_of(@earliest())
+  starts = kitchen.first_minute(slot)
+  if slot >= kitchen.capacity.size { return Kitchen { starts, capacity: [] } }
+
+  var capacity = copy kitchen.capacity[slot..]
+  for entry in @record {
+    capacity[0] = max(capacity[0] - entry.pans_on.count(on => on >= starts), 0)
+  }
+
+  Kitchen { starts, capacity }
 }

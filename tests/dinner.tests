@@ -1,9 +1,10 @@
 // README.md's buffet, for the tests of planning again.
 
-import chafing { Buffet, Entry, Kitchen, MenuItem, Minute, Position, at }
+import chafing { Buffet, Entry, Kitchen, MenuItem, Minute, Plan, Position, at }
 
 pub const salmon = MenuItem { dish: "Salmon", position: "A" }
 pub const rice = MenuItem { dish: "Rice", position: "B" }
+pub const chicken = MenuItem { dish: "Chicken", position: "A" }
 pub const rice_entry = Entry { item: rice, pans_on: [at(17, 59)] }
 
 pub fn dinner(closes: Minute = at(19, 30)) -> Buffet {
@@ -20,6 +21,7 @@ pub fn dinner_limit(dish: Str, _method: Str) -> Int? {
   match dish {
     "Salmon" => 40
     "Rice" => 120
+    "Chicken" => 60
     else => none
   }
 }
@@ -27,3 +29,17 @@ pub fn dinner_limit(dish: Str, _method: Str) -> Int? {
 pub fn salmon_entry(pans_on: [Minute], end: Minute? = none) -> Entry {
   Entry { item: salmon, pans_on, end }
 }
+
+pub fn replan(now: Minute, record: [Entry], buffet: Buffet = dinner()) -> Plan {
+  chafing.replan(buffet, dinner_limit, now, record)
+}
+
+// Returns the dinner with no capacity in the slots from one time up to another.
+pub fn without_slots(from: Minute, until: Minute) -> Buffet {
+  var buffet = dinner()
+  for minute in from..until by 5 { buffet.kitchen.capacity[(minute - at(17, 45)) / 5] = 0 }
+  buffet
+}
+
+// Chicken has taken the salmon's place.
+pub fn changed_dinner() -> Buffet { Buffet { ..dinner(), menu: [chicken, rice] } }
