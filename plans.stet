@@ -19,7 +19,7 @@ pub type Plan {
   claim within_capacity(@rotations, @buffet.kitchen)
 
 // Returns a table of what the line staff do and when, ready to print.
-pub fn Plan.run_sheet(self) -> Text { sheet.text(@buffet, @rotations) }
+pub fn Plan.run_sheet(self) -> Text { sheet.text(@buffet, @progress, @rotations) }
 
 // Returns the record of having followed the plan up to, but not including, this minute.
 pub fn Plan.record_at(self, minute: Minute) -> List<Entry> {

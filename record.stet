@@ -88,6 +88,11 @@ pub fn Progress.entry_for(self, item: MenuItem) -> read Entry? {
   @record.first_where(entry => entry.item == item)
 }
 
+// Returns the entries for items that have left the menu, in the record's order.
+pub fn Progress.departed(self, menu: [MenuItem]) -> List<Entry> {
+  @record.filter(entry => not menu.has(entry.item))
+}
+
 // Returns when the latest pan went on, if it's still on the line.
 pub fn Entry.on_line_since(self, now: Minute) -> Minute? {
   if @end is some(end) and end < now { return none }

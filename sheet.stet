@@ -1,47 +1,67 @@
 // Writes the run sheet that the line staff work from.
 
 import unicode
-import ./buffet { Buffet, Minute, clock }
+import ./buffet { Buffet, MenuItem, Minute, clock }
+import ./record { Progress }
 import ./rotation { Rotation }
 
 // One visit to a position. `comes_off` is for the pan that goes on, if one does.
-type Visit { minute: Minute, rotation: read Rotation, action: Text, comes_off: Minute? }
+type Visit { minute: Minute, item: read MenuItem, action: Text, comes_off: Minute? }
 
-// Lists the visits by time, and those in the same minute in the menu's order.
-pub fn text(buffet: Buffet, rotations: [Rotation]) -> Text {
+// Lists the visits from now on by time. In one minute, the items that have left the menu come
+// first, and the rest are in the menu's order.
+pub fn text(buffet: Buffet, progress: Progress, rotations: [Rotation]) -> Text {
+  now = progress.earliest()
+  departed = progress.departed(buffet.menu)
   var visits = List<Visit>()
-  for rotation in rotations { visits.append(visits_for(rotation)) }
+  for entry in departed {
+    if entry.on_line_since(now) is none { continue }
+    action = "Take off pan {entry.pans_on.size}"
+    visits.push(Visit { minute: now, item: entry.item, action, comes_off: none })
+  }
+
+  for rotation in rotations { visits.append(visits_for(rotation, progress)) }
   visits.sort_by_int(visit => visit.minute)
 
   var rows: List<List<Text>> = [["Time", "Position", "Dish", "Action", "Comes off"]]
   for visit in visits { rows.push(visit.cells()) }
 
-  "Service from {clock(buffet.opens)} to {clock(buffet.closes)}\n\n{unicode.format_table(rows, [])}"
+  var heading = "Service from {clock(buffet.opens)} to {clock(buffet.closes)}"
+  if progress.now is not none { heading.add(", planned again at {clock(now)}") }
+  "{heading}\n\n{unicode.format_table(rows, [])}"
 }
 
 // A swap is one visit, since a rotation's pan comes off in the minute that the next goes on.
-fn visits_for(rotation: Rotation) -> List<Visit> {
+fn visits_for(rotation: Rotation, progress: Progress) -> List<Visit> {
+  now = progress.earliest()
+  entry = progress.entry_for(rotation.item)
+  recorded = entry?.pans_on.size else 0
+  new_pans = rotation.pans.filter(pan => pan.on >= now)
+
   var visits = List<Visit>()
-  for index, pan in rotation.pans {
-    action = if index == 0 {
-      "Put on pan 1"
-    } else {
-      "Put on pan {index + 1}, take off pan {index}"
+  for index, pan in new_pans {
+    var action = "Put on pan {recorded + index + 1}"
+    if index > 0 or entry?.on_line_since(now) is not none {
+      action.add(", take off pan {recorded + index}")
     }
 
-    visits.push(Visit { minute: pan.on, rotation, action, comes_off: pan.off })
+    if index == 0 and progress.is_overdue(rotation.item, rotation.limit) {
+      action.add(" (overdue)")
+    }
+
+    visits.push(Visit { minute: pan.on, item: rotation.item, action, comes_off: pan.off })
   }
 
   if rotation.pans.last() is some(pan) {
-    action = "Take off pan {rotation.pans.size}"
-    visits.push(Visit { minute: pan.off, rotation, action, comes_off: none })
+    action = "Take off pan {recorded + new_pans.size}"
+    visits.push(Visit { minute: pan.off, item: rotation.item, action, comes_off: none })
   }
 
   visits
 }
 
 fn Visit.cells(self) -> List<Text> {
-  var cells: List<Text> = [clock(@minute), @rotation.item.position, @rotation.item.dish, @action]
+  var cells: List<Text> = [clock(@minute), @item.position, @item.dish, @action]
   if @comes_off is some(minute) { cells.push(clock(minute)) }
   cells
 }

@@ -1,5 +1,6 @@
-import chafing { Buffet, Kitchen, MenuItem, Pan, Position, at }
+import chafing { Buffet, Entry, Kitchen, MenuItem, Pan, Position, at }
 import random
+import ./dinner { changed_dinner, replan, rice, rice_entry, salmon_entry }
 import ./model { Case }
 
 fn late_supper(dish: Str) -> Buffet {
@@ -34,6 +35,55 @@ test "the sheet lists each visit in order, and carries on past midnight" {
 test "a line break in a dish's name can't add a line to the sheet" {
   sheet = chafing.plan(late_supper("Fish\n23:10  Left"), supper_limit).run_sheet()
   expect sheet.lines().size == 9
+}
+
+test "after planning again, the sheet starts from now and carries on the pans' numbers" {
+  expect replan(at(18, 25), [salmon_entry([at(18)], end: at(18, 25)), rice_entry]).run_sheet()
+    == """
+      Service from 18:00 to 19:30, planned again at 18:25
+
+      Time   Position  Dish    Action                        Comes off
+      18:25  A         Salmon  Put on pan 2, take off pan 1  19:05
+      19:05  A         Salmon  Put on pan 3, take off pan 2  19:30
+      19:30  A         Salmon  Take off pan 3
+      19:30  B         Rice    Take off pan 1
+
+      """
+}
+
+test "the sheet doesn't take off a pan that's already off" {
+  sheet = replan(at(18, 25), [salmon_entry([at(18)], end: at(18, 20)), rice_entry]).run_sheet()
+  expect sheet.lines()[3] == "18:25  A         Salmon  Put on pan 2                  19:05"
+}
+
+test "only the action that takes off an overdue pan says so" {
+  expect replan(at(18, 47), [salmon_entry([at(18)]), rice_entry]).run_sheet().lines()[3..5] == [
+    "18:47  A         Salmon  Put on pan 2, take off pan 1 (overdue)  19:27",
+    "19:27  A         Salmon  Put on pan 3, take off pan 2            19:30",
+  ]
+}
+
+test "a dish that has left the menu comes off before its successor goes on" {
+  record = [salmon_entry([at(18), at(18, 40)]), rice_entry]
+  expect replan(at(18, 45), record, changed_dinner()).run_sheet() == """
+    Service from 18:00 to 19:30, planned again at 18:45
+
+    Time   Position  Dish     Action          Comes off
+    18:45  A         Salmon   Take off pan 2
+    18:45  A         Chicken  Put on pan 1    19:30
+    19:30  A         Chicken  Take off pan 1
+    19:30  B         Rice     Take off pan 1
+
+    """
+}
+
+test "after a messy past, pans that can last are only taken off at closing" {
+  record = [
+    salmon_entry([at(18, 5), at(18, 55), at(18, 56)]),
+    Entry { item: rice, pans_on: [at(17, 30)] },
+  ]
+  expect replan(at(18, 57), record).run_sheet().lines()[3..]
+    == ["19:30  A         Salmon  Take off pan 3", "19:30  B         Rice    Take off pan 1"]
 }
 
 // Reads a time such as 17:05 or 01:30+1.
