@@ -23,12 +23,28 @@ pub fn Plan.run_sheet(self) -> Text { sheet.text(@buffet, @progress, @rotations)
 
 // Returns the record of having followed the plan up to, but not including, this minute.
 pub fn Plan.record_at(self, minute: Minute) -> List<Entry> {
-  @rotations.filter_map(rotation => {
-    pans = rotation.pans.filter(pan => pan.on < minute)
-    latest = try pans.last()
-    end = if latest.off < minute { latest.off } else { none }
-    Entry { item: rotation.item, pans_on: pans.map(pan => pan.on), end }
-  })
+  now = @progress.earliest()
+  if minute <= now {
+    return @progress.record.filter_map(entry => entry.before(minute))
+  }
+
+  var record = @progress.departed(@buffet.menu)
+  for edit entry in record {
+    if entry.on_line_since(now) is not none { entry.end = now }
+  }
+
+  for rotation in @rotations {
+    latest = rotation.pans.last_where(pan => pan.on < minute) else continue
+    var entry = @progress.entry_for(rotation.item) else Entry { item: rotation.item, pans_on: [] }
+    entry.pans_on.append(rotation.pans.map(pan => pan.on).filter(on => now <= on < minute))
+
+    // An end that was given is still to come, unless its pan has been replaced.
+    if latest.on >= now { entry.end = none }
+    if latest.off < minute { entry.end = latest.off }
+    record.push(entry)
+  }
+
+  record
 }
 
 // Where coverage would first fail. `attempt` has the rotations that got this far. If `is_exact`, no

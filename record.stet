@@ -94,9 +94,16 @@ pub fn Progress.departed(self, menu: [MenuItem]) -> List<Entry> {
 }
 
 // Returns when the latest pan went on, if it's still on the line.
-pub fn Entry.on_line_since(self, now: Minute) -> Minute? {
+internal fn Entry.on_line_since(self, now: Minute) -> Minute? {
   if @end is some(end) and end < now { return none }
   @pans_on.last()
+}
+
+// Returns the entry as it stood before this minute, or none if its first pan was still to come.
+internal fn Entry.before(self, minute: Minute) -> Entry? {
+  pans_on = @pans_on.filter(on => on < minute)
+  if pans_on.size == @pans_on.size { return self }
+  if pans_on.is_empty() { none } else { Entry { item: @item, pans_on } }
 }
 
 pub fn Progress.is_overdue(self, item: MenuItem, limit: Limit) -> Bool {
