@@ -60,10 +60,7 @@ fn checked_outcome(evening: Evening, max_dead_ends: Size) -> Outcome {
     }
   }
 
-  model.expect_safe(case, plan.rotations)
-  expect model.first_gap(case, plan.rotations) is none
-  expect not model.has_needless_pan(case, plan.rotations)
-  expect not model.has_early_pan(case, plan.rotations)
+  model.expect_plan(case, plan)
   :planned
 }
 

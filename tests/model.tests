@@ -1,13 +1,25 @@
-// SPEC.md's rules, checked slowly and one minute at a time. Nothing here calls the package.
+// The rules in SPEC.md and NOTES.md, checked slowly and one minute at a time. Nothing here calls
+// the package.
 
-import chafing { Buffet, Gap, Kitchen, MenuItem, Position, Rotation }
+import chafing { Buffet, Entry, Gap, Kitchen, MenuItem, Plan, Position, Rotation }
 
-// A buffet as its numbers. The dish "0" has limits[0], and so on.
-pub data Case { limits: List<Int>, opens: Size, closes: Size, starts: Size, capacity: List<Size> }
+// A buffet as its numbers. The dish "0" has limits[0], and so on. `now` and `record` are for
+// planning again.
+pub data Case {
+  limits: List<Int>,
+  opens: Size,
+  closes: Size,
+  starts: Size,
+  capacity: List<Size>,
+  now: Size = 0,
+  record: List<Entry> = [],
+}
+
+pub fn item(n: Int) -> MenuItem { MenuItem { dish: "{n}", position: "P{n}" } }
 
 pub fn Case.buffet(self) -> Buffet {
   Buffet {
-    menu: List.filled_by(@limits.size, n => MenuItem { dish: "{n}", position: "P{n}" }),
+    menu: List.filled_by(@limits.size, item),
     positions: List.filled_by(@limits.size, n => Position { name: "P{n}", method: "burner" }),
     opens: @opens,
     closes: @closes,
@@ -17,16 +29,51 @@ pub fn Case.buffet(self) -> Buffet {
 
 pub fn Case.limit_of(self, dish: Str) -> Int? { @limits[try dish.to_int()] }
 
+// Returns when a dish's pan that's still on the line went on, and when it can serve no longer.
+fn Case.on_line(self, n: Int) -> (Int, Int)? {
+  entry = try @record.first_where(entry => entry.item == item(n))
+  on = try entry.pans_on.last()
+  end = entry.end else return (on, on + @limits[n])
+  if end < @now { none } else { (on, min(on + @limits[n], end)) }
+}
+
+pub fn Case.overdue(self) -> List<MenuItem> {
+  dishes = List.filled_by(@limits.size, n => n)
+  dishes.filter(n => @on_line(n) is some((on, _)) and on + @limits[n] < @now).map(item)
+}
+
+// Returns the first minute in which a dish needs a new pan.
+fn Case.due(self, n: Int) -> Int { max(max(@opens, @now), @on_line(n)?.1 else 0) }
+
+// Returns how many more pans each slot can send, after the recorded ones.
+fn Case.capacity_left(self) -> List<Size> {
+  var left = copy @capacity
+  for entry in @record {
+    for on in entry.pans_on {
+      slot = (on - @starts).floor_div(5)
+      if left.get(slot) is some(pans) and pans > 0 { left[slot] -= 1 }
+    }
+  }
+
+  left
+}
+
 // Checks all the rules but coverage.
 pub fn expect_safe(case: Case, rotations: [Rotation]) {
   expect rotations.size == case.limits.size
-  var left = copy case.capacity
+  var left = case.capacity_left()
   for n, rotation in rotations {
     expect rotation.item.dish == "{n}"
+    if case.on_line(n) is some((on, off)) and off >= case.now { expect rotation.pans[0].on == on }
     for index, pan in rotation.pans {
       expect 0 < pan.off - pan.on <= case.limits[n]
       expect pan.off <= case.closes
       if index > 0 { expect pan.on == rotation.pans[index - 1].off }
+      if pan.on < case.now {
+        expect case.on_line(n) is some((on, off)) and pan.on == on and case.now <= pan.off <= off
+        continue
+      }
+
       expect pan.on >= case.starts
       slot = (pan.on - case.starts) / 5
       expect left[slot] > 0
@@ -37,7 +84,7 @@ pub fn expect_safe(case: Case, rotations: [Rotation]) {
 
 // Returns the first minute of service in which a dish has no pan, and the first such dish.
 pub fn first_gap(case: Case, rotations: [Rotation]) -> (Int, Text)? {
-  for minute in case.opens..case.closes {
+  for minute in max(case.opens, case.now)..case.closes {
     for rotation in rotations {
       if not rotation.pans.any(pan => pan.on <= minute < pan.off) {
         return (minute, rotation.item.dish)
@@ -52,14 +99,25 @@ pub fn first_gap(case: Case, rotations: [Rotation]) -> (Int, Text)? {
 pub fn expect_first_gap(case: Case, gap: Gap) {
   expect_safe(case, gap.attempt)
   expect first_gap(case, gap.attempt) == (gap.minute, gap.item.dish)
+  expect gap.overdue == case.overdue()
+}
+
+// Checks all the rules for a plan.
+pub fn expect_plan(case: Case, plan: Plan) {
+  expect_safe(case, plan.rotations)
+  expect first_gap(case, plan.rotations) is none
+  expect not has_needless_pan(case, plan.rotations)
+  expect not has_early_pan(case, plan.rotations)
+  expect plan.overdue == case.overdue()
 }
 
 // Whether some pan could be left out, by keeping the one before it on the line for longer.
 pub fn has_needless_pan(case: Case, rotations: [Rotation]) -> Bool {
   for n, rotation in rotations {
-    for index, pan in rotation.pans {
-      if pan.off <= case.opens { return true }
-      if index > 0 and pan.off - rotation.pans[index - 1].on <= case.limits[n] { return true }
+    pans = rotation.pans.filter(pan => pan.on >= case.now)
+    for index, pan in pans {
+      if pan.off <= case.due(n) { return true }
+      if index > 0 and pan.off - pans[index - 1].on <= case.limits[n] { return true }
     }
   }
 
@@ -68,18 +126,20 @@ pub fn has_needless_pan(case: Case, rotations: [Rotation]) -> Bool {
 
 // Whether some pan could go on in a later minute, with all the others left as they are.
 pub fn has_early_pan(case: Case, rotations: [Rotation]) -> Bool {
+  left = case.capacity_left()
+  new_pans = rotations.map(rotation => rotation.pans.filter(pan => pan.on >= case.now))
   var sent = Map<Int, Int>()
-  for rotation in rotations {
-    for pan in rotation.pans { sent.increment((pan.on - case.starts) / 5) }
+  for pans in new_pans {
+    for pan in pans { sent.increment((pan.on - case.starts) / 5) }
   }
 
-  for n, rotation in rotations {
-    var due = case.opens
-    for pan in rotation.pans {
+  for n, pans in new_pans {
+    var due = case.due(n)
+    for pan in pans {
       for minute in pan.on + 1..=due {
         slot = (minute - case.starts) / 5
         is_own_slot = slot == (pan.on - case.starts) / 5
-        if is_own_slot or (sent.get(slot) else 0) < (case.capacity.get(slot) else 0) { return true }
+        if is_own_slot or (sent.get(slot) else 0) < (left.get(slot) else 0) { return true }
       }
 
       due = pan.on + min(case.limits[n], case.closes - pan.on)
@@ -97,14 +157,17 @@ type State { off: List<Int>, sent: Int }
 // order, or none if there needn't be one. It tries replacing each dish, and not replacing it, in
 // every minute.
 pub fn best_gap(case: Case) -> (Int, Text)? {
-  var states = Set.of([State { off: List.filled(case.limits.size, 0), sent: 0 }])
-  for minute in 0..case.closes {
+  left = case.capacity_left()
+  var states = Set.of([
+    State { off: List.filled_by(case.limits.size, n => case.on_line(n)?.1 else 0), sent: 0 },
+  ])
+  for minute in case.now..case.closes {
     since = minute - case.starts
     if since % 5 == 0 {
       states = Set.of(states.map(state => State { ..state, sent: 0 }))
     }
 
-    capacity = if since < 0 { 0 } else { case.capacity.get(since / 5) else 0 }
+    capacity = if since < 0 { 0 } else { left.get(since / 5) else 0 }
     for n, limit in case.limits {
       for state in states.keys() {
         if state.sent < capacity {

@@ -18,10 +18,7 @@ fn checked_gap(case: Case) -> (Int, Text)? {
     return (gap.minute, gap.item.dish)
   }
 
-  model.expect_safe(case, plan.rotations)
-  expect model.first_gap(case, plan.rotations) is none
-  expect not model.has_needless_pan(case, plan.rotations)
-  expect not model.has_early_pan(case, plan.rotations)
+  model.expect_plan(case, plan)
   none
 }
 

@@ -1,0 +1,139 @@
+// Planning again from drawn records, checked against the model.
+
+import chafing { Entry, Gap, Plan, Undecided }
+import random
+import ./model { Case }
+
+pub fn replan_of(case: Case, max_dead_ends: Size = 100_000) -> Plan {
+  chafing.replan(
+    case.buffet(),
+    (dish, _) => case.limit_of(dish),
+    case.now,
+    case.record,
+    max_dead_ends,
+  )
+}
+
+// Plans a case again, checks the answer against the rules, and returns its gap's minute and dish.
+fn checked_gap(case: Case) -> (Int, Text)? {
+  plan = replan_of(case) catch Gap(gap) {
+    model.expect_first_gap(case, gap)
+    expect gap.is_exact
+    return (gap.minute, gap.item.dish)
+  }
+
+  model.expect_plan(case, plan)
+  none
+}
+
+// Adds a record in which pans may be late, empty, overdue or beyond capacity, a dish may have had
+// none, and two dishes may have left the menu.
+pub fn with_messy_record(case: Case, edit rng: random.Rng) -> Case {
+  now = case.opens + rng.below(case.closes - case.opens)
+  var record = List<Entry>()
+  for n in 0..case.limits.size + 2 {
+    if rng.below(6) == 0 { continue }
+    longest_wait = (case.limits.get(n) else 20) + 4
+    var entry = Entry { item: model.item(n), pans_on: [] }, on = now
+    for _ in 0..[0, 1, 1, 2, 2, 3][rng.below(6)] {
+      on -= 1 + rng.below(longest_wait)
+      if on >= 0 { entry.pans_on.insert(0, on) }
+    }
+
+    if entry.pans_on.last() is some(latest) and rng.below(3) == 0 {
+      entry.end = latest + 1 + rng.below(longest_wait)
+    }
+
+    record.push(entry)
+  }
+
+  rng.shuffle(edit record)
+  Case { ..case, now, record }
+}
+
+// Up to three dishes, for up to 50 minutes. The kitchen may start after now, or stop before it.
+fn small_case(edit rng: random.Rng) -> Case {
+  var limits = List<Int>(), capacity = List<Size>()
+  for _ in 0..=rng.below(3) { limits.push(1 + rng.below(24)) }
+  for _ in 0..4 + rng.below(11) { capacity.push([0, 1, 1, 2, 2, 2, 3, 4][rng.below(8)]) }
+  opens = rng.below(15)
+  case = Case { limits, opens, closes: opens + 1 + rng.below(50), starts: rng.below(20), capacity }
+  with_messy_record(case, edit rng)
+}
+
+test "whatever the record, the rest of service keeps the rules, and a gap is the latest possible" {
+  set_time_limit(120s)
+  var rng = random.new(1), planned = 0, at_now = 0
+  for _ in 0..3000 {
+    case = small_case(edit rng)
+    gap = checked_gap(case)
+    expect gap == model.best_gap(case)
+    if gap is none { planned += 1 }
+    if gap?.0 == case.now { at_now += 1 }
+  }
+
+  // Each kind of answer has to be common, or the comparison would show little.
+  expect planned >= 300 and at_now >= 300 and planned + at_now <= 2700
+}
+
+// Three or four dishes share two limits and about one pan a slot. Each has a pan on the line, so it
+// matters which of those that share a limit gets which new pan.
+fn stretched_case(edit rng: random.Rng) -> Case {
+  shared = [10 + rng.below(11), 10 + rng.below(11)]
+  now = 20 + rng.below(5)
+  var limits = List<Int>(), record = List<Entry>(), capacity = List.filled(4, Size(0)) + [2]
+  for n in 0..3 + rng.below(2) {
+    limits.push(shared[rng.below(3) / 2])
+    on = now - 1 - rng.below(limits[n])
+    end = if rng.below(4) == 0 { now + rng.below(10) } else { none }
+    record.push(Entry { item: model.item(n), pans_on: [on], end })
+  }
+
+  for _ in 0..8 { capacity.push([0, 1, 1, 1, 1, 2, 2, 2][rng.below(8)]) }
+  Case { limits, opens: 0, closes: now + 10 + rng.below(30), starts: 0, capacity, now, record }
+}
+
+test "dishes that share a limit are refused only if no schedule would do" {
+  set_time_limit(120s)
+  var rng = random.new(2), planned = 0
+  for _ in 0..600 {
+    case = stretched_case(edit rng)
+    gap = checked_gap(case)
+    expect gap == model.best_gap(case)
+    if gap is none { planned += 1 }
+  }
+
+  expect 120 <= planned <= 480
+}
+
+test "any drawn record gets the model's answer" (seed: u64) {
+  var rng = random.new(seed)
+  case = if rng.below(4) == 0 { stretched_case(edit rng) } else { small_case(edit rng) }
+  expect checked_gap(case) == model.best_gap(case)
+}
+
+test "a stopped search blames the kitchen no more than it should, and still names what's overdue" {
+  set_time_limit(120s)
+  var rng = random.new(3), undecided = 0
+  for _ in 0..400 {
+    case = stretched_case(edit rng)
+    _ = replan_of(case, 0) catch e {
+      match e {
+        Gap(gap) => {
+          model.expect_first_gap(case, gap)
+          expect model.best_gap(case) is some(best)
+            and (best == (gap.minute, gap.item.dish) or not gap.is_exact)
+        }
+        Undecided(stopped) => {
+          model.expect_first_gap(case, stopped.gap)
+          undecided += 1
+        }
+        else => panic("the record has no mistakes")
+      }
+
+      continue
+    }
+  }
+
+  expect undecided >= 5
+}
