@@ -46,6 +46,8 @@ type Node {
 type Search {
   problem: read Problem,
   goal: Goal,
+  // For each item during service, all those of its kind, in the order that their pans are due.
+  alike: List<List<Size>>,
   // The pans on the path to the current node, latest first.
   sent: List<(Size, Minute)> = [],
   untried: List<Node> = [],
@@ -58,7 +60,7 @@ pub fn cover(problem: Problem, goal: Goal, max_dead_ends: Size) -> Answer {
   claim if result is :found(starts) { problem.allows(starts) and problem.meets(starts, goal) }
   claim if result is :impossible { not problem.can_last(goal.until, goal.further) }
 
-  var search = Search { problem, goal }, dead_ends = 0
+  var search = Search { problem, goal, alike: alike_items(problem, goal) }, dead_ends = 0
   search.untried.push(Node {
     slot: problem.kitchen.slots_before(goal.end()),
     spare: 0,
@@ -135,53 +137,39 @@ fn Search.descend(edit self, take node: Node) -> Starts? {
     if not @has_enough_pans(node) { return none }
   }
 
-  hand_over(@problem, @goal, @starts(), node.served_from)
+  @hand_over(node.served_from)
 }
 
 // Moves each run of pans that begins after opening to an item of its kind whose pan on the line
 // lasts until then. Returns none if there aren't enough of those.
-fn hand_over(
-  problem: Problem,
-  goal: Goal,
-  take starts: Starts,
-  take served_from: List<Minute>,
-) -> Starts? {
-  proved require starts.size == problem.limits.size and served_from.size == problem.limits.size
-
-  var unused = copy problem.held_until
-  for item in 0..problem.limits.size {
-    while served_from[item] > problem.opens {
-      other = try shortest_held(problem, goal, unused, item, served_from[item])
+fn Search.hand_over(self, take served_from: List<Minute>) -> Starts? {
+  var starts = @starts(), unused = copy @problem.held_until
+  for item in 0..starts.size {
+    while served_from[item] > @problem.opens {
+      other = try @shortest_held(unused, item, served_from[item])
       starts.swap(item, other)
       served_from[item] = served_from[other]
-      served_from[other] = problem.opens
-      unused[other] = problem.opens
+      served_from[other] = @problem.opens
+      unused[other] = @problem.opens
     }
   }
 
   starts
 }
 
-// Of the items of this one's kind whose pan is held until `minute` or later, returns the one whose
-// pan comes off first. That leaves the others for runs that begin later.
-fn shortest_held(
-  problem: Problem,
-  goal: Goal,
-  held_until: [Minute],
-  item: Size,
-  minute: Minute,
-) -> Size? {
-  proved require item < problem.limits.size and held_until.size <= problem.limits.size
+// Of the items of this one's kind whose pan is unused and lasts until `minute`, returns the one
+// whose pan comes off first. That leaves the others for runs that begin later.
+fn Search.shortest_held(self, unused: [Minute], item: Size, minute: Minute) -> Size? {
+  @alike[item].first_where(other => unused[other] >= minute)
+}
 
-  kind = kind_of(problem, goal, item)
-  var best: Size? = none
-  for other, until in held_until {
-    if until < minute or kind_of(problem, goal, other) != kind { continue }
-    if best is some(chosen) and held_until[chosen] <= until { continue }
-    best = other
-  }
-
-  best
+fn alike_items(problem: Problem, goal: Goal) -> List<List<Size>> {
+  items = List.filled_by(problem.held_until.size, item => Size(item))
+  by_due = items.sorted_by(item => problem.held_until[item])
+  List.filled_by(
+    problem.limits.size,
+    item => by_due.filter(other => kind_of(problem, goal, other) == kind_of(problem, goal, item)),
+  )
 }
 
 // Returns the item to give an extra pan in this slot, if any could use one. That's the one whose
@@ -328,7 +316,7 @@ fn Search.has_enough_pans(self, node: Node) -> Bool {
       decreases minute
 
       if minute - limit < @problem.earliest
-          and shortest_held(@problem, @goal, unused, item, minute) is some(other) {
+          and @shortest_held(unused, item, minute) is some(other) {
         unused[other] = @problem.opens
         break
       }

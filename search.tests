@@ -37,7 +37,7 @@ test "limits of 10, 15 and 100 minutes can't share one pan a slot" {
 
 test "items that share a limit can change places, and the search still knows that it's been there" {
   problem = problem_of([20, 30, 20], 10, [1; 20])
-  search = Search { problem, goal: Goal { until: 100 } }
+  search = Search { problem, goal: Goal { until: 100 }, alike: [[], [], []] }
   node = Node { slot: 7, spare: 0, served_from: [40, 45, 50], passed_over: [], sent_count: 0 }
   expect search.summary(node) == search.summary(Node { ..node, served_from: [50, 45, 40] })
   expect search.summary(node) != search.summary(Node { ..node, served_from: [45, 40, 50] })
