@@ -3,6 +3,7 @@
 
 import chafing { Gap, Undecided }
 import random
+import ./midway
 import ./model { Case }
 
 // Some schedule covers this case's service until `lasts_to`.
@@ -99,4 +100,33 @@ test "any evening is refused only if its kitchen gives out" (seed: u64) {
   var rng = random.new(seed)
   gives_out = rng.below(2) == 0
   _ = checked_outcome(evening(edit rng, gives_out), 100)
+}
+
+test "an evening that's going to plan is never told halfway that it can't keep up" {
+  set_time_limit(120s)
+  var rng = random.new(3), workable = 0, planned = 0
+  for _ in 0..200 {
+    drawn = evening(edit rng, gives_out: false).case
+    first = chafing.plan(
+      drawn.buffet(),
+      (dish, _) => drawn.limit_of(dish),
+      500,
+    ) catch Undecided(_) {
+      continue
+    }
+
+    workable += 1
+
+    now = (drawn.opens + drawn.closes) / 2
+    case = Case { ..drawn, now, record: first.record_at(now) }
+    plan = midway.replan_of(case, 500) catch Undecided(undecided) {
+      model.expect_first_gap(case, undecided.gap)
+      continue
+    }
+
+    model.expect_plan(case, plan)
+    planned += 1
+  }
+
+  expect workable >= 70 and planned * 10 >= workable * 9
 }

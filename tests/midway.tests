@@ -137,3 +137,41 @@ test "a stopped search blames the kitchen no more than it should, and still name
 
   expect undecided >= 5
 }
+
+test "the rest of three days' service for 60 dishes is planned, and so is the rest of that" {
+  limits = List.filled_by(60, n => [30, 45, 60, 90, 120, 240][n % 6])
+  var case = Case {
+    limits,
+    opens: 60,
+    closes: 4380,
+    starts: 0,
+    capacity: List.filled(876, Size(5)),
+  }
+
+  var plan = chafing.plan(case.buffet(), (dish, _) => case.limit_of(dish))
+  for now in [1502, 3003, 4379] {
+    case = Case { ..case, now, record: plan.record_at(now) }
+    plan = replan_of(case)
+    model.expect_plan(case, plan)
+  }
+}
+
+test "the largest times, limits and capacities don't overflow" {
+  top = 1 << 56
+  record = [
+    Entry { item: model.item(0), pans_on: [0], end: top },
+    Entry { item: model.item(1), pans_on: [0, top - 7] },
+  ]
+  case = Case {
+    limits: [Int.max_value(), 4],
+    opens: 0,
+    closes: top,
+    starts: top - 7,
+    capacity: [top; 4],
+    now: top - 6,
+    record,
+  }
+
+  expect checked_gap(case) is none
+  expect checked_gap(Case { ..case, starts: 0 }) == (top - 3, "1")
+}

@@ -1,6 +1,7 @@
 import chafing { Buffet, Entry, Kitchen, MenuItem, Pan, Position, at }
 import random
 import ./dinner { changed_dinner, replan, rice, rice_entry, salmon_entry }
+import ./midway
 import ./model { Case }
 
 fn late_supper(dish: Str) -> Buffet {
@@ -150,4 +151,69 @@ test "the sheet for 30 dishes and three days can be followed too" {
   limits = List.filled_by(30, n => [3, 45, 60, 90, 120, 240, 20][n % 7])
   capacity = List.filled(at(62) / 5, Size(20))
   follow_sheet(Case { limits, opens: at(18), closes: at(79), starts: at(17), capacity })
+}
+
+// Does just what each line of the sheet says, keeping a record as staff would, and checks it
+// against the plan's own record before every minute.
+fn follow_rest_of_sheet(case: Case) {
+  plan = midway.replan_of(case)
+  menu = case.buffet().menu
+  var kept = Map.of(case.record, entry => (entry.item, entry)), overdue = List<MenuItem>()
+  var on_line = Set.of(
+    case.record
+      .filter(entry => not entry.pans_on.is_empty() and (entry.end else case.now) >= case.now)
+      .map(entry => entry.item)
+  )
+
+  departed = case.record.map(entry => entry.item).filter(item => not menu.has(item))
+  lines = plan.run_sheet().lines().map(line => Text(line))
+  var next_line = 3
+  for minute in case.now..=case.closes + 1 {
+    record = plan.record_at(minute)
+    expect record.size == kept.size and record.all(entry => kept.get(entry.item) == entry)
+
+    for item in departed + menu {
+      words = (lines.get(next_line) else break).words().list()
+      if (minute_of(words[0]), words[1], words[2]) != (minute, item.position, item.dish) {
+        continue
+      }
+
+      next_line += 1
+
+      edit entry = kept.get_or_insert(item, Entry { item, pans_on: [] })
+      number = entry.pans_on.size
+      if words[3] == "Take" {
+        expect words[3..].join(" ") == "Take off pan {number}" and on_line.swap_remove(item)
+        expect minute == if menu.has(item) { case.closes } else { case.now }
+        entry.end = minute
+        continue
+      }
+
+      var action = "Put on pan {number + 1}"
+      if not on_line.add(item) { action.add(", take off pan {number}") }
+      if words.has("(overdue)") {
+        action.add(" (overdue)")
+        overdue.push(item)
+        expect minute == case.now
+      }
+
+      expect words[3..words.size - 1].join(" ") == action
+      pan = Pan { on: minute, off: minute_of(words[words.size - 1]) }
+      expect plan.rotations.any(rotation => rotation.item == item and rotation.pans.has(pan))
+      entry.pans_on.push(minute)
+      entry.end = none
+    }
+  }
+
+  expect next_line == lines.size and on_line.is_empty() and overdue == case.overdue()
+  for rotation in plan.rotations {
+    expect rotation.pans.all(pan => kept[rotation.item].pans_on.has(pan.on))
+  }
+}
+
+test "staff who follow the rest of a sheet clear the line, and keep the plan's record" (seed: u64) {
+  var rng = random.new(seed), limits = List<Int>()
+  for _ in 0..=rng.below(4) { limits.push(6 + rng.below(40)) }
+  case = Case { limits, opens: 10, closes: 11 + rng.below(120), starts: 0, capacity: [30; 27] }
+  follow_rest_of_sheet(midway.with_messy_record(case, edit rng))
 }
