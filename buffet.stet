@@ -1,5 +1,7 @@
 // What a planner enters, and the mistakes in it that rule out any plan.
 
+import ./record { Progress }
+
 // Minutes since midnight. The count carries on past the next midnight, so 1500 is 1:00 a day later.
 pub type Minute = Size
 
@@ -144,24 +146,14 @@ pub spec fn Buffet.has_no_mistake(self, limit_of: readonly fn(Str, Str) -> Int?)
     }
 }
 
-// The kitchen can keep up until this minute: there's some way to send pans, within its capacity, so
-// that in every minute each menu item has one that's on the line and within its limit. The menu's
-// first `further` items have one in the minute `until` as well.
+// Before service, the kitchen can keep up until this minute.
 pub spec fn Buffet.can_be_served(
   self,
   limit_of: readonly fn(Str, Str) -> Int?,
   until: Int,
   further: Int,
 ) -> Bool {
-  any starts: List<List<Minute>> {
-    starts.size == @menu.size and @kitchen.can_send(starts) and every index, item in @menu {
-      @method_at(item.position) is some(method)
-        and limit_of(item.dish, method) is some(limit)
-        and every minute in @opens..until + Int(index < further) {
-          any on in starts[index] { on <= minute < on + limit }
-        }
-    }
-  }
+  Progress {}.can_serve(self, limit_of, until, further)
 }
 
 // What a mistake says is true of this buffet.

@@ -7,9 +7,11 @@ must be proved
 must not panic
 must terminate
 
+part proofs/reduction
+
 import ./buffet as input
 import ./plans
-import ./problem { Problem, Starts }
+import ./problem { Problem, Starts, covering }
 import ./record as records { Progress }
 import ./rotation
 import ./schedule
@@ -63,7 +65,7 @@ pub fn plan(
   claim if fails Mistake(mistake) { buffet.has(mistake, limit_of) }
 
   // Coverage and capacity are claims on Plan, which hold for this buffet.
-  claim if succeeds { result.buffet == buffet }
+  claim if succeeds { result.buffet == buffet and result.progress == Progress {} }
   claim if succeeds { plans.within_limits(result.rotations, buffet, limit_of) }
 
   // Nobody is told that the kitchen can't keep up when it can. The second claim shows that
@@ -96,14 +98,14 @@ pub fn plan(
   claim if fails Gap { item, minute, attempt, is_exact, .. } {
     Gap { item, minute, attempt, is_exact }.is_first(buffet)
       and plans.within_limits(attempt, buffet, limit_of)
-      and plans.within_capacity(attempt, buffet.kitchen)
+      and plans.within_capacity(attempt, buffet.kitchen, Progress {})
   }
 
   claim if fails Undecided { gap, max_dead_ends: stopped_at } {
     gap.is_first(buffet)
       and not gap.is_exact
       and plans.within_limits(gap.attempt, buffet, limit_of)
-      and plans.within_capacity(gap.attempt, buffet.kitchen)
+      and plans.within_capacity(gap.attempt, buffet.kitchen, Progress {})
       and stopped_at == max_dead_ends
   }
 
@@ -120,6 +122,47 @@ pub fn replan(
   record: [Entry],
   max_dead_ends: Size = 100_000,
 ) -> Plan fails Mistake | Gap | Undecided {
+  // These are `plan`'s claims, from now on and with the recorded pans counted.
+  spec progress = Progress { now, record }
+  claim (fails Mistake) == not (buffet.has_no_mistake(limit_of) and progress.has_no_mistake(buffet))
+  claim if fails Mistake(mistake) {
+    if buffet.has_no_mistake(limit_of) {
+      progress.has(mistake, buffet)
+    } else {
+      buffet.has(mistake, limit_of)
+    }
+  }
+
+  // Keeping to the record and listing what's overdue are claims on Plan too.
+  claim if succeeds { result.buffet == buffet and result.progress == progress }
+  claim if succeeds { plans.within_limits(result.rotations, buffet, limit_of) }
+
+  claim if fails Gap { .. } {
+    not progress.can_serve(buffet, limit_of, buffet.closes, further: 0)
+  }
+
+  claim if succeeds {
+    progress.can_serve(buffet, limit_of, buffet.closes, further: 0)
+  }
+
+  claim if fails Undecided { .. } { search.cover returned :stopped }
+  claim if fails Gap { is_exact, .. } { is_exact or search.cover returned :stopped }
+  claim if fails Gap { item, minute, is_exact, .. } {
+    if is_exact {
+      not progress.can_serve(buffet, limit_of, minute + 1, further: 0)
+        and every index, each in buffet.menu {
+          if each == item {
+            not progress.can_serve(buffet, limit_of, minute, further: index + 1)
+          }
+        }
+    }
+  }
+
+  claim if fails Gap(gap) { gap.is_sound(buffet, limit_of, progress) }
+  claim if fails Undecided { gap, max_dead_ends: stopped_at } {
+    gap.is_sound(buffet, limit_of, progress) and not gap.is_exact and stopped_at == max_dead_ends
+  }
+
   plan_from(buffet, limit_of, Progress { now, record }, max_dead_ends)
 }
 
@@ -134,14 +177,19 @@ fn plan_from(
   problem = problem_for(buffet, limits, progress)
   proposal = schedule.propose(problem, max_dead_ends)
 
-  rotations = rotations_for(buffet.menu, progress, problem, proposal.starts)
+  proof same_sends(buffet.kitchen, progress, problem.kitchen, proposal.starts)
+  rotations = rotations_for(buffet, progress, problem, proposal.starts)
+
+  // A schedule for the buffet is one for the problem, which the search may have ruled out.
+  proof same_schedules(buffet, limit_of, progress, problem, buffet.closes, 0)
   Plan.new(buffet, progress, rotations, proposal.is_exact) catch gap {
-    // A schedule for the buffet would be one for the problem, which the search has ruled out.
-    proof naming(buffet, problem, proposal.starts, gap)
+    proof naming(buffet, progress, problem, proposal.starts, gap)
+    proof same_schedules(buffet, limit_of, progress, problem, gap.minute + 1, 0)
     prove every further in 0..=buffet.menu.size {
-      if buffet.can_be_served(limit_of, gap.minute, further) {
-        problem.can_last(gap.minute, further)
-      }
+      progress.can_serve(buffet, limit_of, gap.minute, further)
+        == problem.can_last(gap.minute, further)
+    } by {
+      same_schedules(buffet, limit_of, progress, problem, gap.minute, further)
     }
 
     if proposal.is_hopeless { fail gap }
@@ -150,49 +198,44 @@ fn plan_from(
 }
 
 fn problem_for(buffet: Buffet, limits: [Limit], progress: Progress) -> Problem {
+  proved require limits.size == buffet.menu.size
+    and progress.is_sound()
+    and progress.has_no_mistake(buffet)
+  claim result.limits == limits and is_problem_for(result, buffet, progress)
+
   var held_until = List<Minute>()
   if progress.now is some(now) {
     for index, item in buffet.menu {
+      invariant held_until.size == index and every done, until in held_until {
+        now <= until <= buffet.closes
+          and until < now + limits[done]
+          and every minute in now..buffet.closes {
+            progress.serves(buffet.menu[done], limits[done], minute) == (minute < until)
+          }
+      }
+
       held_until.push(progress.held_pan(item, limits[index], buffet.closes)?.off else now)
     }
   }
 
-  Problem {
-    limits,
-    opens: progress.opens(buffet),
-    closes: buffet.closes,
-    kitchen: progress.kitchen_left(buffet.kitchen),
-    earliest: progress.earliest(),
-    held_until,
-  }
+  kitchen = progress.kitchen_left(buffet.kitchen)
+  Problem(limits, progress.opens(buffet), buffet.closes, kitchen, progress.earliest(), held_until)
 }
 
-// If no schedule gets past the first gap in these starts, none gets past the one that's named.
-proof fn naming(buffet: Buffet, problem: Problem, starts: Starts, gap: Gap) {
-  require buffet.opens == problem.opens, buffet.closes == problem.closes
-  require gap.is_first(buffet), input.are_distinct(buffet.menu.map(item => item.position))
-  require starts.size == buffet.menu.size,
-    every index, rotation in gap.attempt {
-      if problem.item_lasts(index, starts[index], gap.minute + 1) { rotation.is_served(gap.minute) }
-    }
-
-  claim if schedule.is_best(problem, starts) {
-    every index, item in buffet.menu {
-      if item == gap.item { not problem.can_last(gap.minute, index + 1) }
-    }
-  }
-}
-
-// Turns the minutes at which each item's pans go on into its rotation.
+// Turns the minutes at which each item's new pans go on into its rotation.
 fn rotations_for(
-  menu: [MenuItem],
+  buffet: Buffet,
   progress: Progress,
   problem: Problem,
   starts: Starts,
 ) -> List<Rotation> {
-  proved require menu.size == problem.limits.size and problem.allows(starts)
+  proved require is_problem_for(problem, buffet, progress) and problem.allows(starts)
   proved require problem.opens < problem.closes
-  claim plans.are_for_menu(result, menu) and plans.within_capacity(result, problem.kitchen)
+    and progress.is_sound()
+    and progress.can_send(buffet.kitchen, starts)
+  claim plans.are_for_menu(result, buffet.menu)
+    and plans.within_capacity(result, buffet.kitchen, progress)
+  claim plans.keep_to(result, progress)
   claim plans.all_served(result, problem.opens, problem.reach(starts))
   claim if plans.all_served(result, problem.opens, problem.closes) {
     problem.can_last(problem.closes, 0)
@@ -210,28 +253,64 @@ fn rotations_for(
   }
 
   var rotations = List<Rotation>()
-  for index, item in menu {
+  for index, item in buffet.menu {
     invariant rotations.size == index
     invariant every done, rotation in rotations {
-      rotation.item == menu[done] and rotation.pans.map(pan => pan.on) == starts[done]
+      rotation.item == buffet.menu[done]
+        and plans.keeps_to(rotation, progress)
+        and follows(rotation, problem, done, starts[done])
     }
 
-    invariant every slot in 0..problem.kitchen.capacity.size {
-      rotations.sum(rotation => plans.pans_sent(rotation, problem.kitchen.starts + 5 * slot))
-        == problem.kitchen.total_load(starts[..index], slot)
+    invariant every slot in 0..buffet.kitchen.capacity.size {
+      rotations.sum(
+        rotation => plans.pans_sent(rotation, buffet.kitchen.starts + 5 * slot, problem.earliest)
+      ) == buffet.kitchen.total_load(starts[..index], slot)
     }
 
-    limit = problem.limits[index]
-    rotations.push(
-      if progress.held_pan(item, limit, problem.closes) is some(held) {
-        // A pan that's never replaced may be empty before its limit.
-        ends = if starts[index].is_empty() { held.off } else { problem.closes }
-        Rotation.new(item, limit, [held.on] + starts[index], ends)
-      } else {
-        Rotation.new(item, limit, starts[index], problem.closes)
-      }
-    )
+    rotations.push(rotation_for(item, progress, problem, index, starts[index]))
   }
 
+  proof covering(problem, starts, problem.reach(starts))
   rotations
+}
+
+// A pan that's on the line leads the rotation, so that it keeps its clock.
+fn rotation_for(
+  item: MenuItem,
+  progress: Progress,
+  problem: Problem,
+  index: Size,
+  starts: [Minute],
+) -> Rotation {
+  proved require problem.is_unbroken(index, starts) and is_due(problem, index, item, progress)
+  proved require progress.is_sound()
+    and problem.earliest == progress.earliest()
+    and problem.opens < problem.closes
+  proved require progress.record.is_empty() or problem.earliest == problem.opens
+  claim result.item == item
+    and plans.keeps_to(result, progress)
+    and follows(result, problem, index, starts)
+  claim every from: Int {
+    plans.pans_sent(result, from, problem.earliest) == starts.count(on => from <= on < from + 5)
+  }
+
+  limit = problem.limits[index]
+  held = progress.held_pan(item, limit, problem.closes)
+    else return Rotation.new(item, limit, starts, problem.closes)
+  prove held.off == problem.due(index)
+
+  // If it's never replaced, it may be empty before its limit.
+  ends = if starts.is_empty() { held.off } else { problem.closes }
+  rotation = Rotation.new(item, limit, [held.on] + starts, ends)
+  prove rotation.pans[1..].map(pan => pan.on) == starts
+  prove every from: Int {
+    plans.pans_sent(rotation, from, problem.earliest) == starts.count(on => from <= on < from + 5)
+  } by {
+    prove plans.pans_sent(rotation, from, problem.earliest)
+      == ([held.on] + starts).count(on => max(from, problem.earliest) <= on < from + 5)
+    prove starts.count(on => max(from, problem.earliest) <= on < from + 5)
+      == starts.count(on => from <= on < from + 5)
+  }
+
+  rotation
 }

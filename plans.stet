@@ -16,7 +16,9 @@ pub type Plan {
 }
   claim are_for_menu(@rotations, @buffet.menu)
   claim all_served(@rotations, @progress.opens(@buffet), @buffet.closes)
-  claim within_capacity(@rotations, @buffet.kitchen)
+  claim within_capacity(@rotations, @buffet.kitchen, @progress)
+  claim keep_to(@rotations, @progress)
+  claim are_overdue(@overdue, @rotations, @progress)
 
 // Returns a table of what the line staff do and when, ready to print.
 pub fn Plan.run_sheet(self) -> Text { sheet.text(@buffet, @progress, @rotations) }
@@ -100,32 +102,85 @@ pub spec fn within_limits(
   }
 }
 
-// Every pan leaves in one of the kitchen's slots, and no slot has more than its capacity.
-pub spec fn within_capacity(rotations: [Rotation], kitchen: Kitchen) -> Bool {
+// Every new pan leaves in one of the kitchen's slots, and no slot has more than the capacity that
+// the recorded pans have left it.
+pub spec fn within_capacity(rotations: [Rotation], kitchen: Kitchen, progress: Progress) -> Bool {
+  now = progress.earliest()
   (every rotation in rotations {
-    every pan in rotation.pans { 0 <= pan.on - kitchen.starts < 5 * kitchen.capacity.size }
+    every pan in rotation.pans {
+      pan.on < now or 0 <= pan.on - kitchen.starts < 5 * kitchen.capacity.size
+    }
   })
-    and every slot, capacity in kitchen.capacity {
-      rotations.sum(rotation => pans_sent(rotation, kitchen.starts + 5 * slot)) <= capacity
+    and every slot in 0..kitchen.capacity.size {
+      rotations.sum(rotation => pans_sent(rotation, kitchen.starts + 5 * slot, now))
+        <= progress.room(kitchen, slot)
     }
 }
 
-// How many of a rotation's pans leave in the five minutes that begin at `from`.
-pub spec fn pans_sent(rotation: Rotation, from: Int) -> Int {
-  rotation.pans.count(pan => from <= pan.on < from + 5)
+// How many of a rotation's pans leave in the five minutes that begin at `from`, and not before now.
+pub spec fn pans_sent(rotation: Rotation, from: Int, now: Int) -> Int {
+  rotation.pans.count(pan => max(from, now) <= pan.on < from + 5)
 }
 
-// The gap is during service, its item has no pan then, and every item had one until then. Of the
-// items that run out in that minute, it's the first on the menu.
-pub spec fn Gap.is_first(self, buffet: Buffet) -> Bool {
-  buffet.opens <= @minute < buffet.closes
+pub spec fn keep_to(rotations: [Rotation], progress: Progress) -> Bool {
+  every rotation in rotations { keeps_to(rotation, progress) }
+}
+
+// A pan only goes on before now if it's the item's latest recorded one, with its own clock, and
+// then it comes off between now and its end. If that pan is on the line and isn't overdue, it's the
+// rotation's first.
+pub spec fn keeps_to(rotation: Rotation, progress: Progress) -> Bool {
+  now = progress.earliest()
+  (every pan in rotation.pans {
+    pan.on >= now or any entry in progress.record {
+      entry.item == rotation.item
+        and entry.pans_on.last() == pan.on
+        and now <= pan.off <= (entry.end else pan.off)
+    }
+  })
+    and every entry in progress.record {
+      if entry.item == rotation.item
+          and entry.pans_on.last() is some(on)
+          and now <= min(on + rotation.limit, entry.end else now) {
+        rotation.pans.first()?.on == on
+      }
+    }
+}
+
+// These are just the items that are overdue, in the rotations' order.
+pub spec fn are_overdue(items: [MenuItem], rotations: [Rotation], progress: Progress) -> Bool {
+  items == rotations
+    .filter(rotation => progress.has_overdue(rotation.item, rotation.limit))
+    .map(rotation => rotation.item)
+}
+
+pub spec fn Gap.is_first(self, buffet: Buffet) -> Bool { @is_first_since(buffet, Progress {}) }
+
+// The gap is during the rest of service, its item has no pan then, and every item had one until
+// then. Of the items that run out in that minute, it's the first on the menu.
+internal spec fn Gap.is_first_since(self, buffet: Buffet, progress: Progress) -> Bool {
+  progress.opens(buffet) <= @minute < buffet.closes
     and are_for_menu(@attempt, buffet.menu)
-    and all_served(@attempt, buffet.opens, @minute)
+    and all_served(@attempt, progress.opens(buffet), @minute)
     and any index, rotation in @attempt {
       rotation.item == @item
         and not rotation.is_served(@minute)
         and every earlier in 0..index { @attempt[earlier].is_served(@minute) }
     }
+}
+
+// The gap is the first of an attempt that keeps all the other rules, and it lists what's overdue.
+internal spec fn Gap.is_sound(
+  self,
+  buffet: Buffet,
+  limit_of: readonly fn(Str, Str) -> Int?,
+  progress: Progress,
+) -> Bool {
+  @is_first_since(buffet, progress)
+    and within_limits(@attempt, buffet, limit_of)
+    and within_capacity(@attempt, buffet.kitchen, progress)
+    and keep_to(@attempt, progress)
+    and are_overdue(@overdue, @attempt, progress)
 }
 
 // `is_exact` is for the gap, if the rotations have one.
@@ -136,14 +191,18 @@ internal fn Plan.new(
   is_exact: Bool,
 ) -> Plan fails Gap {
   proved require are_for_menu(rotations, buffet.menu)
-  proved require within_capacity(rotations, buffet.kitchen)
-  claim succeeds == all_served(old rotations, buffet.opens, buffet.closes)
+  proved require within_capacity(rotations, buffet.kitchen, progress)
+  proved require progress.is_sound() and keep_to(rotations, progress)
+  claim succeeds == all_served(old rotations, progress.opens(buffet), buffet.closes)
   claim if succeeds {
-    result.buffet == buffet and result.rotations == old rotations
+    result.buffet == buffet and result.progress == progress and result.rotations == old rotations
   }
 
   claim if fails gap {
-    gap.attempt == old rotations and gap.is_first(buffet) and gap.is_exact == is_exact
+    gap.attempt == old rotations
+      and gap.is_first_since(buffet, progress)
+      and gap.is_exact == is_exact
+      and are_overdue(gap.overdue, gap.attempt, progress)
   }
 
   overdue = rotations

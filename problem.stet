@@ -4,23 +4,41 @@ import ./buffet { Kitchen, Limit, Minute }
 
 // An item is an index into `limits`. For the rest of a service, `opens` is now, and the kitchen has
 // only what's left of its slots.
-pub data Problem {
-  limits: List<Limit>,
-  opens: Minute,
-  closes: Minute,
-  kitchen: Kitchen,
+pub type Problem {
+  pub readonly limits: List<Limit>,
+  pub readonly opens: Minute,
+  pub readonly closes: Minute,
+  pub readonly kitchen: Kitchen,
   // No pan goes on before this minute, which may be partway through the kitchen's first slot.
-  earliest: Minute = 0,
+  pub readonly earliest: Minute,
   // For each item, the minute up to which a pan that's already on the line can serve, or `opens` if
   // there's none. It's empty before service.
-  held_until: List<Minute> = [],
+  pub readonly held_until: List<Minute>,
 }
-  where earliest <= opens
-    and earliest < kitchen.starts + 5
-    and (held_until.is_empty() or held_until.size == limits.size)
-    and every item, until in held_until {
-      opens <= until <= closes and until < earliest + limits[item]
-    }
+  claim @earliest <= @opens and @earliest < @kitchen.starts + 5
+  claim @held_until.is_empty() or @held_until.size == @limits.size
+
+  // A pan that's on the line went on before any new one can.
+  claim every item, until in @held_until {
+    @opens <= until <= @closes and until < @earliest + @limits[item]
+  }
+
+pub fn Problem.new(
+  limits: [Limit],
+  opens: Minute,
+  closes: Minute,
+  take kitchen: Kitchen,
+  earliest: Minute = 0,
+  held_until: [Minute] = [],
+) -> Problem {
+  proved require earliest <= opens and earliest < kitchen.starts + 5
+  proved require held_until.is_empty() or held_until.size == limits.size
+  proved require every item, until in held_until {
+    opens <= until <= closes and until < earliest + limits[item]
+  }
+
+  Problem { limits, opens, closes, kitchen, earliest, held_until }
+}
 
 // Returns the minute in which an item runs out if it gets no new pan.
 pub fn Problem.due(self, item: Int) -> Minute { @held_until.get(item) else @opens }

@@ -57,24 +57,105 @@ pub fn Progress.check(self, buffet: Buffet) fails Mistake {
   now = @now else return
   if now < buffet.opens or now >= buffet.closes { fail :now_outside_service(now) }
   if first_repeat(@record.map(entry => entry.item)) is some(item) { fail :repeated_entry(item) }
-  for Entry { item, pans_on, .. } in @record {
-    for index in 1..pans_on.size {
-      if pans_on[index] <= pans_on[index - 1] { fail :pans_out_of_order(item) }
+  if @record.first_where(entry => not are_rising(entry.pans_on)) is some(entry) {
+    fail :pans_out_of_order(entry.item)
+  }
+
+  if @record.first_where(entry => entry.pans_on.any(on => on >= now)) is some(entry) {
+    fail :pan_not_before_now(entry.item)
+  }
+
+  if @record.first_where(entry => entry.end is not none and entry.pans_on.is_empty())
+      is some(entry) {
+    fail :end_without_pan(entry.item)
+  }
+
+  if @record.first_where(entry => entry.ends_too_soon()) is some(entry) {
+    fail :end_not_after_pan(entry.item)
+  }
+}
+
+fn are_rising(minutes: [Minute]) -> Bool {
+  every index in 1..minutes.size { minutes[index - 1] < minutes[index] }
+}
+
+fn Entry.ends_too_soon(self) -> Bool {
+  @end is some(end) and @pans_on.last() is some(on) and end <= on
+}
+
+// The item's latest recorded pan is within its limit in this minute, and isn't off or empty.
+pub spec fn Progress.serves(self, item: MenuItem, limit: Int, minute: Int) -> Bool {
+  any entry in @record {
+    entry.item == item
+      and entry.pans_on.last() is some(on)
+      and minute < on + limit
+      and if entry.end is some(end) { minute < end }
+  }
+}
+
+// The item's latest recorded pan is still on the line, and its limit ran out before now.
+pub spec fn Progress.has_overdue(self, item: MenuItem, limit: Int) -> Bool {
+  @now is some(now) and any entry in @record {
+    entry.item == item
+      and entry.pans_on.last() is some(on)
+      and on + limit < now
+      and if entry.end is some(end) { now <= end }
+  }
+}
+
+// How many pans a slot can send besides the recorded ones.
+pub spec fn Progress.room(self, kitchen: Kitchen, slot: Int) -> Int {
+  max(
+    (kitchen.capacity.get(slot) else 0) - @record.sum(entry => kitchen.load(entry.pans_on, slot)),
+    0,
+  )
+}
+
+// Every one of these new pans leaves now or later, in one of the slots, and each slot has room.
+pub spec fn Progress.can_send(self, kitchen: Kitchen, starts: [List<Minute>]) -> Bool {
+  (every minutes in starts {
+    every minute in minutes { minute >= @earliest() and kitchen.is_working(minute) }
+  })
+    and every slot in 0..kitchen.capacity.size {
+      kitchen.total_load(starts, slot) <= @room(kitchen, slot)
     }
-  }
+}
 
-  for Entry { item, pans_on, .. } in @record {
-    if pans_on.any(on => on >= now) { fail :pan_not_before_now(item) }
+// The kitchen can keep up from now until this minute: there's some way to send new pans, within its
+// capacity, so that in every minute each menu item has one that's on the line and within its limit.
+// The menu's first `further` items have one in the minute `until` as well.
+pub spec fn Progress.can_serve(
+  self,
+  buffet: Buffet,
+  limit_of: readonly fn(Str, Str) -> Int?,
+  until: Int,
+  further: Int,
+) -> Bool {
+  any starts: List<List<Minute>> {
+    starts.size == buffet.menu.size
+      and @can_send(buffet.kitchen, starts)
+      and every index, item in buffet.menu {
+        buffet.method_at(item.position) is some(method)
+          and limit_of(item.dish, method) is some(limit)
+          and every minute in @opens(buffet)..until + Int(index < further) {
+            @serves(item, limit, minute) or any on in starts[index] { on <= minute < on + limit }
+          }
+      }
   }
+}
 
-  for Entry { item, pans_on, end } in @record {
-    if end is not none and pans_on.is_empty() { fail :end_without_pan(item) }
-  }
+// `left` has the kitchen's slots from now's on, each with the room that the record leaves it.
+pub spec fn Progress.leaves(self, kitchen: Kitchen, left: Kitchen) -> Bool {
+  past = max(@earliest() - kitchen.starts, 0) / 5
+  left.starts == kitchen.starts + 5 * past
+    and left.capacity.size == max(kitchen.capacity.size - past, 0)
+    and every slot, capacity in left.capacity { capacity == @room(kitchen, past + slot) }
+}
 
-  for entry in @record {
-    if entry.end is some(end) and entry.pans_on.last() is some(on) and end <= on {
-      fail :end_not_after_pan(entry.item)
-    }
+// Every recorded pan went on before now, and no item has two entries.
+pub spec fn Progress.is_sound(self) -> Bool {
+  are_distinct(@record.map(entry => entry.item)) and every entry in @record {
+    every on in entry.pans_on { on < @earliest() }
   }
 }
 
@@ -107,6 +188,8 @@ internal fn Entry.before(self, minute: Minute) -> Entry? {
 }
 
 pub fn Progress.is_overdue(self, item: MenuItem, limit: Limit) -> Bool {
+  claim if @is_sound() { result == @has_overdue(item, limit) }
+
   now = @earliest()
   @entry_for(item) is some(entry) and entry.on_line_since(now) is some(on) and now - on > limit
 }
@@ -114,6 +197,13 @@ pub fn Progress.is_overdue(self, item: MenuItem, limit: Limit) -> Bool {
 // Returns the item's pan that's on the line and isn't overdue, with the latest that it can come
 // off.
 pub fn Progress.held_pan(self, item: MenuItem, limit: Limit, closes: Minute) -> Pan? {
+  spec now = @earliest()
+  proved require @is_sound() and now < closes
+  claim if result is some(pan) { pan.on < now <= pan.off <= min(pan.on + limit, closes) }
+  claim every minute in now..closes {
+    @serves(item, limit, minute) == (result is some(pan) and minute < pan.off)
+  }
+
   entry = try @entry_for(item)
   on = try entry.on_line_since(@earliest())
   if @is_overdue(item, limit) { return none }
@@ -123,13 +213,23 @@ pub fn Progress.held_pan(self, item: MenuItem, limit: Limit, closes: Minute) -> 
 // Returns the kitchen from now's slot on, less the pans that have already left in that slot. The
 // earlier slots are dropped, so that a search takes no longer for them.
 pub fn Progress.kitchen_left(self, kitchen: Kitchen) -> Kitchen {
+  proved require @is_sound()
+  claim @leaves(kitchen, result)
+
   if @earliest() < kitchen.starts { return kitchen }
   slot = kitchen.slot_of(@earliest())
   starts = kitchen.first_minute(slot)
   if slot >= kitchen.capacity.size { return Kitchen { starts, capacity: [] } }
 
   var capacity = copy kitchen.capacity[slot..]
-  for entry in @record {
+  for index, entry in @record {
+    invariant capacity.size == kitchen.capacity.size - slot
+      and capacity[1..] == kitchen.capacity[slot + 1..]
+    invariant capacity[0] == max(
+      kitchen.capacity[slot] - @record[..index].sum(done => kitchen.load(done.pans_on, slot)),
+      0,
+    )
+
     capacity[0] = max(capacity[0] - entry.pans_on.count(on => on >= starts), 0)
   }
 

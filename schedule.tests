@@ -1,7 +1,7 @@
 import ./buffet { Kitchen, Limit }
 
 fn problem_of(limits: [Limit], opens: Minute, closes: Minute, capacity: [Size]) -> Problem {
-  Problem { limits, opens, closes, kitchen: Kitchen { starts: 0, capacity } }
+  Problem(limits, opens, closes, Kitchen { starts: 0, capacity })
 }
 
 test "with room to spare, each pan stays for its whole limit" {
@@ -47,7 +47,7 @@ test "tidying takes an item past the gap if it can, so that another is named" {
 }
 
 test "a pan that's on the line is replaced when it's due, or not at all if it lasts" {
-  problem = Problem { ..problem_of([12, 40], 3, 30, [9; 6]), earliest: 3, held_until: [8, 30] }
+  problem = Problem([12, 40], 3, 30, Kitchen.steady(0, 30, 9), earliest: 3, held_until: [8, 30])
   expect first_try(problem) == [[8, 20], []]
   expect tidied(problem, [[3, 10, 20], [3]]) == [[8, 20], []]
 }

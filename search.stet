@@ -12,7 +12,7 @@
 // Telling them apart would multiply the choices, so those pans are pooled: the search builds each
 // item's run of new pans, and `hand_over` then moves each run to an item that can wait for it.
 
-part proofs/search_path, proofs/supply, proofs/steps, proofs/complete
+part proofs/search_path, proofs/supply, proofs/steps, proofs/held, proofs/complete
 
 import ./buffet { Kitchen, Limit, Minute }
 import ./problem { Goal, Problem, Starts, are_spaced }
@@ -53,6 +53,7 @@ type Search {
   untried: List<Node> = [],
   seen: Set<(Size, List<(Kind, Minute)>)> = Set(),
 }
+  claim are_alike(@problem, @goal, @alike)
 
 // Looks for starts that meet the goal. It stops after more than `max_dead_ends`.
 pub fn cover(problem: Problem, goal: Goal, max_dead_ends: Size) -> Answer {
@@ -71,7 +72,7 @@ pub fn cover(problem: Problem, goal: Goal, max_dead_ends: Size) -> Answer {
 
   proof starting(problem, goal, search.untried[0])
   while search.untried.pop() is some(node) {
-    spec lowest = lowest_rank(problem, search.untried)
+    spec lowest = lowest_rank(problem, goal, search.untried)
 
     // If there's a schedule, a node that leads to one is still untried.
     invariant if problem.can_last(goal.until, goal.further) {
@@ -95,30 +96,35 @@ pub fn cover(problem: Problem, goal: Goal, max_dead_ends: Size) -> Answer {
 
 // Takes the likeliest choice each time, and saves the other. Returns the starts that this leads to.
 fn Search.descend(edit self, take node: Node) -> Starts? {
-  spec lowest = min(lowest_rank(old @problem, old @untried), rank(old @problem, old node))
+  spec lowest =
+    min(lowest_rank(old @problem, old @goal, old @untried), rank(old @problem, old @goal, old node))
 
-  proved require @has_seen_only_above(min(lowest_rank(@problem, @untried), rank(@problem, node)))
+  proved require @has_seen_only_above(
+    min(lowest_rank(@problem, @goal, @untried), rank(@problem, @goal, node))
+  )
   proved require node.sent_count <= @sent.size and @has_sound_branches(node.sent_count)
   proved require is_sound(@problem, @goal, node, @sent[..node.sent_count])
   claim @problem == old @problem and @goal == old @goal
   claim @has_sound_branches(@sent.size)
   claim if result is some(starts) { @problem.allows(starts) and @problem.meets(starts, @goal) }
   claim if result is none {
-    lowest_rank(@problem, @untried) <= lowest
-      and @has_seen_only_above(lowest_rank(@problem, @untried))
+    lowest_rank(@problem, @goal, @untried) <= lowest
+      and @has_seen_only_above(lowest_rank(@problem, @goal, @untried))
   }
 
   @sent.truncate(node.sent_count)
   while node.served_from.any(minute => minute > @problem.opens) {
     invariant is_sound(@problem, @goal, node, @sent)
     invariant @has_sound_branches(@sent.size)
-    invariant min(lowest_rank(@problem, @untried), rank(@problem, node)) <= lowest
-    invariant @has_seen_only_above(min(lowest_rank(@problem, @untried), rank(@problem, node)))
+    invariant min(lowest_rank(@problem, @goal, @untried), rank(@problem, @goal, node)) <= lowest
+    invariant @has_seen_only_above(
+      min(lowest_rank(@problem, @goal, @untried), rank(@problem, @goal, node))
+    )
     decreases (node.slot, node.spare)
 
     if node.spare > 0 and @most_urgent(node) is some(item) {
-      proof sending_or_not(@problem, node, item, @problem.first_minute(node.slot))
-      proof worth_of_extra(@problem, node, item, @problem.first_minute(node.slot))
+      proof sending_or_not(@problem, @goal, node, item, @problem.first_minute(node.slot))
+      proof worth_of_extra(@problem, @goal, node, item, @problem.first_minute(node.slot))
 
       // Of the items of one kind, it's always best to serve the most urgent. So the other choice is
       // to pass over them all.
@@ -126,7 +132,7 @@ fn Search.descend(edit self, take node: Node) -> Starts? {
       @untried.push(Node { ..node, passed_over: node.passed_over + [kind] })
       @send(edit node, item, @problem.first_minute(node.slot))
     } else {
-      proof settling(@problem, node)
+      proof settling(@problem, @goal, node)
 
       // A branch that left no capacity unused has already been tried, and was at least as good.
       if node.spare > 0 and not node.passed_over.is_empty() { return none }
@@ -137,16 +143,43 @@ fn Search.descend(edit self, take node: Node) -> Starts? {
     if not @has_enough_pans(node) { return none }
   }
 
-  @hand_over(node.served_from)
+  proof running_out_of_slots(@problem, @goal, node.served_from)
+  @hand_over(node)
 }
 
 // Moves each run of pans that begins after opening to an item of its kind whose pan on the line
 // lasts until then. Returns none if there aren't enough of those.
-fn Search.hand_over(self, take served_from: List<Minute>) -> Starts? {
-  var starts = @starts(), unused = copy @problem.held_until
-  for item in 0..starts.size {
+fn Search.hand_over(self, node: Node) -> Starts? {
+  spec is_possible = are_enough(@problem, @goal, node.served_from, @problem.held_until)
+    or every minute in node.served_from { minute <= @problem.opens }
+
+  proved require is_path(@problem, @goal, node, @sent)
+  claim if result is some(starts) { @problem.allows(starts) and @problem.meets(starts, @goal) }
+  claim if is_possible { result is not none }
+
+  var starts = @starts(node), served_from = copy node.served_from, unused = copy @problem.held_until
+  for item in 0..@problem.limits.size {
+    invariant every done in 0..item { served_from[done] <= @problem.opens }
+
     while served_from[item] > @problem.opens {
+      invariant starts.size == @problem.limits.size
+        and is_in_service(@problem, served_from)
+        and are_unused(@problem, unused)
+      invariant every done in 0..item { served_from[done] <= @problem.opens }
+      invariant every each, run in starts {
+        is_run(@problem, @goal, each, run, latest_start(@problem, served_from, unused, each))
+      }
+
+      invariant every slot, capacity in @problem.kitchen.capacity {
+        @problem.kitchen.total_load(starts, slot) <= capacity
+      }
+
+      invariant if is_possible { are_enough(@problem, @goal, served_from, unused) }
+      decreases unused.count(until => until > @problem.opens)
+
+      proof finding_held(@problem, @goal, served_from, unused, item)
       other = try @shortest_held(unused, item, served_from[item])
+      proof changing_runs(@problem, @goal, served_from, unused, item, other)
       starts.swap(item, other)
       served_from[item] = served_from[other]
       served_from[other] = @problem.opens
@@ -160,16 +193,41 @@ fn Search.hand_over(self, take served_from: List<Minute>) -> Starts? {
 // Of the items of this one's kind whose pan is unused and lasts until `minute`, returns the one
 // whose pan comes off first. That leaves the others for runs that begin later.
 fn Search.shortest_held(self, unused: [Minute], item: Size, minute: Minute) -> Size? {
+  proved require item < @problem.limits.size
+    and minute > @problem.opens
+    and are_unused(@problem, unused)
+  claim if result is some(other) { is_shortest(@problem, @goal, unused, item, minute, other) }
+  claim if result is none {
+    unserved(@problem, @goal, unused, kind_of(@problem, @goal, item), minute - 1) == 0
+  }
+
+  prove is_kind(@problem, @goal, item, @alike[item])
   @alike[item].first_where(other => unused[other] >= minute)
 }
 
 fn alike_items(problem: Problem, goal: Goal) -> List<List<Size>> {
+  claim are_alike(problem, goal, result)
+
   items = List.filled_by(problem.held_until.size, item => Size(item))
   by_due = items.sorted_by(item => problem.held_until[item])
-  List.filled_by(
-    problem.limits.size,
-    item => by_due.filter(other => kind_of(problem, goal, other) == kind_of(problem, goal, item)),
-  )
+  prove every other in by_due { other < problem.held_until.size }
+  prove every other in 0..problem.held_until.size { by_due.has(other) }
+  var alike = List<List<Size>>()
+  for item in 0..problem.limits.size {
+    invariant alike.size == item
+      and every done, others in alike { is_kind(problem, goal, done, others) }
+
+    kind = kind_of(problem, goal, item)
+    others = by_due.filter(other => kind_of(problem, goal, other) == kind)
+    prove every other in by_due {
+      if kind_of(problem, goal, other) == kind { others.has(other) }
+    }
+
+    prove is_kind(problem, goal, item, others)
+    alike.push(others)
+  }
+
+  alike
 }
 
 // Returns the item to give an extra pan in this slot, if any could use one. That's the one whose
@@ -177,9 +235,9 @@ fn alike_items(problem: Problem, goal: Goal) -> List<List<Size>> {
 fn Search.most_urgent(self, node: Node) -> Size? {
   proved require node.served_from.size == @problem.limits.size
   proved require @problem.kitchen.starts + 5 * node.slot < @goal.end()
-  claim if result is some(item) { is_most_urgent(@problem, node, item) }
+  claim if result is some(item) { is_most_urgent(@problem, @goal, node, item) }
   claim if result is none {
-    every item in 0..@problem.limits.size { not wants_extra(@problem, node, item) }
+    every item in 0..@problem.limits.size { not wants_extra(@problem, @goal, node, item) }
   }
 
   now = @problem.first_minute(node.slot)
@@ -187,7 +245,7 @@ fn Search.most_urgent(self, node: Node) -> Size? {
   for item, limit in @problem.limits {
     invariant if best is some(chosen) {
       chosen < item
-        and wants_extra(@problem, node, chosen)
+        and wants_extra(@problem, @goal, node, chosen)
         and best_used == node.served_from[chosen] - now
         and best_limit == @problem.limits[chosen]
     } else {
@@ -195,7 +253,7 @@ fn Search.most_urgent(self, node: Node) -> Size? {
     }
 
     invariant every other in 0..item {
-      if wants_extra(@problem, node, other) {
+      if wants_extra(@problem, @goal, node, other) {
         (node.served_from[other] - now) * best_limit <= best_used * @problem.limits[other]
       }
     }
@@ -218,7 +276,7 @@ fn Search.most_urgent(self, node: Node) -> Size? {
 
 // Moves back a slot, and sends the pans that can't go any earlier. Returns false if they don't fit.
 fn Search.enter_earlier_slot(edit self, edit node: Node) -> Bool {
-  spec is_possible = can_finish(old @problem, old node.served_from, old node.slot, 0, [])
+  spec is_possible = can_finish(old @problem, old @goal, old node.served_from, old node.slot, 0, [])
 
   proved require is_sound(@problem, @goal, node, @sent)
   proved require node.slot > 0
@@ -234,17 +292,17 @@ fn Search.enter_earlier_slot(edit self, edit node: Node) -> Bool {
   }
 
   claim if is_possible {
-    result and can_finish(@problem, node.served_from, node.slot, node.spare, [])
+    result and can_finish(@problem, @goal, node.served_from, node.slot, node.spare, [])
   }
 
-  proof entering(@problem, node.served_from, node.slot)
+  proof entering(@problem, @goal, node.served_from, node.slot)
   node.slot -= 1
   node.spare = @problem.kitchen.capacity[node.slot]
   node.passed_over.clear()
 
   for item, limit in @problem.limits {
     invariant if is_possible {
-      can_finish(@problem, node.served_from, node.slot, node.spare, [])
+      can_finish(@problem, @goal, node.served_from, node.slot, node.spare, [])
     }
 
     while node.served_from[item] > @problem.opens {
@@ -254,7 +312,7 @@ fn Search.enter_earlier_slot(edit self, edit node: Node) -> Bool {
 
       on = node.served_from[item] - limit
       if on < @problem.first_minute(node.slot) { break }
-      proof sending_forced(@problem, node, item, on)
+      proof sending_forced(@problem, @goal, node, item, on)
       if on > @problem.kitchen.last_minute(node.slot) or node.spare == 0 { return false }
       @send(edit node, item, on)
     }
@@ -267,6 +325,7 @@ fn Search.send(edit self, edit node: Node, item: Size, on: Minute) {
   proved require is_path(@problem, @goal, node, @sent) and node.spare > 0
   proved require item < @problem.limits.size and @problem.kitchen.is_in_slot(on, node.slot)
   proved require 0 < node.served_from[item] - on <= @problem.limits[item]
+  proved require on >= @problem.earliest
   claim is_path(@problem, @goal, node, @sent)
   claim @problem == old @problem and @goal == old @goal and @untried == old @untried
   claim @sent == old @sent + [(item, on)]
@@ -283,7 +342,8 @@ fn Search.send(edit self, edit node: Node, item: Size, on: Minute) {
 // Returns false if some run of slots, back from this one, would have to send more pans than it can
 // even if every pan stayed for as long as its limit and the kitchen's breaks allow.
 fn Search.has_enough_pans(self, node: Node) -> Bool {
-  spec is_possible = can_finish(@problem, node.served_from, node.slot, node.spare, node.passed_over)
+  spec is_possible =
+    can_finish(@problem, @goal, node.served_from, node.slot, node.spare, node.passed_over)
 
   proved require is_entered(@problem, @goal, node) and node.served_from.size == @problem.limits.size
   proved require every minute in node.served_from { minute <= @problem.closes }
@@ -294,14 +354,17 @@ fn Search.has_enough_pans(self, node: Node) -> Bool {
 
   // This is what `served_from` would be, if the pans that have been counted were sent.
   spec var counted_from = node.served_from
-  proof room_at_first(@problem, node, needed)
+  proof room_at_first(@problem, @goal, node, needed)
   for item, limit in @problem.limits {
     invariant needed.size == node.slot + 1 and every pans in needed { 0 <= pans <= 5 * item }
+    invariant are_unused(@problem, unused)
     invariant every later in item..counted_from.size {
       counted_from[later] == node.served_from[later]
     }
 
-    invariant if is_possible { leaves_room(@problem, node, counted_from, needed) }
+    invariant if is_possible {
+      leaves_room(@problem, @goal, node, counted_from, unused, needed)
+    }
 
     var minute = node.served_from[item]
     while minute > max(@problem.opens, kitchen.starts) {
@@ -317,15 +380,18 @@ fn Search.has_enough_pans(self, node: Node) -> Bool {
 
       if minute - limit < @problem.earliest
           and @shortest_held(unused, item, minute) is some(other) {
+        proof room_after_held(@problem, @goal, node, counted_from, unused, needed, item, other)
+        spec counted_from = counted_from.with_item_at(item, @problem.opens)
         unused[other] = @problem.opens
         break
       }
 
+      proof outlasting_held(@problem, @goal, unused, item, minute)
       earliest = max(minute - limit, @problem.first_minute(0))
       var slot = kitchen.slot_of(earliest)
       while slot < node.slot and kitchen.capacity[slot] == 0 { slot += 1 }
       on = max(earliest, kitchen.first_minute(slot))
-      proof room_after_one(@problem, node, counted_from, needed, item, slot, on)
+      proof room_after_one(@problem, @goal, node, counted_from, unused, needed, item, slot, on)
       if on >= minute { return false }
       needed[slot] += 1
       spec counted_from = counted_from.with_item_at(item, on)
@@ -333,7 +399,7 @@ fn Search.has_enough_pans(self, node: Node) -> Bool {
     }
   }
 
-  proof room_at_last(@problem, node, counted_from, needed)
+  proof room_at_last(@problem, @goal, node, counted_from, unused, needed)
   var surplus: i128 = 0
   for slot, pans in reverse needed {
     invariant surplus == room_from(kitchen, node, slot) - needed[slot..].sum()
@@ -349,15 +415,16 @@ fn Search.has_enough_pans(self, node: Node) -> Bool {
 fn Search.summary(self, node: Node) -> (Size, List<(Kind, Minute)>) {
   proved require node.served_from.size == @problem.limits.size
   claim result.0 == node.slot
-  claim can_finish_summary(@problem, node.slot, result.1)
-    == can_finish(@problem, node.served_from, node.slot, 0, [])
+  claim can_finish_summary(@problem, @goal, node.slot, result.1)
+    == can_finish(@problem, @goal, node.served_from, node.slot, 0, [])
 
   var items = List<(Kind, Minute)>()
   for item in 0..@problem.limits.size {
-    invariant every each in @problem.limits {
+    invariant every each: Kind {
       every minute in @problem.opens..@problem.closes {
         unserved_of(items, each, minute) == range_list(0, item).count(
-          done => @problem.limits[done] == each and minute < (node.served_from.get(done) else 0)
+          done => kind_of(@problem, @goal, done) == each
+            and minute < (node.served_from.get(done) else 0)
         )
       }
     }
@@ -368,13 +435,18 @@ fn Search.summary(self, node: Node) -> (Size, List<(Kind, Minute)>) {
   }
 
   items.sort()
-  proof summarizing(@problem, items, node.served_from, node.slot)
+  proof summarizing(@problem, @goal, items, node.served_from, node.slot)
   (node.slot, items)
 }
 
-fn Search.starts(self) -> Starts {
-  proved require is_whole(@problem, @goal, @sent)
-  claim @problem.allows(result) and @problem.meets(result, @goal)
+// Returns each item's run of pans on the path to a node, which only the claims read.
+fn Search.starts(self, _node: Node) -> Starts {
+  proved require is_path(@problem, @goal, _node, @sent)
+  claim result.size == @problem.limits.size
+  claim every item, run in result { is_run(@problem, @goal, item, run, _node.served_from[item]) }
+  claim every slot, capacity in @problem.kitchen.capacity {
+    @problem.kitchen.total_load(result, slot) <= capacity
+  }
 
   var starts: Starts = List.filled(@problem.limits.size, [])
   for at, (item, on) in reverse @sent {

@@ -1,5 +1,5 @@
 fn problem_of(limits: [Limit], opens: Minute, capacity: [Size]) -> Problem {
-  Problem { limits, opens, closes: 1000, kitchen: Kitchen { starts: 0, capacity } }
+  Problem(limits, opens, 1000, Kitchen { starts: 0, capacity })
 }
 
 test "pans stay for their whole limit where the kitchen has nothing to spare" {
@@ -14,7 +14,7 @@ test "a pan is sent early to get over a break, even in a slot that's just sent o
 test "nothing is covered after the kitchen's last pan runs out, or before its first" {
   expect cover(problem_of([10], 0, [9]), Goal { until: 14 }, 9) is :found(_)
   expect cover(problem_of([10], 0, [9]), Goal { until: 15 }, 9) is :impossible
-  late = Problem { ..problem_of([10], 0, []), kitchen: Kitchen { starts: 1, capacity: [9] } }
+  late = Problem([10], 0, 1000, Kitchen { starts: 1, capacity: [9] })
   expect cover(late, Goal { until: each(1, 5) }, 9) is :impossible
 }
 
@@ -54,7 +54,7 @@ fn under_way(limits: [Limit], held_until: [Minute], capacity: [Size]) -> Problem
   require held_until.size == limits.size
   require every item, until in held_until { 2 <= until <= 1000 and until - 2 < limits[item] }
 
-  Problem { ..problem_of(limits, 2, capacity), earliest: 2, held_until }
+  Problem(limits, 2, 1000, Kitchen { starts: 0, capacity }, earliest: 2, held_until: held_until)
 }
 
 test "a pan on the line serves until it's due, and no new one goes on before now" {

@@ -13,11 +13,16 @@ spec fn sent_in(problem: Problem, sent: [(Size, Minute)], slot: Int) -> Int {
   sent.count(pan => problem.kitchen.is_in_slot(pan.1, slot))
 }
 
+// The first minute of a slot in which a pan may go on.
+spec fn start_of(problem: Problem, slot: Int) -> Int {
+  max(problem.kitchen.starts + 5 * slot, problem.earliest)
+}
+
 // These starts keep an item on the line for from..until.
 spec fn is_chain(problem: Problem, limit: Int, starts: [Minute], from: Int, until: Int) -> Bool {
   from <= until
     and are_spaced(starts, limit)
-    and (every on in starts { problem.kitchen.is_working(on) and on < until })
+    and (every on in starts { problem.can_put_on(on) and on < until })
     and if starts.last() is some(on) {
       starts[0] == from and on + limit >= until
     } else {
@@ -55,7 +60,7 @@ spec fn is_path(problem: Problem, goal: Goal, node: Node, sent: [(Size, Minute)]
 spec fn can_wait(problem: Problem, node: Node, item: Int) -> Bool {
   0 <= item < min(node.served_from.size, problem.limits.size)
     and (node.served_from[item] <= problem.opens
-      or node.served_from[item] - problem.limits[item] < problem.kitchen.starts + 5 * node.slot)
+      or node.served_from[item] - problem.limits[item] < start_of(problem, node.slot))
 }
 
 // The node's slot is one of the kitchen's, and has sent each pan that couldn't be any earlier.
@@ -76,16 +81,4 @@ spec fn Search.has_sound_branches(self, sent_count: Int) -> Bool {
       and is_sound(@problem, @goal, node, @sent[..node.sent_count])
       and every earlier in 0..index { @untried[earlier].sent_count <= node.sent_count }
   }
-}
-
-// The pans that were sent serve every item from opening to the goal, and fit the kitchen.
-spec fn is_whole(problem: Problem, goal: Goal, sent: [(Size, Minute)]) -> Bool {
-  (every pan in sent { pan.0 < problem.limits.size })
-    and (every item in 0..problem.limits.size {
-      problem.is_unbroken(item, starts_of(sent, item))
-        and problem.item_lasts(item, starts_of(sent, item), goal.until_for(item))
-    })
-    and every slot, capacity in problem.kitchen.capacity {
-      sent_in(problem, sent, slot) <= capacity
-    }
 }

@@ -4,23 +4,24 @@ part of search
 
 proof fn finished_by(
   problem: Problem,
+  goal: Goal,
   supply: Supply,
   served_from: [Minute],
   slot: Int,
   spare: Int,
-  passed_over: [Limit],
+  passed_over: [Kind],
 ) {
-  require finish(problem, supply.pans, served_from, slot, spare, passed_over)
-  claim can_finish(problem, served_from, slot, spare, passed_over)
+  require finish(problem, goal, supply.pans, served_from, slot, spare, passed_over)
+  claim can_finish(problem, goal, served_from, slot, spare, passed_over)
 }
 
-// A node is promising if it can be finished. One that passed over a limit is only needed if every
-// way of finishing it uses up its slot, since otherwise that limit could have had the pan after
+// A node is promising if it can be finished. One that passed over a kind is only needed if every
+// way of finishing it uses up its slot, since otherwise that kind could have had the pan after
 // all.
-spec fn is_promising(problem: Problem, node: Node) -> Bool {
-  can_finish(problem, node.served_from, node.slot, node.spare, node.passed_over)
+spec fn is_promising(problem: Problem, goal: Goal, node: Node) -> Bool {
+  can_finish(problem, goal, node.served_from, node.slot, node.spare, node.passed_over)
     and (node.passed_over.is_empty()
-      or not can_finish(problem, node.served_from, node.slot, node.spare - 1, []))
+      or not can_finish(problem, goal, node.served_from, node.slot, node.spare - 1, []))
 }
 
 spec fn is_in_service(problem: Problem, served_from: [Minute]) -> Bool {
@@ -29,51 +30,49 @@ spec fn is_in_service(problem: Problem, served_from: [Minute]) -> Bool {
 }
 
 // A slot that's settled is the same as the one before it, with all its capacity still spare.
-proof fn entering(problem: Problem, served_from: [Minute], slot: Int) {
-  require is_in_service(problem, served_from), any minute in served_from { minute > problem.opens }
-  claim if can_finish(problem, served_from, slot, 0, []) {
+proof fn entering(problem: Problem, goal: Goal, served_from: [Minute], slot: Int) {
+  require slot > 0
+  claim if can_finish(problem, goal, served_from, slot, 0, []) {
     0 < slot <= problem.kitchen.capacity.size
-      and can_finish(problem, served_from, slot - 1, problem.kitchen.capacity[slot - 1], [])
+      and can_finish(problem, goal, served_from, slot - 1, problem.kitchen.capacity[slot - 1], [])
   }
 
   prove every supply: Supply {
-    if finish(problem, supply.pans, served_from, slot, 0, []) {
+    if finish(problem, goal, supply.pans, served_from, slot, 0, []) {
       0 < slot <= problem.kitchen.capacity.size
-        and can_finish(problem, served_from, slot - 1, problem.kitchen.capacity[slot - 1], [])
-    }
-  } by {
-    if served_from.find_where(minute => minute > problem.opens) is some(item) {
-      needs_a_pan(problem, supply.pans, served_from, item)
+        and can_finish(problem, goal, served_from, slot - 1, problem.kitchen.capacity[slot - 1], [])
     }
   }
 }
 
 // A pan that can't wait for an earlier slot has to leave in this one, and the earlier the better.
-proof fn sending_forced(problem: Problem, node: Node, item: Int, on: Minute) {
+proof fn sending_forced(problem: Problem, goal: Goal, node: Node, item: Int, on: Minute) {
   require is_in_service(problem, node.served_from), 0 <= item < problem.limits.size
   require node.served_from[item] > problem.opens,
     on == node.served_from[item] - problem.limits[item]
-  require on >= problem.kitchen.starts + 5 * node.slot
+  require on >= start_of(problem, node.slot)
 
   after = node.served_from.with_item_at(item, on)
-  claim if can_finish(problem, node.served_from, node.slot, node.spare, []) {
+  claim if can_finish(problem, goal, node.served_from, node.slot, node.spare, []) {
     node.spare > 0
       and problem.kitchen.is_in_slot(on, node.slot)
-      and can_finish(problem, after, node.slot, node.spare - 1, [])
+      and can_finish(problem, goal, after, node.slot, node.spare - 1, [])
   }
 
   prove every supply: Supply {
-    if finish(problem, supply.pans, node.served_from, node.slot, node.spare, []) {
+    if finish(problem, goal, supply.pans, node.served_from, node.slot, node.spare, []) {
       node.spare > 0
         and problem.kitchen.is_in_slot(on, node.slot)
-        and can_finish(problem, after, node.slot, node.spare - 1, [])
+        and can_finish(problem, goal, after, node.slot, node.spare - 1, [])
     }
   } by {
-    needs_a_pan(problem, supply.pans, node.served_from, item)
-    at = oldest(supply.pans, problem.limits[item], node.served_from[item] - 1)
-    taking_oldest(problem, supply.pans, node.served_from, item, at, on)
+    outlasting_held(problem, goal, problem.held_until, item, node.served_from[item])
+    needs_a_pan(problem, goal, supply.pans, node.served_from, problem.held_until, item)
+    at = oldest(supply.pans, kind_of(problem, goal, item), node.served_from[item] - 1)
+    taking_oldest(problem, goal, supply.pans, node.served_from, problem.held_until, item, at, on)
     finished_by(
       problem,
+      goal,
       Supply { pans: supply.pans.without(at) },
       after,
       node.slot,
@@ -84,95 +83,107 @@ proof fn sending_forced(problem: Problem, node: Node, item: Int, on: Minute) {
 }
 
 // The item could use an extra pan in the node's slot.
-spec fn wants_extra(problem: Problem, node: Node, item: Int) -> Bool {
+spec fn wants_extra(problem: Problem, goal: Goal, node: Node, item: Int) -> Bool {
   0 <= item < min(node.served_from.size, problem.limits.size)
-    and node.served_from[item] > max(problem.opens, problem.kitchen.starts + 5 * node.slot)
-    and not node.passed_over.has(problem.limits[item])
+    and node.served_from[item] > max(problem.opens, start_of(problem, node.slot))
+    and not node.passed_over.has(kind_of(problem, goal, item))
 }
 
-// It could, and no other item with its limit has more to gain.
-spec fn is_most_urgent(problem: Problem, node: Node, item: Int) -> Bool {
-  wants_extra(problem, node, item) and every other, minute in node.served_from {
-    if problem.limits.get(other) == problem.limits[item] { minute <= node.served_from[item] }
+// It could, and no other item of its kind has more to gain.
+spec fn is_most_urgent(problem: Problem, goal: Goal, node: Node, item: Int) -> Bool {
+  wants_extra(problem, goal, node, item) and every other, minute in node.served_from {
+    if other < problem.limits.size
+        and kind_of(problem, goal, other) == kind_of(problem, goal, item) {
+      minute <= node.served_from[item]
+    }
   }
 }
 
 // If no item could use an extra pan, the rest of the slot isn't needed.
-proof fn leaving_spare(problem: Problem, node: Node) {
+proof fn leaving_spare(problem: Problem, goal: Goal, node: Node) {
   require is_in_service(problem, node.served_from)
-  require every item in 0..problem.limits.size { not wants_extra(problem, node, item) }
-  claim if can_finish(problem, node.served_from, node.slot, node.spare, node.passed_over) {
-    can_finish(problem, node.served_from, node.slot, 0, [])
-      and can_finish(problem, node.served_from, node.slot, max(node.spare - 1, 0), [])
+  require every item in 0..problem.limits.size { not wants_extra(problem, goal, node, item) }
+  claim if can_finish(problem, goal, node.served_from, node.slot, node.spare, node.passed_over) {
+    can_finish(problem, goal, node.served_from, node.slot, 0, [])
+      and can_finish(problem, goal, node.served_from, node.slot, max(node.spare - 1, 0), [])
   }
 
   kitchen = problem.kitchen
   prove every supply: Supply {
-    if finish(problem, supply.pans, node.served_from, node.slot, node.spare, node.passed_over) {
-      can_finish(problem, node.served_from, node.slot, 0, [])
-        and can_finish(problem, node.served_from, node.slot, max(node.spare - 1, 0), [])
+    if finish(
+      problem, goal, supply.pans, node.served_from, node.slot, node.spare, node.passed_over,
+    ) {
+      can_finish(problem, goal, node.served_from, node.slot, 0, [])
+        and can_finish(problem, goal, node.served_from, node.slot, max(node.spare - 1, 0), [])
     }
   } by {
     pans = supply.pans.filter(pan => not kitchen.is_in_slot(pan.on, node.slot))
-    prove every limit in problem.limits {
+    prove every kind: Kind {
       every minute in problem.opens..problem.closes {
-        unserved(problem, node.served_from, limit, minute) <= on_line(pans, limit, minute)
+        unserved(problem, goal, node.served_from, kind, minute)
+          <= on_line(pans, kind, minute) + unserved(problem, goal, problem.held_until, kind, minute)
       }
     }
 
-    prove fit(kitchen, pans, node.slot, 0)
+    prove fit(problem, pans, node.slot, 0)
   }
 }
 
 // A node that sends no more in its slot is only promising if the earlier slots can finish it. It
-// never is if it leaves capacity unused after passing over a limit.
-proof fn settling(problem: Problem, node: Node) {
+// never is if it leaves capacity unused after passing over a kind.
+proof fn settling(problem: Problem, goal: Goal, node: Node) {
   require is_in_service(problem, node.served_from)
   require node.spare == 0
-    or every item in 0..problem.limits.size { not wants_extra(problem, node, item) }
-  claim if is_promising(problem, node) {
-    can_finish(problem, node.served_from, node.slot, 0, [])
+    or every item in 0..problem.limits.size { not wants_extra(problem, goal, node, item) }
+  claim if is_promising(problem, goal, node) {
+    can_finish(problem, goal, node.served_from, node.slot, 0, [])
       and (node.spare == 0 or node.passed_over.is_empty())
   }
 
-  if node.spare > 0 { leaving_spare(problem, node) }
+  if node.spare > 0 { leaving_spare(problem, goal, node) }
 }
 
-// Either this slot's pans include one with the item's limit, which may as well go to that item in
-// the slot's first minute, or that limit can be passed over.
-proof fn sending_or_not(problem: Problem, node: Node, item: Int, now: Minute) {
-  require is_in_service(problem, node.served_from), is_most_urgent(problem, node, item)
-  require now == problem.kitchen.starts + 5 * node.slot
+// Either this slot's pans include one of the item's kind, which may as well go to that item in
+// the slot's first minute, or that kind can be passed over.
+proof fn sending_or_not(problem: Problem, goal: Goal, node: Node, item: Int, now: Minute) {
+  require is_in_service(problem, node.served_from), is_most_urgent(problem, goal, node, item)
+  require now == start_of(problem, node.slot)
 
   after = node.served_from.with_item_at(item, now)
-  passed_over = node.passed_over + [problem.limits[item]]
-  claim if can_finish(problem, node.served_from, node.slot, node.spare, node.passed_over) {
-    can_finish(problem, after, node.slot, node.spare - 1, node.passed_over)
-      or can_finish(problem, node.served_from, node.slot, node.spare, passed_over)
+  passed_over = node.passed_over + [kind_of(problem, goal, item)]
+  claim if can_finish(problem, goal, node.served_from, node.slot, node.spare, node.passed_over) {
+    can_finish(problem, goal, after, node.slot, node.spare - 1, node.passed_over)
+      or can_finish(problem, goal, node.served_from, node.slot, node.spare, passed_over)
   }
 
   prove every supply: Supply {
-    if finish(problem, supply.pans, node.served_from, node.slot, node.spare, node.passed_over) {
-      can_finish(problem, after, node.slot, node.spare - 1, node.passed_over)
-        or can_finish(problem, node.served_from, node.slot, node.spare, passed_over)
+    if finish(
+      problem, goal, supply.pans, node.served_from, node.slot, node.spare, node.passed_over,
+    ) {
+      can_finish(problem, goal, after, node.slot, node.spare - 1, node.passed_over)
+        or can_finish(problem, goal, node.served_from, node.slot, node.spare, passed_over)
     }
   } by {
     pans = supply.pans
     if pans.find_where(
-      pan => pan.limit == problem.limits[item] and problem.kitchen.is_in_slot(pan.on, node.slot)
+      pan => pan.kind == kind_of(problem, goal, item)
+        and problem.kitchen.is_in_slot(pan.on, node.slot)
     ) is some(at) {
-      prove every limit in problem.limits {
+      prove every kind: Kind {
         every minute in problem.opens..problem.closes {
-          unserved(problem, after, limit, minute) <= on_line(pans.without(at), limit, minute)
+          unserved(problem, goal, after, kind, minute)
+            <= on_line(pans.without(at), kind, minute)
+              + unserved(problem, goal, problem.held_until, kind, minute)
         }
       } by {
-        serving_one(problem, node.served_from, item, now, limit, minute)
-        prove on_line(pans.without(at), limit, minute)
-          == on_line(pans, limit, minute) - Int(pans[at].serves(limit, minute))
+        serving_one(problem, goal, node.served_from, item, now, kind, minute)
+        prove on_line(pans.without(at), kind, minute)
+          == on_line(pans, kind, minute) - Int(pans[at].serves(kind, minute))
       }
 
       finished_by(
         problem,
+        goal,
         Supply { pans: pans.without(at) },
         after,
         node.slot,
@@ -184,35 +195,36 @@ proof fn sending_or_not(problem: Problem, node: Node, item: Int, now: Minute) {
 }
 
 // An extra pan never hurts, and saves at most one pan in its slot.
-proof fn worth_of_extra(problem: Problem, node: Node, item: Int, now: Minute) {
+proof fn worth_of_extra(problem: Problem, goal: Goal, node: Node, item: Int, now: Minute) {
   require is_in_service(problem, node.served_from),
-    wants_extra(problem, node, item),
+    wants_extra(problem, goal, node, item),
     can_wait(problem, node, item)
-  require now == problem.kitchen.starts + 5 * node.slot
+  require now == start_of(problem, node.slot)
 
   after = node.served_from.with_item_at(item, now)
-  claim if can_finish(problem, node.served_from, node.slot, node.spare - 1, []) {
-    can_finish(problem, after, node.slot, node.spare - 1, [])
+  claim if can_finish(problem, goal, node.served_from, node.slot, node.spare - 1, []) {
+    can_finish(problem, goal, after, node.slot, node.spare - 1, [])
   }
 
-  claim if can_finish(problem, after, node.slot, node.spare - 2, []) {
-    can_finish(problem, node.served_from, node.slot, node.spare - 1, [])
+  claim if can_finish(problem, goal, after, node.slot, node.spare - 2, []) {
+    can_finish(problem, goal, node.served_from, node.slot, node.spare - 1, [])
   }
 
   prove every supply: Supply {
-    if finish(problem, supply.pans, after, node.slot, node.spare - 2, []) {
-      can_finish(problem, node.served_from, node.slot, node.spare - 1, [])
+    if finish(problem, goal, supply.pans, after, node.slot, node.spare - 2, []) {
+      can_finish(problem, goal, node.served_from, node.slot, node.spare - 1, [])
     }
   } by {
-    pans = supply.pans + [Booking { limit: problem.limits[item], on: now }]
-    prove every limit in problem.limits {
+    pans = supply.pans + [Booking { kind: kind_of(problem, goal, item), on: now }]
+    prove every kind: Kind {
       every minute in problem.opens..problem.closes {
-        unserved(problem, node.served_from, limit, minute) <= on_line(pans, limit, minute)
+        unserved(problem, goal, node.served_from, kind, minute)
+          <= on_line(pans, kind, minute) + unserved(problem, goal, problem.held_until, kind, minute)
       }
     } by {
-      serving_one(problem, node.served_from, item, now, limit, minute)
+      serving_one(problem, goal, node.served_from, item, now, kind, minute)
     }
 
-    finished_by(problem, Supply { pans }, node.served_from, node.slot, node.spare - 1, [])
+    finished_by(problem, goal, Supply { pans }, node.served_from, node.slot, node.spare - 1, [])
   }
 }
