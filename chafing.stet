@@ -147,15 +147,8 @@ pub fn replan(
 
   claim if fails Undecided { .. } { search.cover returned :stopped }
   claim if fails Gap { is_exact, .. } { is_exact or search.cover returned :stopped }
-  claim if fails Gap { item, minute, is_exact, .. } {
-    if is_exact {
-      not progress.can_serve(buffet, limit_of, minute + 1, further: 0)
-        and every index, each in buffet.menu {
-          if each == item {
-            not progress.can_serve(buffet, limit_of, minute, further: index + 1)
-          }
-        }
-    }
+  claim if fails Gap(gap) {
+    not gap.is_exact or gap.is_latest(buffet, limit_of, progress)
   }
 
   claim if fails Gap(gap) { gap.is_sound(buffet, limit_of, progress) }
@@ -172,6 +165,10 @@ fn plan_from(
   progress: Progress,
   max_dead_ends: Size,
 ) -> Plan fails Mistake | Gap | Undecided {
+  claim if fails Gap(gap) {
+    not gap.is_exact or gap.is_latest(buffet, limit_of, progress)
+  }
+
   limits = buffet.limits(limit_of)
   progress.check(buffet)
   problem = problem_for(buffet, limits, progress)
@@ -181,17 +178,11 @@ fn plan_from(
   rotations = rotations_for(buffet, progress, problem, proposal.starts)
 
   // A schedule for the buffet is one for the problem, which the search may have ruled out.
-  proof same_schedules(buffet, limit_of, progress, problem, buffet.closes, 0)
+  proof same_schedules(buffet, limit_of, progress, problem, buffet.closes)
   Plan.new(buffet, progress, rotations, proposal.is_exact) catch gap {
     proof naming(buffet, progress, problem, proposal.starts, gap)
-    proof same_schedules(buffet, limit_of, progress, problem, gap.minute + 1, 0)
-    prove every further in 0..=buffet.menu.size {
-      progress.can_serve(buffet, limit_of, gap.minute, further)
-        == problem.can_last(gap.minute, further)
-    } by {
-      same_schedules(buffet, limit_of, progress, problem, gap.minute, further)
-    }
-
+    proof same_schedules(buffet, limit_of, progress, problem, gap.minute)
+    proof same_schedules(buffet, limit_of, progress, problem, gap.minute + 1)
     if proposal.is_hopeless { fail gap }
     fail Undecided { gap, max_dead_ends }
   }

@@ -183,6 +183,22 @@ internal spec fn Gap.is_sound(
     and are_overdue(@overdue, @attempt, progress)
 }
 
+// No schedule that keeps to the record gets past the gap's minute, or reaches it and serves its
+// item without dropping one that's before it on the menu.
+internal spec fn Gap.is_latest(
+  self,
+  buffet: Buffet,
+  limit_of: readonly fn(Str, Str) -> Int?,
+  progress: Progress,
+) -> Bool {
+  not progress.can_serve(buffet, limit_of, @minute + 1, further: 0)
+    and every index, item in buffet.menu {
+      if item == @item {
+        not progress.can_serve(buffet, limit_of, @minute, further: index + 1)
+      }
+    }
+}
+
 // `is_exact` is for the gap, if the rotations have one.
 internal fn Plan.new(
   buffet: Buffet,

@@ -61,15 +61,19 @@ proof fn same_schedules(
   progress: Progress,
   problem: Problem,
   until: Int,
-  further: Int,
 ) {
-  require is_problem_for(problem, buffet, progress), until + Int(further > 0) <= buffet.closes
+  require is_problem_for(problem, buffet, progress), until <= buffet.closes
   require every index, item in buffet.menu {
     buffet.method_at(item.position) is some(method)
       and limit_of(item.dish, method) == problem.limits[index]
   }
 
-  claim progress.can_serve(buffet, limit_of, until, further) == problem.can_last(until, further)
+  claim progress.can_serve(buffet, limit_of, until, 0) == problem.can_last(until, 0)
+  claim if until < buffet.closes {
+    every further in 1..=buffet.menu.size {
+      progress.can_serve(buffet, limit_of, until, further) == problem.can_last(until, further)
+    }
+  }
 
   prove every starts: Starts {
     progress.can_send(buffet.kitchen, starts)
