@@ -246,6 +246,8 @@ fn rotations_for(
   var rotations = List<Rotation>()
   for index, item in buffet.menu {
     invariant rotations.size == index
+
+    // Each rotation so far keeps to the record, and has just its item's new pans.
     invariant every done, rotation in rotations {
       rotation.item == buffet.menu[done]
         and plans.keeps_to(rotation, progress)

@@ -159,12 +159,7 @@ fn Search.hand_over(self, node: Node) -> Starts? {
 
   var starts = @starts(node), served_from = copy node.served_from, unused = copy @problem.held_until
   for item in 0..@problem.limits.size {
-    invariant every done in 0..item { served_from[done] <= @problem.opens }
-
     while served_from[item] > @problem.opens {
-      invariant starts.size == @problem.limits.size
-        and is_in_service(@problem, served_from)
-        and are_unused(@problem, unused)
       invariant every done in 0..item { served_from[done] <= @problem.opens }
       invariant every each, run in starts {
         is_run(@problem, @goal, each, run, latest_start(@problem, served_from, unused, each))
@@ -295,7 +290,6 @@ fn Search.enter_earlier_slot(edit self, edit node: Node) -> Bool {
     result and can_finish(@problem, @goal, node.served_from, node.slot, node.spare, [])
   }
 
-  proof entering(@problem, @goal, node.served_from, node.slot)
   node.slot -= 1
   node.spare = @problem.kitchen.capacity[node.slot]
   node.passed_over.clear()
@@ -357,7 +351,6 @@ fn Search.has_enough_pans(self, node: Node) -> Bool {
   proof room_at_first(@problem, @goal, node, needed)
   for item, limit in @problem.limits {
     invariant needed.size == node.slot + 1 and every pans in needed { 0 <= pans <= 5 * item }
-    invariant are_unused(@problem, unused)
     invariant every later in item..counted_from.size {
       counted_from[later] == node.served_from[later]
     }

@@ -125,7 +125,6 @@ proof fn room_after_held(
     }
   } by {
     taking_held(problem, goal, supply.pans, served_from, held, item, other)
-    room_left_by(problem, goal, supply, node, served, left, needed)
   }
 }
 
@@ -140,15 +139,6 @@ spec fn are_enough(problem: Problem, goal: Goal, served_from: [Minute], held: [M
 proof fn running_out_of_slots(problem: Problem, goal: Goal, served_from: [Minute]) {
   claim if can_finish(problem, goal, served_from, 0, 0, []) {
     are_enough(problem, goal, served_from, problem.held_until)
-  }
-
-  prove every supply: Supply {
-    if finish(problem, goal, supply.pans, served_from, 0, 0, []) {
-      are_enough(problem, goal, served_from, problem.held_until)
-    }
-  } by {
-    prove booked_in(problem.kitchen, supply.pans, 0) == supply.pans.size
-    prove supply.pans == []
   }
 }
 

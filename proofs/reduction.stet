@@ -45,14 +45,6 @@ proof fn same_sends(kitchen: Kitchen, progress: Progress, left: Kitchen, starts:
   prove every slot in 0..left.capacity.size {
     left.total_load(starts, slot) == kitchen.total_load(starts, past + slot)
   }
-
-  prove every slot in past..kitchen.capacity.size {
-    left.total_load(starts, slot - past) == kitchen.total_load(starts, slot)
-  }
-
-  if are_new {
-    prove every slot in 0..past { kitchen.total_load(starts, slot) == 0 }
-  }
 }
 
 proof fn same_schedules(

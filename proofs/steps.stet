@@ -29,22 +29,6 @@ spec fn is_in_service(problem: Problem, served_from: [Minute]) -> Bool {
     and every minute in served_from { minute <= problem.closes }
 }
 
-// A slot that's settled is the same as the one before it, with all its capacity still spare.
-proof fn entering(problem: Problem, goal: Goal, served_from: [Minute], slot: Int) {
-  require slot > 0
-  claim if can_finish(problem, goal, served_from, slot, 0, []) {
-    0 < slot <= problem.kitchen.capacity.size
-      and can_finish(problem, goal, served_from, slot - 1, problem.kitchen.capacity[slot - 1], [])
-  }
-
-  prove every supply: Supply {
-    if finish(problem, goal, supply.pans, served_from, slot, 0, []) {
-      0 < slot <= problem.kitchen.capacity.size
-        and can_finish(problem, goal, served_from, slot - 1, problem.kitchen.capacity[slot - 1], [])
-    }
-  }
-}
-
 // A pan that can't wait for an earlier slot has to leave in this one, and the earlier the better.
 proof fn sending_forced(problem: Problem, goal: Goal, node: Node, item: Int, on: Minute) {
   require is_in_service(problem, node.served_from), 0 <= item < problem.limits.size
@@ -66,6 +50,7 @@ proof fn sending_forced(problem: Problem, goal: Goal, node: Node, item: Int, on:
         and can_finish(problem, goal, after, node.slot, node.spare - 1, [])
     }
   } by {
+    // No pan that's already on the line lasts this long, so it has to be a new one.
     outlasting_held(problem, goal, problem.held_until, item, node.served_from[item])
     needs_a_pan(problem, goal, supply.pans, node.served_from, problem.held_until, item)
     at = oldest(supply.pans, kind_of(problem, goal, item), node.served_from[item] - 1)
@@ -177,8 +162,6 @@ proof fn sending_or_not(problem: Problem, goal: Goal, node: Node, item: Int, now
         }
       } by {
         serving_one(problem, goal, node.served_from, item, now, kind, minute)
-        prove on_line(pans.without(at), kind, minute)
-          == on_line(pans, kind, minute) - Int(pans[at].serves(kind, minute))
       }
 
       finished_by(
