@@ -253,13 +253,10 @@ fn Search.most_urgent(self, node: Node) -> Size? {
       }
     }
 
-    if node.served_from[item] <= @problem.opens
-        or node.passed_over.has(kind_of(@problem, @goal, item)) {
-      continue
-    }
-
+    if node.served_from[item] <= @problem.opens { continue }
     used = i128(node.served_from[item] - now)
-    if used * best_limit > best_used * limit {
+    if used * best_limit > best_used * limit
+        and not node.passed_over.has(kind_of(@problem, @goal, item)) {
       best = item
       best_used = used
       best_limit = limit
@@ -344,6 +341,7 @@ fn Search.has_enough_pans(self, node: Node) -> Bool {
   claim if is_possible { result }
 
   kitchen = @problem.kitchen
+  first = @problem.first_minute(0)
   var needed = List.filled(node.slot + 1, 0), unused = copy @problem.held_until
 
   // This is what `served_from` would be, if the pans that have been counted were sent.
@@ -371,7 +369,8 @@ fn Search.has_enough_pans(self, node: Node) -> Bool {
 
       decreases minute
 
-      if minute - limit < @problem.earliest
+      if not unused.is_empty()
+          and minute - limit < @problem.earliest
           and @shortest_held(unused, item, minute) is some(other) {
         proof room_after_held(@problem, @goal, node, counted_from, unused, needed, item, other)
         spec counted_from = counted_from.with_item_at(item, @problem.opens)
@@ -380,7 +379,7 @@ fn Search.has_enough_pans(self, node: Node) -> Bool {
       }
 
       proof outlasting_held(@problem, @goal, unused, item, minute)
-      earliest = max(minute - limit, @problem.first_minute(0))
+      earliest = max(minute - limit, first)
       var slot = kitchen.slot_of(earliest)
       while slot < node.slot and kitchen.capacity[slot] == 0 { slot += 1 }
       on = max(earliest, kitchen.first_minute(slot))
