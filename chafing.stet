@@ -137,6 +137,18 @@ pub fn replan(
   claim if succeeds { result.buffet == buffet and result.progress == progress }
   claim if succeeds { plans.within_limits(result.rotations, buffet, limit_of) }
 
+  // No guest meets an empty place from now on, and no pan is dated before now unless the record
+  // says that it went on then.
+  claim if succeeds {
+    plans.all_served(result.rotations, now, buffet.closes) and every rotation in result.rotations {
+      every pan in rotation.pans {
+        pan.on >= now or any entry in record {
+          entry.item == rotation.item and entry.pans_on.last() == pan.on
+        }
+      }
+    }
+  }
+
   claim if fails Gap { .. } {
     not progress.can_serve(buffet, limit_of, buffet.closes, further: 0)
   }

@@ -80,11 +80,11 @@ test "whatever the record, the rest of service keeps the rules, and a gap is the
 // matters which of those that share a limit gets which new pan.
 fn stretched_case(edit rng: random.Rng) -> Case {
   shared = [10 + rng.below(11), 10 + rng.below(11)]
-  now = 20 + rng.below(5)
-  var limits = List<Int>(), record = List<Entry>(), capacity = List.filled(4, Size(0)) + [2]
+  now = 25 + rng.below(5)
+  var limits = List<Int>(), record = List<Entry>(), capacity = List.filled(5, Size(0)) + [2]
   for n in 0..3 + rng.below(2) {
     limits.push(shared[rng.below(3) / 2])
-    on = now - 1 - rng.below(limits[n])
+    on = now - 1 - rng.below(limits[n] + 2)
     end = if rng.below(4) == 0 { now + rng.below(10) } else { none }
     record.push(Entry { item: model.item(n), pans_on: [on], end })
   }
@@ -114,7 +114,7 @@ test "any drawn record gets the model's answer" (seed: u64) {
 
 test "a stopped search blames the kitchen no more than it should, and still names what's overdue" {
   set_time_limit(120s)
-  var rng = random.new(3), undecided = 0
+  var rng = random.new(3), undecided = 0, overdue = 0
   for _ in 0..400 {
     case = stretched_case(edit rng)
     _ = replan_of(case, 0) catch e {
@@ -127,6 +127,10 @@ test "a stopped search blames the kitchen no more than it should, and still name
         Undecided(stopped) => {
           model.expect_first_gap(case, stopped.gap)
           undecided += 1
+          if not case.overdue().is_empty() {
+            expect "{stopped}".ends_with(" overdue")
+            overdue += 1
+          }
         }
         else => panic("the record has no mistakes")
       }
@@ -135,7 +139,7 @@ test "a stopped search blames the kitchen no more than it should, and still name
     }
   }
 
-  expect undecided >= 5
+  expect undecided >= 5 and overdue >= 1
 }
 
 test "the rest of three days' service for 60 dishes is planned, and so is the rest of that" {

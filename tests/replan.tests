@@ -63,6 +63,13 @@ test "a refusal names all the overdue items, in the menu's order" {
     == "the kitchen can't keep up: Rice at B has no pan at 18:47; Salmon at A and Rice at B are overdue"
 }
 
+test "a list of three overdue items reads as a sentence" {
+  overdue = [salmon, rice, MenuItem { dish: "Peas", position: "C" }]
+  expect "{Gap { item: rice, minute: at(19), attempt: [], is_exact: true, overdue }}".ends_with(
+    "19:00; Salmon at A, Rice at B and Peas at C are overdue"
+  )
+}
+
 test "a slot that a recorded pan has spent sends no more" {
   salmon_so_far = salmon_entry([at(18), at(18, 40)])
   expect refusal(at(18, 42), [salmon_so_far, Entry { ..rice_entry, end: at(18, 44) }])
