@@ -1,5 +1,5 @@
 # chafing
-A Stet package that plans a buffet's dish swaps, so that no pan is held past its limit and every menu item is on the line for the whole of service. You give it the menu, the hours, the line positions, the kitchen's capacity in each five-minute slot, and a lookup for holding limits. It returns a plan with a run sheet, or names the first item and minute that would go uncovered.
+A Stet package that plans a buffet's dish swaps, so that no pan is held past its limit and every menu item is on the line for the whole of service. You give it the menu, the hours, the line positions, the kitchen's capacity in each five-minute slot, and a lookup for holding limits. It returns a plan with a run sheet, or names the first item and minute that would go uncovered. During service, it can plan the rest again from a record of what has happened.
 
 Add it to a project with `stet add PATH_TO_THIS_FOLDER catering/chafing`.
 
@@ -48,17 +48,50 @@ demo/main.stet is a longer example, with a refusal.
 | `Gap` | No schedule covers all of service. `item` and `minute` say where the best one found first fails, and `attempt` has its pans. If `is_exact` is false, a search was stopped, and a larger `max_dead_ends` might put the gap off. Its sentence then says so. |
 | `Undecided` | The search was stopped before it could tell whether a plan exists. `gap` says where its best attempt fails. Add capacity, or pass a larger `max_dead_ends` than the default of 100,000. |
 
-With capacity to spare, a week of 60 dishes is planned in milliseconds. A refusal, or a kitchen at the edge of what it can do, takes some searches. Those ran for up to two seconds on an evening, and up to 20 on that week. Their time can grow with the square of the service's length: a refusal that took a second for a week took 20 for four weeks.
+With capacity to spare, a week of 60 dishes is planned in milliseconds. A refusal, or a kitchen at the edge of what it can do, takes some searches. Those ran for up to two seconds on an evening, and about 30 on that week. Their time can grow with the square of the service's length: a refusal that took a second for a week took 20 for four weeks.
 
 A kitchen with nothing to spare is the hard case. Of 200 evenings of 6 to 30 dishes, each with just the pans that one known schedule needs, 69 were `Undecided`. With a tenth more pans, 11 of 200 were. Adding capacity helps more than a longer search does, since ten times the default decided only 9 of 25.
 
+## Planning again
+When a pan empties early, a swap is late or the kitchen falls behind, call `replan` with the buffet as it now stands, the current minute and a record. Take the record from the plan that you were following, and correct what differed. Here, carrying on in the example above, guests have emptied the salmon at 18:25:
+
+```stet
+  var record = plan.record_at(at(18, 25))
+  for edit entry in record {
+    if entry.item.dish == "Salmon" { entry.end = at(18, 25) }
+  }
+
+  rest = chafing.replan(buffet, (dish, method) => limits.get("{dish}/{method}"), at(18, 25), record)
+  Console.print(rest.run_sheet())
+```
+```text
+Service from 18:00 to 19:30, planned again at 18:25
+
+Time   Position  Dish    Action                        Comes off
+18:25  A         Salmon  Put on pan 2, take off pan 1  19:05
+19:05  A         Salmon  Put on pan 3, take off pan 2  19:30
+19:30  A         Salmon  Take off pan 3
+19:30  B         Rice    Take off pan 1
+```
+- **An `Entry`** has an `item`, the minutes at which its pans went on (`pans_on`), and optionally an `end`: the minute when its latest pan came off, or will be empty. An item that has had no pan needs no entry.
+- **`record_at`** gives the record of having followed any plan up to, but not including, a minute.
+- **The pan on the line** may serve until its limit, counted from when it went on, or its end, whichever is sooner. It's the first of its rotation's `pans`, and the others go on now or later. Earlier pans are only in the record.
+- **An overdue pan** is one that's still on the line, though its limit ran out before now. It comes off now, and isn't in the rotation. A plan or a `Gap` lists those items in `overdue`, and `Undecided` has them in its `gap`. The run sheet and a refusal's sentence name them too.
+- **The past isn't judged,** but recorded pans use up their slot's capacity.
+- **An item that has left the menu** has its pan taken off now. It has no rotation, and stays in the record.
+
+`replan` fails as `plan` does, among the schedules that keep to the record. It's also a `Mistake` if now is outside service, an item has two entries, an entry's minutes don't strictly rise or aren't all before now, or an end has no pan or isn't after the latest pan went on.
+
+It takes about as long as planning a service of the remaining length, plus the time to read the record. The exception is a refusal for a large menu whose dishes share one or two limits: with 200 dishes, those averaged up to 0.4 seconds, against 0.02 before service. In a kitchen with nothing to spare, it may be `Undecided` even though the old plan would still work.
+
 ## What's proved
-These hold for a buffet of any size.
+These hold for a buffet of any size, and for both `plan` and `replan`. After `replan`, they're about the minutes from now on and the schedules that keep to the record.
 
 Every plan, and every refusal's `attempt`, keeps these rules:
 - No pan stays on the line longer than the lookup's limit for its dish and holding method, or after closing.
 - A replacement pan goes on in the minute that its predecessor comes off.
-- Every pan leaves in one of the kitchen's slots, and no slot has more pans than its capacity.
+- Every new pan leaves in one of the kitchen's slots, and no slot has more of them than its capacity, less any recorded pans.
+- No new pan goes on before now. A pan that's on the line and isn't overdue leads its rotation, with the minute at which it really went on, and isn't counted on after its end. No other recorded pan is counted on at all.
 
 Each answer is true:
 - In a plan, every menu item has a pan on the line in every minute of service.
@@ -66,20 +99,23 @@ Each answer is true:
 - `Gap` is only reported if no schedule at all could cover the service.
 - If a `Gap` is exact, no schedule could get past its minute, or reach it and serve its item without dropping one that's before it on the menu.
 - If no search is stopped, every `Gap` is exact and the answer is never `Undecided`, so a plan is found whenever one exists.
-- `Mistake` is reported if the buffet has one, and never otherwise, and it's one that the buffet has.
+- `Mistake` is reported if the buffet, now or the record has one, and never otherwise. It's one that they have, and the buffet's come first.
+- `overdue` has just the overdue items, in the menu's order.
 
 Every call ends, and none panics unless it breaks a `require`: `at` needs a minute under 60 and a time that fits in a `Minute`, and `Kitchen.steady` can't end before it starts.
 
 ### Where the proofs stop
-- What's said of `plan` is proved for a lookup that reads any table of limits (proved.stet). A lookup of your own could panic, never return, or answer differently when it's asked again.
+- What's said of `plan` and `replan` is proved for a lookup that reads any table of limits (proved.stet). A lookup of your own could panic, never return, or answer differently when it's asked again.
 - Nothing is proved about how long a call takes, how much memory it needs, or how often a search is stopped.
 - The proofs take Stet's own libraries to work as their claims say.
 
 ## What's only tested
 - That the run sheet says exactly what the plan does, by following it word for word, for up to 30 dishes and three days.
+- That after `replan` it also takes off overdue pans and dishes that have left the menu, and numbers the pans correctly. That's followed for up to four dishes, with drawn records.
+- What `record_at` returns, which is compared with the record of staff who follow that sheet.
 - That the default search is long enough to be of use, and that a larger `max_dead_ends` makes it longer. The small buffets that the tests draw are all decided, and get the same answer as a model that tries every schedule.
-- That none of a plan's pans could simply go on later, or be left out.
-- The sentence that each failure prints as, and that the lookup is asked once for each menu item.
+- That none of a plan's new pans could simply go on later, or be left out.
+- The sentence that each failure prints as, the order in which a record's mistakes are found, and that the lookup is asked once for each menu item.
 - What `at` and `Kitchen.steady` return.
 
-The tests also check the proved rules against that model, and on evenings of 6 to 30 dishes whose kitchens are made to fit a known schedule.
+The tests also check the proved rules against that model, and on evenings of 6 to 30 dishes whose kitchens are made to fit a known schedule. Those evenings are planned again halfway through, and the model is also given drawn records with late, empty and overdue pans.
