@@ -158,28 +158,26 @@ fn Search.hand_over(self, node: Node) -> Starts? {
   claim if is_possible { result is not none }
 
   var starts = @starts(node), served_from = copy node.served_from, unused = copy @problem.held_until
-  for item in 0..@problem.limits.size {
-    while served_from[item] > @problem.opens {
-      invariant every done in 0..item { served_from[done] <= @problem.opens }
-      invariant every each, run in starts {
-        is_run(@problem, @goal, each, run, latest_start(@problem, served_from, unused, each))
-      }
-
-      invariant every slot, capacity in @problem.kitchen.capacity {
-        @problem.kitchen.total_load(starts, slot) <= capacity
-      }
-
-      invariant if is_possible { are_enough(@problem, @goal, served_from, unused) }
-      decreases unused.count(until => until > @problem.opens)
-
-      proof finding_held(@problem, @goal, served_from, unused, item)
-      other = try @shortest_held(unused, item, served_from[item])
-      proof changing_runs(@problem, @goal, served_from, unused, item, other)
-      starts.swap(item, other)
-      served_from[item] = served_from[other]
-      served_from[other] = @problem.opens
-      unused[other] = @problem.opens
+  for moved in 0..@problem.limits.size {
+    invariant served_from.count(minute => minute > @problem.opens) <= @problem.limits.size - moved
+    invariant every each, run in starts {
+      is_run(@problem, @goal, each, run, latest_start(@problem, served_from, unused, each))
     }
+
+    invariant every slot, capacity in @problem.kitchen.capacity {
+      @problem.kitchen.total_load(starts, slot) <= capacity
+    }
+
+    invariant if is_possible { are_enough(@problem, @goal, served_from, unused) }
+
+    item = served_from.find_where(minute => minute > @problem.opens) else break
+    proof finding_held(@problem, @goal, served_from, unused, item)
+    other = try @shortest_held(unused, item, served_from[item])
+    proof changing_runs(@problem, @goal, served_from, unused, item, other)
+    starts.swap(item, other)
+    served_from[item] = served_from[other]
+    served_from[other] = @problem.opens
+    unused[other] = @problem.opens
   }
 
   starts
