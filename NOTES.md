@@ -1,7 +1,7 @@
 # Notes
 
 ## Open questions about the spec
-- **Should a `Mistake` name the overdue items too?** It doesn't. They come with a plan, a `Gap` or `Undecided`, since a buffet or a record that has a mistake may not say which pans are overdue. The other choice is to name those that can still be worked out.
+- **Is it right that a last pan can come off before the grace period ends?** It does if its limit runs out first, or if the record says that it will be empty, since rules 1 and 7 outrank the grace period. Its position is then bare for the guests who are still in line. The only way to avoid that is another pan, or a later one, which rule 9 forbids.
 
 ## Rules that must always hold
 1. No pan stays on the line longer than the limit that the lookup gives for it.
@@ -12,6 +12,9 @@
 6. Staff who follow the run sheet do exactly what the plan says.
 7. Planning again never restarts a pan's clock, counts on an empty pan, or schedules anything before now.
 8. After planning again, rules 1 to 6 hold from now on, with the recorded pans counted. The past isn't judged, and a pan that's already overdue comes off now.
+9. A grace period never costs a pan or a plan. The same pans go on in the same minutes as without it, and a refusal names the same item and minute.
+10. In a plan, no menu item's last pan comes off before closing, or after the grace period ends.
+11. With no grace period, every last pan comes off at closing.
 
 ## Other rules
 - Each menu item names one line position, and a position holds one item. A dish that's listed at two positions is two menu items, and both are kept stocked, so a gap at either refuses the plan.
@@ -23,7 +26,9 @@
 - Service includes the minute it opens and not the minute it closes. Likewise a pan with a 40-minute limit that goes on at 18:00 is off by 18:40.
 - Slots count from the kitchen's own start, which needn't be a multiple of five minutes. A pan may leave in any minute of a slot, and none leaves after the last slot.
 - `Kitchen.steady` leaves out a last slot that would be shorter than five minutes.
-- No pan that a plan puts on could go on later or be left out, with the others left as they are. That wastes little food, but a plan isn't promised to use the fewest possible. Every last pan comes off at closing.
+- No pan that a plan puts on could go on later or be left out, with the others left as they are. That wastes little food, but a plan isn't promised to use the fewest possible.
+- Each item's last pan stays out until the grace period ends, or until its limit or its recorded end if that's sooner. That goes for a refusal's `attempt` too.
+- A grace period that would run past the largest `Minute` ends at that minute.
 - A position may be left empty, and an empty menu gives an empty plan.
 - Names are compared exactly, so "Left" and "left" are two positions.
 - The run sheet lists visits by time, and then in the menu's order. A time on a later day is written as 01:30+1.
@@ -32,9 +37,11 @@
 ### Planning again
 - An entry's latest pan is still on the line unless its end is before now. It may serve until its limit, counted from when it went on, or its end, whichever is sooner. The limit is the one that the lookup gives now.
 - That pan is overdue if its item is on the menu and its limit ran out before now. One whose limit runs out at now isn't. A plan or a refusal lists the overdue items in the menu's order, and a refusal's sentence names them.
+- A `Mistake` doesn't name the overdue items, since a buffet or a record that has a mistake may not say which they are.
 - Recorded pans use up their slot's capacity, even if their item has left the menu. A slot that's full or overfull takes no more.
 - An entry belongs to a dish at a position. So a dish that's moved has left the menu at its old position, and needs a new pan at its new one.
 - An item that has left the menu has its pan taken off now, if it's still on the line. The lookup isn't asked about it, and its position needn't exist any more.
+- The grace period is that of the buffet that's given. It isn't service, so now has to be before closing.
 - `Gap` and `Undecided` are about the schedules that keep to the record, and a gap may be at now.
 - The run sheet has only the visits from now on, and its heading ends with ", planned again at 18:25". Pan numbers carry on from the record, a pan that's already off isn't taken off, and the action that takes off an overdue pan ends with " (overdue)". Items that have left the menu come first, in the record's order.
 - The buffet's mistakes come first, and then these, in this order: now is outside service, an item has two entries, an entry's minutes don't strictly rise, they aren't all before now, an end has no pan, and an end isn't after the latest pan went on.
