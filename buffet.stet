@@ -19,14 +19,19 @@ internal fn MenuItem.name(self) -> Text { "{@dish} at {@position}" }
 // None can leave before the first slot or after the last.
 pub data Kitchen { starts: Minute, capacity: List<Size> }
 
-// Service includes the minute `opens`, and not the minute `closes`.
+// Service includes the minute `opens`, and not the minute `closes`. For the guests who are still in
+// line, each item's last pan stays out `grace_minutes` longer, if it can still be served.
 pub data Buffet {
   menu: List<MenuItem>,
   positions: List<Position>,
   opens: Minute,
   closes: Minute,
   kitchen: Kitchen,
+  grace_minutes: Size = 0,
 }
+
+// Returns when the grace period ends. No pan can be given a time after the largest Minute.
+internal fn Buffet.clears(self) -> Minute { min(@closes + @grace_minutes, Size.largest()) }
 
 // A holding limit in minutes.
 pub type Limit = Int where it >= 1

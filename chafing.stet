@@ -272,20 +272,22 @@ fn rotations_for(
       ) == buffet.kitchen.total_load(starts[..index], slot)
     }
 
-    rotations.push(rotation_for(item, progress, problem, index, starts[index]))
+    rotations.push(rotation_for(item, progress, problem, index, starts[index], buffet.clears()))
   }
 
   proof covering(problem, starts, problem.reach(starts))
   rotations
 }
 
-// A pan that's on the line leads the rotation, so that it keeps its clock.
+// A pan that's on the line leads the rotation, so that it keeps its clock. The problem knows
+// nothing of a grace period, which only keeps the last pan out until `clears`.
 fn rotation_for(
   item: MenuItem,
   progress: Progress,
   problem: Problem,
   index: Size,
   starts: [Minute],
+  clears: Minute,
 ) -> Rotation {
   proved require problem.is_unbroken(index, starts) and is_due(problem, index, item, progress)
   proved require progress.is_sound()
@@ -300,12 +302,12 @@ fn rotation_for(
   }
 
   limit = problem.limits[index]
-  held = progress.held_pan(item, limit, problem.closes)
-    else return Rotation.new(item, limit, starts, problem.closes)
-  prove held.off == problem.due(index)
+  held =
+    progress.held_pan(item, limit, clears) else return Rotation.new(item, limit, starts, clears)
+  prove min(held.off, problem.closes) == problem.due(index)
 
   // If it's never replaced, it may be empty before its limit.
-  ends = if starts.is_empty() { held.off } else { problem.closes }
+  ends = if starts.is_empty() { held.off } else { clears }
   rotation = Rotation.new(item, limit, [held.on] + starts, ends)
   prove rotation.pans[1..].map(pan => pan.on) == starts
   prove every from: Int {

@@ -195,19 +195,19 @@ pub fn Progress.is_overdue(self, item: MenuItem, limit: Limit) -> Bool {
 }
 
 // Returns the item's pan that's on the line and isn't overdue, with the latest that it can come
-// off.
-pub fn Progress.held_pan(self, item: MenuItem, limit: Limit, closes: Minute) -> Pan? {
+// off if the line is cleared at `clears`.
+pub fn Progress.held_pan(self, item: MenuItem, limit: Limit, clears: Minute) -> Pan? {
   spec now = @earliest()
-  proved require @is_sound() and now < closes
-  claim if result is some(pan) { pan.on < now <= pan.off <= min(pan.on + limit, closes) }
-  claim every minute in now..closes {
+  proved require @is_sound() and now < clears
+  claim if result is some(pan) { pan.on < now <= pan.off <= min(pan.on + limit, clears) }
+  claim every minute in now..clears {
     @serves(item, limit, minute) == (result is some(pan) and minute < pan.off)
   }
 
   entry = try @entry_for(item)
   on = try entry.on_line_since(@earliest())
   if @is_overdue(item, limit) { return none }
-  Pan { on, off: min(on + min(limit, closes - on), entry.end else closes) }
+  Pan { on, off: min(on + min(limit, clears - on), entry.end else clears) }
 }
 
 // Returns the kitchen from now's slot on, less the pans that have already left in that slot. The

@@ -18,25 +18,25 @@ pub type Rotation {
   claim every index in 1..@pans.size { @pans[index].on == @pans[index - 1].off }
 
 // Puts a pan on at each of the `starts`. It stays until it's replaced, reaches its limit, or
-// service closes.
+// the line is cleared.
 internal fn Rotation.new(
   item: MenuItem,
   limit: Limit,
   starts: [Minute],
-  closes: Minute,
+  clears: Minute,
 ) -> Rotation {
   proved require every index in 1..starts.size { 0 < starts[index] - starts[index - 1] <= limit }
-  proved require every start in starts { start < closes }
+  proved require every start in starts { start < clears }
   claim result.item == item and result.limit == limit
   claim result.pans.map(pan => pan.on) == starts
-  claim every pan in result.pans { pan.off <= closes }
+  claim every pan in result.pans { pan.off <= clears }
   claim if starts.last() is some(last) {
-    every minute in starts[0]..min(last + limit, closes) { result.is_served(minute) }
+    every minute in starts[0]..min(last + limit, clears) { result.is_served(minute) }
   }
 
   var pans = List<Pan>()
   for index, on in starts {
-    off = starts.get(index + 1) else (on + min(limit, closes - on))
+    off = starts.get(index + 1) else (on + min(limit, clears - on))
     pans.push(Pan { on, off })
   }
 

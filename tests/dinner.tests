@@ -1,4 +1,4 @@
-// README.md's buffet, for the tests of planning again.
+// README.md's buffet, for the tests of planning again and of a grace period.
 
 import chafing { Buffet, Entry, Kitchen, MenuItem, Minute, Plan, Position, at }
 
