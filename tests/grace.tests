@@ -1,7 +1,10 @@
-import chafing { Buffet, Entry, Gap, Kitchen, MenuItem, Minute, Pan, Plan, at }
+import chafing { Buffet, Entry, Gap, Kitchen, MenuItem, Minute, Pan, Plan, Rotation, Undecided, at }
+import random
 import ./dinner {
   changed_dinner, dinner, dinner_limit, replan, rice, rice_entry, salmon_entry, without_slots,
 }
+import ./midway
+import ./model { Case }
 
 fn with_grace(buffet: Buffet = dinner(), grace_minutes: Size = 10) -> Buffet {
   Buffet { ..buffet, grace_minutes }
@@ -133,4 +136,54 @@ test "the longest grace period doesn't overflow, and ends at the largest minute"
   buffet = with_grace(grace_minutes: top)
   expect last_offs(plan_of(buffet)) == [at(20), at(19, 59)]
   expect last_offs(chafing.plan(buffet, (_, _) => Int.max_value())) == [top, top]
+}
+
+// All of an answer that a grace period mustn't change. `refusal` is its sentence, if it is one.
+type Answer { refusal: Text?, pans_on: List<List<Minute>> }
+
+fn Answer.new(refusal: Text?, rotations: [Rotation]) -> Answer {
+  Answer { refusal, pans_on: rotations.map(rotation => rotation.pans.map(pan => pan.on)) }
+}
+
+// Plans a case, or the rest of it if it has a `now`, and checks the answer against the rules.
+fn checked_answer(case: Case, max_dead_ends: Size) -> Answer {
+  plan = (if case.now == 0 {
+    chafing.plan(case.buffet(), (dish, _) => case.limit_of(dish), max_dead_ends)
+  } else {
+    midway.replan_of(case, max_dead_ends)
+  }) catch e {
+    gap = match e {
+      Gap(refused) => refused
+      Undecided(undecided) => undecided.gap
+      else => panic("the case has no mistakes")
+    }
+
+    model.expect_first_gap(case, gap)
+    return Answer("{e}", gap.attempt)
+  }
+
+  model.expect_plan(case, plan)
+  Answer(none, plan.rotations)
+}
+
+test "a grace period keeps the rules, and changes no refusal and no minute that a pan goes on" {
+  set_time_limit(120s)
+  var rng = random.new(1), planned = 0, undecided = 0
+  for round in 0..2000 {
+    var case = if round % 4 == 0 {
+      midway.stretched_case(edit rng)
+    } else {
+      midway.small_case(edit rng)
+    }
+
+    if rng.below(2) == 0 { case = Case { ..case, opens: case.now, now: 0, record: [] } }
+    max_dead_ends = [0, 100_000][rng.below(2)]
+    answer = checked_answer(Case { ..case, grace_minutes: 1 + rng.below(30) }, max_dead_ends)
+    expect answer == checked_answer(case, max_dead_ends)
+    if answer.refusal is none { planned += 1 }
+    if answer.refusal is some(text) and text.starts_with("the search stopped") { undecided += 1 }
+  }
+
+  // Each kind of answer has to come up, or the comparison would show little.
+  expect 400 <= planned <= 1600 and undecided >= 5
 }

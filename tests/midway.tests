@@ -52,7 +52,7 @@ pub fn with_messy_record(case: Case, edit rng: random.Rng) -> Case {
 }
 
 // Up to three dishes, for up to 50 minutes. The kitchen may start after now, or stop before it.
-fn small_case(edit rng: random.Rng) -> Case {
+pub fn small_case(edit rng: random.Rng) -> Case {
   var limits = List<Int>(), capacity = List<Size>()
   for _ in 0..=rng.below(3) { limits.push(1 + rng.below(24)) }
   for _ in 0..4 + rng.below(11) { capacity.push([0, 1, 1, 2, 2, 2, 3, 4][rng.below(8)]) }
@@ -78,7 +78,7 @@ test "whatever the record, the rest of service keeps the rules, and a gap is the
 
 // Three or four dishes share two limits and about one pan a slot. Each has a pan on the line, so it
 // matters which of those that share a limit gets which new pan.
-fn stretched_case(edit rng: random.Rng) -> Case {
+pub fn stretched_case(edit rng: random.Rng) -> Case {
   shared = [10 + rng.below(11), 10 + rng.below(11)]
   now = 25 + rng.below(5)
   var limits = List<Int>(), record = List<Entry>(), capacity = List.filled(5, Size(0)) + [2]

@@ -11,6 +11,7 @@ pub data Case {
   closes: Size,
   starts: Size,
   capacity: List<Size>,
+  grace_minutes: Size = 0,
   now: Size = 0,
   record: List<Entry> = [],
 }
@@ -24,6 +25,7 @@ pub fn Case.buffet(self) -> Buffet {
     opens: @opens,
     closes: @closes,
     kitchen: Kitchen { starts: @starts, capacity: @capacity },
+    grace_minutes: @grace_minutes,
   }
 }
 
@@ -67,7 +69,7 @@ pub fn expect_safe(case: Case, rotations: [Rotation]) {
     if case.on_line(n) is some((on, off)) and off >= case.now { expect rotation.pans[0].on == on }
     for index, pan in rotation.pans {
       expect 0 < pan.off - pan.on <= case.limits[n]
-      expect pan.off <= case.closes
+      expect pan.off <= case.closes + case.grace_minutes
       if index > 0 { expect pan.on == rotation.pans[index - 1].off }
       if pan.on < case.now {
         expect case.on_line(n) is some((on, off)) and pan.on == on and case.now <= pan.off <= off
@@ -98,13 +100,25 @@ pub fn first_gap(case: Case, rotations: [Rotation]) -> (Int, Text)? {
 // Checks that a refusal's attempt keeps the other rules, and first fails where the refusal says.
 pub fn expect_first_gap(case: Case, gap: Gap) {
   expect_safe(case, gap.attempt)
+  expect_grace(case, gap.attempt)
   expect first_gap(case, gap.attempt) == (gap.minute, gap.item.dish)
   expect gap.overdue == case.overdue()
+}
+
+// Checks that a dish's last pan stays until the grace period ends, or it can serve no longer.
+fn expect_grace(case: Case, rotations: [Rotation]) {
+  for n, rotation in rotations {
+    last = rotation.pans.last() else continue
+    minutes_left = case.closes + case.grace_minutes - last.on
+    can_serve = if last.on < case.now { case.due(n) - last.on } else { case.limits[n] }
+    expect last.off - last.on == min(minutes_left, can_serve)
+  }
 }
 
 // Checks all the rules for a plan.
 pub fn expect_plan(case: Case, plan: Plan) {
   expect_safe(case, plan.rotations)
+  expect_grace(case, plan.rotations)
   expect first_gap(case, plan.rotations) is none
   expect not has_needless_pan(case, plan.rotations)
   expect not has_early_pan(case, plan.rotations)
@@ -116,8 +130,9 @@ pub fn has_needless_pan(case: Case, rotations: [Rotation]) -> Bool {
   for n, rotation in rotations {
     pans = rotation.pans.filter(pan => pan.on >= case.now)
     for index, pan in pans {
-      if pan.off <= case.due(n) { return true }
-      if index > 0 and pan.off - pans[index - 1].on <= case.limits[n] { return true }
+      needed_until = min(pan.off, case.closes)
+      if needed_until <= case.due(n) { return true }
+      if index > 0 and needed_until - pans[index - 1].on <= case.limits[n] { return true }
     }
   }
 

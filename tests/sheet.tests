@@ -144,6 +144,7 @@ test "staff who follow the sheet put on and take off exactly the plan's pans" (s
     closes: 11 + rng.below(200),
     starts: 0,
     capacity: [2; 42],
+    grace_minutes: each(0, 1 + rng.below(40)),
   })
 }
 
@@ -168,7 +169,7 @@ fn follow_rest_of_sheet(case: Case) {
   departed = case.record.map(entry => entry.item).filter(item => not menu.has(item))
   lines = plan.run_sheet().lines().map(line => Text(line))
   var next_line = 3
-  for minute in case.now..=case.closes + 1 {
+  for minute in case.now..=case.closes + case.grace_minutes + 1 {
     record = plan.record_at(minute)
     expect record.size == kept.size and record.all(entry => kept.get(entry.item) == entry)
 
@@ -184,7 +185,13 @@ fn follow_rest_of_sheet(case: Case) {
       number = entry.pans_on.size
       if words[3] == "Take" {
         expect words[3..].join(" ") == "Take off pan {number}" and on_line.swap_remove(item)
-        expect minute == if menu.has(item) { case.closes } else { case.now }
+        if plan.rotations.first_where(rotation => rotation.item == item) is some(rotation) {
+          expect minute == rotation.pans.last()?.off
+          expect case.closes <= minute <= case.closes + case.grace_minutes
+        } else {
+          expect minute == case.now
+        }
+
         entry.end = minute
         continue
       }
@@ -215,5 +222,6 @@ test "staff who follow the rest of a sheet clear the line, and keep the plan's r
   var rng = random.new(seed), limits = List<Int>()
   for _ in 0..=rng.below(4) { limits.push(6 + rng.below(40)) }
   case = Case { limits, opens: 10, closes: 11 + rng.below(120), starts: 0, capacity: [30; 27] }
-  follow_rest_of_sheet(midway.with_messy_record(case, edit rng))
+  grace_minutes = each(0, 1 + rng.below(40))
+  follow_rest_of_sheet(midway.with_messy_record(Case { ..case, grace_minutes }, edit rng))
 }
