@@ -68,6 +68,10 @@ pub fn plan(
   claim if succeeds { result.buffet == buffet and result.progress == Progress {} }
   claim if succeeds { plans.within_limits(result.rotations, buffet, limit_of) }
 
+  // The guests in line get all of the grace period that the last pans can safely give.
+  claim if succeeds { plans.are_cleared_in_grace(result.rotations, buffet) }
+  claim if succeeds { plans.stay_for_grace(result.rotations, buffet, Progress {}) }
+
   // Nobody is told that the kitchen can't keep up when it can. The second claim shows that
   // can_be_served isn't too strict, since every plan meets it.
   claim if fails Gap { .. } {
@@ -136,6 +140,8 @@ pub fn replan(
   // Keeping to the record and listing what's overdue are claims on Plan too.
   claim if succeeds { result.buffet == buffet and result.progress == progress }
   claim if succeeds { plans.within_limits(result.rotations, buffet, limit_of) }
+  claim if succeeds { plans.are_cleared_in_grace(result.rotations, buffet) }
+  claim if succeeds { plans.stay_for_grace(result.rotations, buffet, progress) }
 
   // No guest meets an empty place from now on, and no pan is dated before now unless the record
   // says that it went on then.
@@ -238,7 +244,7 @@ fn rotations_for(
     and progress.can_send(buffet.kitchen, starts)
   claim plans.are_for_menu(result, buffet.menu)
     and plans.within_capacity(result, buffet.kitchen, progress)
-  claim plans.keep_to(result, progress)
+  claim plans.keep_to(result, progress) and plans.stay_for_grace(result, buffet, progress)
   claim plans.all_served(result, problem.opens, problem.reach(starts))
   claim if plans.all_served(result, problem.opens, problem.closes) {
     problem.can_last(problem.closes, 0)
@@ -252,7 +258,7 @@ fn rotations_for(
 
   claim every index, rotation in result {
     rotation.limit == problem.limits[index]
-      and every pan in rotation.pans { pan.off <= problem.closes }
+      and every pan in rotation.pans { pan.on < problem.closes and pan.off <= buffet.clears() }
   }
 
   var rotations = List<Rotation>()
@@ -263,7 +269,8 @@ fn rotations_for(
     invariant every done, rotation in rotations {
       rotation.item == buffet.menu[done]
         and plans.keeps_to(rotation, progress)
-        and follows(rotation, problem, done, starts[done])
+        and follows(rotation, problem, done, starts[done], buffet.clears())
+        and plans.stays_until(rotation, buffet.clears(), progress)
     }
 
     invariant every slot in 0..buffet.kitchen.capacity.size {
@@ -292,11 +299,12 @@ fn rotation_for(
   proved require problem.is_unbroken(index, starts) and is_due(problem, index, item, progress)
   proved require progress.is_sound()
     and problem.earliest == progress.earliest()
-    and problem.opens < problem.closes
+    and problem.opens < problem.closes <= clears
   proved require progress.record.is_empty() or problem.earliest == problem.opens
   claim result.item == item
     and plans.keeps_to(result, progress)
-    and follows(result, problem, index, starts)
+    and follows(result, problem, index, starts, clears)
+  claim plans.stays_until(result, clears, progress)
   claim every from: Int {
     plans.pans_sent(result, from, problem.earliest) == starts.count(on => from <= on < from + 5)
   }

@@ -88,7 +88,7 @@ pub spec fn all_served(rotations: [Rotation], from: Int, until: Int) -> Bool {
 }
 
 // Each rotation's limit is the lookup's, for its dish and the method at its position. No pan stays
-// longer than that, or after closing.
+// longer than that, goes on once service has closed, or stays after the grace period.
 pub spec fn within_limits(
   rotations: [Rotation],
   buffet: Buffet,
@@ -98,7 +98,33 @@ pub spec fn within_limits(
     buffet.method_at(rotation.item.position) is some(method)
       and limit_of(rotation.item.dish, method) is some(limit)
       and rotation.limit == limit
-      and every pan in rotation.pans { pan.off - pan.on <= limit and pan.off <= buffet.closes }
+      and every pan in rotation.pans {
+        pan.off - pan.on <= limit
+          and pan.on < buffet.closes
+          and pan.off <= buffet.closes + buffet.grace_minutes
+      }
+  }
+}
+
+// Every item's last pan comes off at closing, or during the grace period.
+pub spec fn are_cleared_in_grace(rotations: [Rotation], buffet: Buffet) -> Bool {
+  every rotation in rotations {
+    rotation.pans.last() is some(pan)
+      and buffet.closes <= pan.off <= buffet.closes + buffet.grace_minutes
+  }
+}
+
+pub spec fn stay_for_grace(rotations: [Rotation], buffet: Buffet, progress: Progress) -> Bool {
+  every rotation in rotations {
+    stays_until(rotation, min(buffet.closes + buffet.grace_minutes, Size.largest()), progress)
+  }
+}
+
+// The last pan only comes off before this minute if it's at its limit, or at its recorded end.
+pub spec fn stays_until(rotation: Rotation, minute: Int, progress: Progress) -> Bool {
+  pan = rotation.pans.last() else return true
+  pan.off == min(minute, pan.on + rotation.limit) or any entry in progress.record {
+    entry.item == rotation.item and entry.pans_on.last() == pan.on and entry.end == pan.off
   }
 }
 

@@ -30,6 +30,7 @@ internal fn Rotation.new(
   claim result.item == item and result.limit == limit
   claim result.pans.map(pan => pan.on) == starts
   claim every pan in result.pans { pan.off <= clears }
+  claim if result.pans.last() is some(pan) { pan.off == min(pan.on + limit, clears) }
   claim if starts.last() is some(last) {
     every minute in starts[0]..min(last + limit, clears) { result.is_served(minute) }
   }
