@@ -7,7 +7,7 @@ must be proved
 must not panic
 must terminate
 
-part proofs/reduction
+part proofs/grace, proofs/reduction
 
 import ./buffet as input
 import ./plans
@@ -187,6 +187,15 @@ fn plan_from(
     not gap.is_exact or gap.is_latest(buffet, limit_of, progress)
   }
 
+  claim if succeeds {
+    ignore_grace(result.rotations, buffet, progress, max_dead_ends)
+  }
+
+  claim if fails Gap(gap) { ignore_grace(gap.attempt, buffet, progress, max_dead_ends) }
+  claim if fails Undecided { gap, .. } {
+    ignore_grace(gap.attempt, buffet, progress, max_dead_ends)
+  }
+
   limits = buffet.limits(limit_of)
   progress.check(buffet)
   problem = problem_for(buffet, limits, progress)
@@ -194,6 +203,9 @@ fn plan_from(
 
   proof same_sends(buffet.kitchen, progress, problem.kitchen, proposal.starts)
   rotations = rotations_for(buffet, progress, problem, proposal.starts)
+  prove rotations.map(rotation => rotation.limit) == limits
+  prove identical(problem_without_grace(buffet, progress, rotations), problem)
+  prove ignore_grace(rotations, buffet, progress, max_dead_ends)
 
   // A schedule for the buffet is one for the problem, which the search may have ruled out.
   proof same_schedules(buffet, limit_of, progress, problem, buffet.closes)
@@ -252,9 +264,11 @@ fn rotations_for(
 
   claim every index, rotation in result {
     every minute in problem.opens..problem.closes {
-      if problem.item_lasts(index, starts[index], minute + 1) { rotation.is_served(minute) }
+      rotation.is_served(minute) == problem.item_lasts(index, starts[index], minute + 1)
     }
   }
+
+  claim every index, rotation in result { new_pans(rotation, problem.earliest) == starts[index] }
 
   claim every index, rotation in result {
     rotation.limit == problem.limits[index]
@@ -271,6 +285,7 @@ fn rotations_for(
         and plans.keeps_to(rotation, progress)
         and follows(rotation, problem, done, starts[done], buffet.clears())
         and plans.stays_until(rotation, buffet.clears(), progress)
+        and new_pans(rotation, problem.earliest) == starts[done]
     }
 
     invariant every slot in 0..buffet.kitchen.capacity.size {
@@ -305,6 +320,7 @@ fn rotation_for(
     and plans.keeps_to(result, progress)
     and follows(result, problem, index, starts, clears)
   claim plans.stays_until(result, clears, progress)
+  claim new_pans(result, problem.earliest) == starts
   claim every from: Int {
     plans.pans_sent(result, from, problem.earliest) == starts.count(on => from <= on < from + 5)
   }
@@ -318,6 +334,7 @@ fn rotation_for(
   ends = if starts.is_empty() { held.off } else { clears }
   rotation = Rotation.new(item, limit, [held.on] + starts, ends)
   prove rotation.pans[1..].map(pan => pan.on) == starts
+  proof after_held(rotation, starts, problem.earliest)
   prove every from: Int {
     plans.pans_sent(rotation, from, problem.earliest) == starts.count(on => from <= on < from + 5)
   } by {

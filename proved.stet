@@ -1,23 +1,91 @@
 // A function that takes a lookup is only proved for the lookups that it's given. This file gives
-// `plan` and `replan` one that reads any table at all. The package's users can't import it.
+// `plan` and `replan` one that reads any table at all, and states a rule that compares two of their
+// calls. The package's users can't import it.
 
-import ./chafing { Buffet, Entry, Minute, Plan, Undecided }
+import ./chafing { Buffet, Entry, Gap, MenuItem, Minute, Mistake, Plan, Rotation, Undecided }
+import ./plans
+import ./record { Progress }
 
 pub data Row { dish: Text, method: Text, minutes: Int }
+
+fn limit_in(rows: [Row], dish: Str, method: Str) -> Int? {
+  rows.first_where(row => row.dish == dish and row.method == method)?.minutes
+}
 
 pub fn plan_from_table(buffet: Buffet, rows: [Row]) -> Plan {
   // This is the default that README.md gives.
   claim if fails Undecided { max_dead_ends, .. } { max_dead_ends == 100_000 }
 
-  chafing.plan(buffet, (dish, method) => {
-    rows.first_where(row => row.dish == dish and row.method == method)?.minutes
-  })
+  chafing.plan(buffet, (dish, method) => limit_in(rows, dish, method))
 }
 
 pub fn replan_from_table(buffet: Buffet, rows: [Row], now: Minute, record: [Entry]) -> Plan {
   claim if fails Undecided { max_dead_ends, .. } { max_dead_ends == 100_000 }
 
-  chafing.replan(buffet, (dish, method) => {
-    rows.first_where(row => row.dish == dish and row.method == method)?.minutes
-  }, now, record)
+  chafing.replan(buffet, (dish, method) => limit_in(rows, dish, method), now, record)
+}
+
+// Returns true if a buffet gets the same answer with its grace period as without: both are
+// mistakes, or they put the same pans on in the same minutes, and have the same gap or none.
+pub fn is_unchanged_by_grace(
+  buffet: Buffet,
+  rows: [Row],
+  progress: Progress,
+  max_dead_ends: Size,
+) -> ProofOnly<Bool> fails nothing {
+  claim result
+
+  graced = answer(buffet, rows, progress, max_dead_ends)
+  plain = answer(Buffet { ..buffet, grace_minutes: 0 }, rows, progress, max_dead_ends)
+  (some(a), some(b)) = (graced, plain) else return proof_only(graced is none and plain is none)
+  proof chafing.same_pans(a.rotations, b.rotations, buffet, progress, max_dead_ends)
+  proof_only(a.gap == b.gap and chafing.put_on_alike(a.rotations, b.rotations, progress.earliest()))
+}
+
+// A plan's rotations, or a refusal's attempt with its item and minute.
+type Answer { rotations: List<Rotation>, gap: (MenuItem, Minute)? }
+
+// Calls `plan` before service, and `replan` during it. Returns none for a Mistake.
+fn answer(buffet: Buffet, rows: [Row], progress: Progress, max_dead_ends: Size) -> Answer? {
+  claim (result is not none)
+    == (buffet.has_no_mistake((dish, method) => limit_in(rows, dish, method))
+      and progress.has_no_mistake(buffet))
+  claim if result is some(found) {
+    chafing.ignore_grace(found.rotations, buffet, progress, max_dead_ends)
+      and plans.are_for_menu(found.rotations, buffet.menu)
+      and plans.within_limits(
+        found.rotations,
+        buffet,
+        (dish, method) => limit_in(rows, dish, method),
+      )
+      and if found.gap is some((item, minute)) {
+        Gap { item, minute, attempt: found.rotations, is_exact: false }.is_first_since(
+          buffet, progress,
+        )
+      } else {
+        plans.all_served(found.rotations, progress.opens(buffet), buffet.closes)
+      }
+  }
+
+  plan = (if progress.now is some(now) {
+    chafing.replan(
+      buffet,
+      (dish, method) => limit_in(rows, dish, method),
+      now,
+      progress.record,
+      max_dead_ends,
+    )
+  } else {
+    chafing.plan(buffet, (dish, method) => limit_in(rows, dish, method), max_dead_ends)
+  }) catch e {
+    gap = match e {
+      Gap(refused) => refused
+      Undecided(stopped) => stopped.gap
+      Mistake(_) => return none
+    }
+
+    return Answer { rotations: gap.attempt, gap: (gap.item, gap.minute) }
+  }
+
+  Answer { rotations: plan.rotations, gap: none }
 }

@@ -200,6 +200,14 @@ pub fn Progress.held_pan(self, item: MenuItem, limit: Limit, clears: Minute) -> 
   spec now = @earliest()
   proved require @is_sound() and now < clears
   claim if result is some(pan) { pan.on < now <= pan.off <= min(pan.on + limit, clears) }
+  claim if result is some(pan) {
+    any entry in @record {
+      entry.item == item
+        and entry.pans_on.last() == pan.on
+        and pan.off == min(min(pan.on + limit, clears), entry.end else clears)
+    }
+  }
+
   claim every minute in now..clears {
     @serves(item, limit, minute) == (result is some(pan) and minute < pan.off)
   }
