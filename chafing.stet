@@ -203,9 +203,6 @@ fn plan_from(
 
   proof same_sends(buffet.kitchen, progress, problem.kitchen, proposal.starts)
   rotations = rotations_for(buffet, progress, problem, proposal.starts)
-  prove rotations.map(rotation => rotation.limit) == limits
-  prove identical(problem_without_grace(buffet, progress, rotations), problem)
-  prove ignore_grace(rotations, buffet, progress, max_dead_ends)
 
   // A schedule for the buffet is one for the problem, which the search may have ruled out.
   proof same_schedules(buffet, limit_of, progress, problem, buffet.closes)

@@ -48,9 +48,6 @@ proof fn after_held(rotation: Rotation, starts: [Minute], now: Int) {
   require rotation.pans.size > 0, rotation.pans[0].on < now, every on in starts { on >= now }
   require rotation.pans[1..].map(pan => pan.on) == starts
   claim new_pans(rotation, now) == starts
-
-  prove rotation.pans.map(pan => pan.on) == [rotation.pans[0].on] + starts
-  prove starts.filter(on => on >= now) == starts
 }
 
 // Each item's new pans go on in the same minutes in both.
