@@ -14,7 +14,7 @@
 8. After planning again, rules 1 to 6 hold from now on, with the recorded pans counted. The past isn't judged, and a pan that's already overdue comes off now.
 9. A grace period never costs a pan or a plan. The same pans go on in the same minutes as without it, and a refusal names the same item and minute.
 10. In a plan, no menu item's last pan comes off before closing, or after the grace period ends.
-11. With no grace period, every last pan comes off at closing.
+11. With no grace period, each of a plan's last pans comes off at closing.
 
 ## Other rules
 - Each menu item names one line position, and a position holds one item. A dish that's listed at two positions is two menu items, and both are kept stocked, so a gap at either refuses the plan.

@@ -52,8 +52,29 @@ With capacity to spare, a week of 60 dishes is planned in milliseconds. A refusa
 
 A kitchen with nothing to spare is the hard case. Of 200 evenings of 6 to 30 dishes, each with just the pans that one known schedule needs, 69 were `Undecided`. With a tenth more pans, 11 of 200 were. Adding capacity helps more than a longer search does, since ten times the default decided only 9 of 25.
 
+## A grace period
+To give the guests who are still in line a few minutes after closing, set the buffet's `grace_minutes`, which is 0 unless it's given. Carrying on in the example above:
+
+```stet
+  relaxed = Buffet { ..buffet, grace_minutes: 10 }
+  Console.print(chafing.plan(relaxed, (dish, method) => limits.get("{dish}/{method}")).run_sheet())
+```
+```text
+Service from 18:00 to 19:30
+
+Time   Position  Dish    Action                        Comes off
+17:59  B         Rice    Put on pan 1                  19:40
+18:00  A         Salmon  Put on pan 1                  18:40
+18:40  A         Salmon  Put on pan 2, take off pan 1  19:20
+19:20  A         Salmon  Put on pan 3, take off pan 2  19:40
+19:40  A         Salmon  Take off pan 3
+19:40  B         Rice    Take off pan 1
+```
+- **It isn't service.** No pan goes on for it, and no buffet is refused because of it. `replan` uses the grace period of the buffet that it's given, and now still has to be before closing.
+- **Holding limits still apply.** A last pan whose limit runs out during the grace period comes off then, and isn't replaced. With 45 minutes, the rice above comes off at 19:59 and the salmon at 20:00. Likewise, after `replan`, a recorded pan comes off at its `end` if that's sooner.
+
 ## Planning again
-When a pan empties early, a swap is late or the kitchen falls behind, call `replan` with the buffet as it now stands, the current minute and a record. Take the record from the plan that you were following, and correct what differed. Here, carrying on in the example above, guests have emptied the salmon at 18:25:
+When a pan empties early, a swap is late or the kitchen falls behind, call `replan` with the buffet as it now stands, the current minute and a record. Take the record from the plan that you were following, and correct what differed. Here, carrying on in the first example, guests have emptied the salmon at 18:25:
 
 ```stet
   var record = plan.record_at(at(18, 25))
@@ -88,13 +109,15 @@ It takes about as long as planning a service of the remaining length, plus the t
 These hold for a buffet of any size, and for both `plan` and `replan`. After `replan`, they're about the minutes from now on and the schedules that keep to the record.
 
 Every plan, and every refusal's `attempt`, keeps these rules:
-- No pan stays on the line longer than the lookup's limit for its dish and holding method, or after closing.
+- No pan stays on the line longer than the lookup's limit for its dish and holding method, or after the grace period ends. None goes on at or after closing.
 - A replacement pan goes on in the minute that its predecessor comes off.
 - Every new pan leaves in one of the kitchen's slots, and no slot has more of them than its capacity, less any recorded pans.
 - No new pan goes on before now. A pan that's on the line and isn't overdue leads its rotation, with the minute at which it really went on, and isn't counted on after its end. No other recorded pan is counted on at all.
 
 Each answer is true:
 - In a plan, every menu item has a pan on the line in every minute of service.
+- In a plan, no menu item's last pan comes off before closing. It stays until the grace period ends, unless it reaches its limit, its recorded end or the largest `Minute` first.
+- A grace period never costs a pan or a plan. With it and without it, the same pans go on in the same minutes, a buffet is refused either both times or neither, and a refusal's gap has the same item and minute.
 - A refusal's gap is the first one in its `attempt`: the item has no pan in that minute of service, and every item had one until then.
 - `Gap` is only reported if no schedule at all could cover the service.
 - If a `Gap` is exact, no schedule could get past its minute, or reach it and serve its item without dropping one that's before it on the menu.
@@ -114,6 +137,7 @@ Every call ends, and none panics unless it breaks a `require`: `at` needs a minu
 - That after `replan` it also takes off overdue pans and dishes that have left the menu, and numbers the pans correctly. That's followed for up to four dishes, with drawn records.
 - What `record_at` returns, which is compared with the record of staff who follow that sheet.
 - That the default search is long enough to be of use, and that a larger `max_dead_ends` makes it longer. The small buffets that the tests draw are all decided, and get the same answer as a model that tries every schedule.
+- That a grace period doesn't change whether a refusal is an exact `Gap`, an inexact one or `Undecided`, and that the last pans of a refusal's `attempt` stay out for it too.
 - That none of a plan's new pans could simply go on later, or be left out.
 - The sentence that each failure prints as, the order in which a record's mistakes are found, and that the lookup is asked once for each menu item.
 - What `at` and `Kitchen.steady` return.
