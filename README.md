@@ -109,32 +109,35 @@ It takes about as long as planning a service of the remaining length, plus the t
 These hold for a buffet of any size, and for both `plan` and `replan`. After `replan`, they're about the minutes from now on and the schedules that keep to the record.
 
 Every plan, and every refusal's `attempt`, keeps these rules:
-- No pan stays on the line longer than the lookup's limit for its dish and holding method, or after the grace period ends. None goes on at or after closing.
+- No pan in a rotation stays on the line longer than the lookup's limit for its dish and holding method, or after the grace period ends. None goes on at or after closing.
 - A replacement pan goes on in the minute that its predecessor comes off.
-- Every new pan leaves in one of the kitchen's slots, and no slot has more of them than its capacity, less any recorded pans.
-- No new pan goes on before now. A pan that's on the line and isn't overdue leads its rotation, with the minute at which it really went on, and isn't counted on after its end. No other recorded pan is counted on at all.
+- Every new pan leaves in one of the kitchen's slots, and no slot gets more new pans than it has room for, once the recorded ones are counted.
+- No new pan goes on before now.
+- A menu item's pan that's on the line and isn't overdue is the first in its rotation. It keeps the minute at which it really went on, and comes off by its recorded end. No other recorded pan is in a rotation.
 
 Each answer is true:
 - In a plan, every menu item has a pan on the line in every minute of service.
 - In a plan, no menu item's last pan comes off before closing. It stays until the grace period ends, unless it reaches its limit, its recorded end or the largest `Minute` first.
-- A grace period never costs a pan or a plan. With it and without it, the same pans go on in the same minutes, a buffet is refused either both times or neither, and a refusal's gap has the same item and minute.
+- A grace period never costs a pan or a plan. The same pans go on in the same minutes as without it. A buffet is only refused if it would be without it, and the gap has the same item and minute.
 - A refusal's gap is the first one in its `attempt`: the item has no pan in that minute of service, and every item had one until then.
 - `Gap` is only reported if no schedule at all could cover the service.
-- If a `Gap` is exact, no schedule could get past its minute, or reach it and serve its item without dropping one that's before it on the menu.
+- If a `Gap` is exact, no schedule could keep the whole menu on the line through its minute. To serve the named item in that minute, a schedule would have to have an earlier gap, or let an item before it on the menu run out.
 - If no search is stopped, every `Gap` is exact and the answer is never `Undecided`, so a plan is found whenever one exists.
-- `Mistake` is reported if the buffet, now or the record has one, and never otherwise. It's one that they have, and the buffet's come first.
-- `overdue` has just the overdue items, in the menu's order.
+- `Mistake` is reported if there's one in the buffet, the record or `now`, and never otherwise. What it says is true, and a mistake in the buffet is reported first.
+- After `replan`, `overdue` has just the menu items whose pans are overdue, in the menu's order. It never has a dish that has left the menu, however old its pan is.
 
 Every call ends, and none panics unless it breaks a `require`: `at` needs a minute under 60 and a time that fits in a `Minute`, and `Kitchen.steady` can't end before it starts.
 
 ### Where the proofs stop
+- After `replan`, an overdue pan and the pan of a dish that has left the menu are in no rotation. It's the run sheet that takes them off, and that's only tested.
+- For `plan`, the proofs take the first minute of service from the code that they check (`Progress.opens`). That it's the buffet's `opens` is only tested.
 - What's said of `plan` and `replan` is proved for a lookup that reads any table of limits (proved.stet). A lookup of your own could panic, never return, or answer differently when it's asked again.
 - Nothing is proved about how long a call takes, how much memory it needs, or how often a search is stopped.
 - The proofs take Stet's own libraries to work as their claims say.
 
 ## What's only tested
 - That the run sheet says exactly what the plan does, by following it word for word, for up to 30 dishes and three days.
-- That after `replan` it also takes off overdue pans and dishes that have left the menu, and numbers the pans correctly. That's followed for up to four dishes, with drawn records.
+- The same for the sheet after `replan`, including its pan numbers, for up to four dishes with random records.
 - What `record_at` returns, which is compared with the record of staff who follow that sheet.
 - That the default search is long enough to be of use, and that a larger `max_dead_ends` makes it longer. The small buffets that the tests draw are all decided, and get the same answer as a model that tries every schedule.
 - That a grace period doesn't change whether a refusal is an exact `Gap`, an inexact one or `Undecided`, and that the last pans of a refusal's `attempt` stay out for it too.
