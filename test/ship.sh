@@ -30,3 +30,11 @@ stet add "$package" catering/chafing
 
 readme_blocks text 1 > expected
 readme_blocks stet 1 | ship
+
+# Each later example carries on in the first one's main.
+readme_blocks text 99 > expected
+{ readme_blocks stet 99 | grep -v '^}$'; echo '}'; } | ship
+
+# The demo has a lookup of another kind, and handles a refusal.
+stet run "$package/demo/main.stet" > expected
+sed 's|^import chafing|import catering/chafing|' "$package/demo/main.stet" | ship
