@@ -11,7 +11,7 @@ part proofs/grace, proofs/reduction
 
 import ./buffet as input
 import ./plans
-import ./problem { Problem, Starts, covering }
+import ./problem { Problem, Starts, covering, fit_in_memory }
 import ./record as records { Progress }
 import ./rotation
 import ./schedule

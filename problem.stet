@@ -116,9 +116,15 @@ pub spec fn Problem.is_covered_by(self, starts: Starts, until: Int, further: Int
   }
 }
 
+// Code could hold these starts. A lemma has to ask for that, since its lists may be any length.
+pub spec fn fit_in_memory(starts: Starts) -> Bool {
+  starts.size <= Size.max_items()
+    and every item_starts in starts { item_starts.size <= Size.max_items() }
+}
+
 // Starts that leave no hole cover every minute that they last to.
 pub proof fn covering(problem: Problem, starts: Starts, until: Int) {
-  require problem.allows(starts), problem.lasts(starts, until)
+  require fit_in_memory(starts), problem.allows(starts), problem.lasts(starts, until)
   claim problem.can_last(until, 0)
 
   prove every item, limit in problem.limits {

@@ -205,17 +205,21 @@ fn alike_items(problem: Problem, goal: Goal) -> List<List<Size>> {
   by_due = items.sorted_by(item => problem.held_until[item])
   prove every other in by_due { other < problem.held_until.size }
   prove every other in 0..problem.held_until.size { by_due.has(other) }
+  prove are_by_due(problem, by_due)
+  kinds = List.filled_by(problem.limits.size, item => kind_of(problem, goal, item))
   var alike = List<List<Size>>()
   for item in 0..problem.limits.size {
     invariant alike.size == item
       and every done, others in alike { is_kind(problem, goal, done, others) }
 
-    kind = kind_of(problem, goal, item)
-    others = by_due.filter(other => kind_of(problem, goal, other) == kind)
+    kind = kinds[item]
+    others = by_due.filter(other => kinds.get(other) == kind)
     prove every other in by_due {
       if kind_of(problem, goal, other) == kind { others.has(other) }
     }
 
+    proof picking_kind(problem, kinds, by_due, kind)
+    prove are_by_due(problem, others)
     prove is_kind(problem, goal, item, others)
     alike.push(others)
   }

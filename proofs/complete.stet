@@ -93,10 +93,11 @@ spec fn bookings(
       .map(on => Booking { kind: kind_of(problem, goal, count - 1), on })
 }
 
-// How many of the first `count` items are of this kind, and need a new pan in this minute.
+// How many of the first `count` items are of this kind, and need a new pan in this minute. A
+// caller's release needs both bounds on `item`, to see that it can be passed to `kind_of`.
 spec fn wanting(problem: Problem, goal: Goal, count: Int, kind: Int, minute: Int) -> Int {
   range_list(0, count).count(
-    item => item < problem.limits.size
+    item => 0 <= item < problem.limits.size
       and kind_of(problem, goal, item) == kind
       and problem.due(item) <= minute < goal.until_for(item)
   )

@@ -19,9 +19,29 @@ spec fn is_kind(problem: Problem, goal: Goal, item: Int, others: [Size]) -> Bool
     and (every other in 0..problem.held_until.size {
       if kind_of(problem, goal, other) == kind_of(problem, goal, item) { others.has(other) }
     })
-    and every later in 0..others.size {
-      every earlier in 0..later { problem.due(others[earlier]) <= problem.due(others[later]) }
-    }
+    and are_by_due(problem, others)
+}
+
+spec fn are_by_due(problem: Problem, items: [Size]) -> Bool {
+  every later in 0..items.size {
+    every earlier in 0..later { problem.due(items[earlier]) <= problem.due(items[later]) }
+  }
+}
+
+// Picking out the items of one kind keeps them in order. The prover can find that by itself, but
+// only by a search that's too long for a caller's release.
+proof fn picking_kind(problem: Problem, kinds: [Kind], items: [Size], kind: Kind) {
+  require are_by_due(problem, items)
+  claim are_by_due(problem, items.filter(other => kinds.get(other) == kind))
+
+  if items.last() is some(last) {
+    rest = items[..items.size - 1]
+    picking_kind(problem, kinds, rest, kind)
+    prove every item in rest { problem.due(item) <= problem.due(last) }
+    picked = rest.filter(other => kinds.get(other) == kind)
+    prove every item in picked { problem.due(item) <= problem.due(last) }
+    prove are_by_due(problem, picked + [last])
+  }
 }
 
 // These are the problem's held pans, except that those which have been used serve no minute.

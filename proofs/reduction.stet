@@ -89,7 +89,8 @@ proof fn naming(buffet: Buffet, progress: Progress, problem: Problem, starts: St
   require progress.opens(buffet) == problem.opens, buffet.closes == problem.closes
   require gap.is_first_since(buffet, progress),
     input.are_distinct(buffet.menu.map(item => item.position))
-  require starts.size == buffet.menu.size,
+  require fit_in_memory(starts),
+    starts.size == buffet.menu.size,
     every index, rotation in gap.attempt {
       if problem.item_lasts(index, starts[index], gap.minute + 1) { rotation.is_served(gap.minute) }
     }
