@@ -17,13 +17,22 @@ pub fn dinner(closes: Minute = at(19, 30)) -> Buffet {
   }
 }
 
-pub fn dinner_limit(dish: Str, _method: Str) -> Int? {
+pub fn dinner_limit(dish: Str, method: Str) -> Int? {
   match dish {
-    "Salmon" => 40
-    "Rice" => 120
+    "Salmon" => if method == "burner" { 40 } else { 120 }
+    "Rice" => if method == "burner" { 30 } else { 120 }
     "Chicken" => 60
     else => none
   }
+}
+
+// Returns a buffet with another holding method at one of its positions.
+pub fn with_method(name: Str, method: Str, take buffet: Buffet = dinner()) -> Buffet {
+  for edit position in buffet.positions {
+    if position.name == name { position.method = method }
+  }
+
+  buffet
 }
 
 pub fn salmon_entry(pans_on: [Minute], end: Minute? = none) -> Entry {
