@@ -10,7 +10,7 @@
 4. The kitchen is never asked for more pans in a slot than its stated capacity.
 5. Nobody is told that the kitchen can't keep up when it can, or told for certain that an item runs out when it needn't.
 6. Staff who follow the run sheet do exactly what the plan says.
-7. Planning again never restarts a pan's clock, counts on an empty pan, or schedules anything before now.
+7. Planning again never restarts a pan's clock, counts on an empty pan or one that's past the limit that its entry gives, or schedules anything before now.
 8. After planning again, rules 1 to 6 hold from now on, with the recorded pans counted. The past isn't judged, and a pan that's already overdue comes off now.
 9. A grace period never costs a pan or a plan. The same pans go on in the same minutes as without it, and a refusal names the same item and minute.
 10. In a plan, no menu item's last pan comes off before closing, or after the grace period ends.
@@ -35,7 +35,8 @@
 - The package returns the run sheet as text, and the caller prints it.
 
 ### Planning again
-- An entry's latest pan is still on the line unless its end is before now. It may serve until its limit, counted from when it went on, or its end, whichever is sooner. The limit is the one that the lookup gives now.
+- An entry's latest pan is still on the line unless its end is before now. It may serve until its limit, counted from when it went on, or its end, whichever is sooner. Its limit is the shorter of its entry's and the one that the lookup gives now, in service and in the grace period.
+- An entry's limit is at least a minute, as its type says. It's ignored if the entry has no pan, or its item has left the menu.
 - That pan is overdue if its item is on the menu and its limit ran out before now. One whose limit runs out at now isn't. A plan or a refusal lists the overdue items in the menu's order, and a refusal's sentence names them.
 - A `Mistake` doesn't name the overdue items, since a buffet or a record that has a mistake may not say which they are.
 - Recorded pans use up their slot's capacity, even if their item has left the menu. A slot that's full or overfull takes no more.
@@ -46,4 +47,5 @@
 - The run sheet has only the visits from now on, and its heading ends with ", planned again at 18:25". Pan numbers carry on from the record, a pan that's already off isn't taken off, and the action that takes off an overdue pan ends with " (overdue)". Items that have left the menu come first, in the record's order.
 - The buffet's mistakes come first, and then these, in this order: now is outside service, an item has two entries, an entry's minutes don't strictly rise, they aren't all before now, an end has no pan, and an end isn't after the latest pan went on.
 - A plan's record at a minute leaves out what's done in that minute. It keeps an end that was given until that pan is replaced, and adds one for a pan that the plan has taken off without a replacement.
-- Up to now, a plan's record is the one that it was given, less any pans from that minute on. After now, it lists the items that have left the menu and then the menu's. An item gets no new entry until it has had a pan.
+- Up to now, a plan's record is the one that it was given, less any pans from that minute on. An entry that loses its latest pan loses its end and its limit. After now, it lists the items that have left the menu and then the menu's. An item gets no new entry until it has had a pan.
+- After now, a plan's record gives each menu item's latest pan the limit that the plan held it to. So a limit that's been shortened stays short for that pan, even if the method is changed back.

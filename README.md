@@ -94,9 +94,10 @@ Time   Position  Dish    Action                        Comes off
 19:30  A         Salmon  Take off pan 3
 19:30  B         Rice    Take off pan 1
 ```
-- **An `Entry`** has an `item`, the minutes at which its pans went on (`pans_on`), and optionally an `end`: the minute when its latest pan came off, or will be empty. An item that has had no pan needs no entry.
-- **`record_at`** gives the record of having followed any plan up to, but not including, a minute.
+- **An `Entry`** has an `item`, the minutes at which its pans went on (`pans_on`), and optionally an `end` and a `limit` for its latest pan. The end is the minute when that pan came off, or will be empty. An item that has had no pan needs no entry.
+- **`record_at`** gives the record of having followed any plan up to, but not including, a minute. Each menu item's entry has the limit that the plan held its latest pan to. Up to the minute when a plan was made, its record is the one that it was given.
 - **The pan on the line** may serve until its limit, counted from when it went on, or its end, whichever is sooner. It's the first of its rotation's `pans`, and the others go on now or later. Earlier pans are only in the record.
+- **That pan's limit** is the shorter of its entry's and the lookup's, so changing a position's method can't give it longer. New pans have the lookup's, which is the rotation's `limit`. **An entry with no limit is judged by the lookup alone.** If you add a pan to an entry, set or remove its limit and its end, since they're now about that pan.
 - **An overdue pan** is one that's still on the line, though its limit ran out before now. It comes off now, and isn't in the rotation. A plan or a `Gap` lists those items in `overdue`, and `Undecided` has them in its `gap`. The run sheet and a refusal's sentence name them too.
 - **The past isn't judged,** but recorded pans use up their slot's capacity.
 - **An item that has left the menu** has its pan taken off now. It has no rotation, and stays in the record.
@@ -113,7 +114,7 @@ Every plan, and every refusal's `attempt`, keeps these rules:
 - A replacement pan goes on in the minute that its predecessor comes off.
 - Every new pan leaves in one of the kitchen's slots, and no slot gets more new pans than it has room for, once the recorded ones are counted.
 - No new pan goes on before now.
-- A menu item's pan that's on the line and isn't overdue is the first in its rotation. It keeps the minute at which it really went on, and comes off by its recorded end. No other recorded pan is in a rotation.
+- A menu item's pan that's on the line and isn't overdue is the first in its rotation. It keeps the minute at which it really went on, and comes off by its recorded end and within the limit that its entry gives. No other recorded pan is in a rotation.
 
 Each answer is true:
 - In a plan, every menu item has a pan on the line in every minute of service.
@@ -138,7 +139,7 @@ Every call ends, and none panics unless it breaks a `require`: `at` needs a minu
 ## What's only tested
 - That the run sheet says exactly what the plan does, by following it word for word, for up to 30 dishes and three days.
 - The same for the sheet after `replan`, including its pan numbers, for up to four dishes with random records.
-- What `record_at` returns, which is compared with the record of staff who follow that sheet.
+- What `record_at` returns, which is compared with the record of staff who follow that sheet. So it's only tested that a pan's limit gets from one plan to the next, on drawn services whose limits keep changing.
 - That the default search is long enough to be of use, and that a larger `max_dead_ends` makes it longer. The small buffets that the tests draw are all decided, and get the same answer as a model that tries every schedule.
 - That a grace period doesn't change whether a refusal is an exact `Gap`, an inexact one or `Undecided`, and that the last pans of a refusal's `attempt` stay out for it too.
 - That none of a plan's new pans could simply go on later, or be left out.

@@ -155,6 +155,17 @@ pub fn replan(
     }
   }
 
+  // Whatever the lookup says now, no guest is served from a pan that's past its entry's limit.
+  claim if succeeds {
+    every entry in record {
+      every rotation in result.rotations {
+        if rotation.item == entry.item and entry.limit is some(limit) {
+          every pan in rotation.pans { pan.on >= now or pan.off - pan.on <= limit }
+        }
+      }
+    }
+  }
+
   claim if fails Gap { .. } {
     not progress.can_serve(buffet, limit_of, buffet.closes, further: 0)
   }
@@ -327,7 +338,7 @@ fn rotation_for(
     progress.held_pan(item, limit, clears) else return Rotation.new(item, limit, starts, clears)
   prove min(held.off, problem.closes) == problem.due(index)
 
-  // If it's never replaced, it may be empty before its limit.
+  // If it's never replaced, it may have to come off before the lookup's limit.
   ends = if starts.is_empty() { held.off } else { clears }
   rotation = Rotation.new(item, limit, [held.on] + starts, ends)
   prove rotation.pans[1..].map(pan => pan.on) == starts

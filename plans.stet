@@ -40,8 +40,13 @@ pub fn Plan.record_at(self, minute: Minute) -> List<Entry> {
     var entry = @progress.entry_for(rotation.item) else Entry { item: rotation.item, pans_on: [] }
     entry.pans_on.append(rotation.pans.map(pan => pan.on).filter(on => now <= on < minute))
 
-    // An end that was given is still to come, unless its pan has been replaced.
-    if latest.on >= now { entry.end = none }
+    // An end or a limit that was given still holds, unless its pan has been replaced.
+    if latest.on >= now {
+      entry.end = none
+      entry.limit = none
+    }
+
+    entry.limit = entry.pan_limit(rotation.limit)
     if latest.off < minute { entry.end = latest.off }
     record.push(entry)
   }
@@ -120,11 +125,14 @@ pub spec fn stay_for_grace(rotations: [Rotation], buffet: Buffet, progress: Prog
   }
 }
 
-// The last pan only comes off before this minute if it's at its limit, or at its recorded end.
+// The last pan only comes off before this minute if it's at the lookup's limit, or at the end or
+// the limit that its entry gives.
 pub spec fn stays_until(rotation: Rotation, minute: Int, progress: Progress) -> Bool {
   pan = rotation.pans.last() else return true
   pan.off == min(minute, pan.on + rotation.limit) or any entry in progress.record {
-    entry.item == rotation.item and entry.pans_on.last() == pan.on and entry.end == pan.off
+    entry.item == rotation.item
+      and entry.pans_on.last() == pan.on
+      and (entry.end == pan.off or (entry.limit is some(given) and pan.on + given == pan.off))
   }
 }
 
@@ -153,8 +161,8 @@ pub spec fn keep_to(rotations: [Rotation], progress: Progress) -> Bool {
 }
 
 // A pan only goes on before now if it's the item's latest recorded one, with its own clock, and
-// then it comes off between now and its end. If that pan is on the line and isn't overdue, it's the
-// rotation's first.
+// then it comes off between now and its end, and within its entry's limit. If that pan is on the
+// line and isn't overdue, it's the rotation's first.
 pub spec fn keeps_to(rotation: Rotation, progress: Progress) -> Bool {
   now = progress.earliest()
   (every pan in rotation.pans {
@@ -162,12 +170,14 @@ pub spec fn keeps_to(rotation: Rotation, progress: Progress) -> Bool {
       entry.item == rotation.item
         and entry.pans_on.last() == pan.on
         and now <= pan.off <= (entry.end else pan.off)
+        and if entry.limit is some(given) { pan.off - pan.on <= given }
     }
   })
     and every entry in progress.record {
       if entry.item == rotation.item
           and entry.pans_on.last() is some(on)
-          and now <= min(on + rotation.limit, entry.end else now) {
+          and now <= min(on + rotation.limit, entry.end else now)
+          and now <= on + (entry.limit else rotation.limit) {
         rotation.pans.first()?.on == on
       }
     }

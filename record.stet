@@ -4,8 +4,8 @@ import ./buffet { Buffet, Kitchen, Limit, MenuItem, Minute, Mistake, are_distinc
 import ./rotation { Pan }
 
 // `pans_on` has the minutes at which an item's pans went on. `end` is when the latest of them came
-// off, or will be empty.
-pub data Entry { item: MenuItem, pans_on: List<Minute>, end: Minute? = none }
+// off, or will be empty. That pan has the shorter of `limit` and the lookup's.
+pub data Entry { item: MenuItem, pans_on: List<Minute>, end: Minute? = none, limit: Limit? = none }
 
 // How far a service has got. Before service, there's no `now` and the record is empty.
 pub data Progress { now: Minute? = none, record: List<Entry> = [] }
@@ -83,22 +83,25 @@ fn Entry.ends_too_soon(self) -> Bool {
   @end is some(end) and @pans_on.last() is some(on) and end <= on
 }
 
-// The item's latest recorded pan is within its limit in this minute, and isn't off or empty.
+// In this minute, the item's latest recorded pan is within both this limit and its entry's, and
+// isn't off or empty.
 pub spec fn Progress.serves(self, item: MenuItem, limit: Int, minute: Int) -> Bool {
   any entry in @record {
     entry.item == item
       and entry.pans_on.last() is some(on)
       and minute < on + limit
+      and (if entry.limit is some(given) { minute < on + given })
       and if entry.end is some(end) { minute < end }
   }
 }
 
-// The item's latest recorded pan is still on the line, and its limit ran out before now.
+// The item's latest recorded pan is still on the line, and this limit or its entry's ran out before
+// now.
 pub spec fn Progress.has_overdue(self, item: MenuItem, limit: Int) -> Bool {
   @now is some(now) and any entry in @record {
     entry.item == item
       and entry.pans_on.last() is some(on)
-      and on + limit < now
+      and (on + limit < now or (entry.limit is some(given) and on + given < now))
       and if entry.end is some(end) { now <= end }
   }
 }
@@ -180,6 +183,9 @@ internal fn Entry.on_line_since(self, now: Minute) -> Minute? {
   @pans_on.last()
 }
 
+// Returns the latest pan's limit, given the lookup's.
+internal fn Entry.pan_limit(self, limit: Limit) -> Limit { min(@limit else limit, limit) }
+
 // Returns the entry as it stood before this minute, or none if its first pan was still to come.
 internal fn Entry.before(self, minute: Minute) -> Entry? {
   pans_on = @pans_on.filter(on => on < minute)
@@ -191,7 +197,8 @@ pub fn Progress.is_overdue(self, item: MenuItem, limit: Limit) -> Bool {
   claim if @is_sound() { result == @has_overdue(item, limit) }
 
   now = @earliest()
-  @entry_for(item) is some(entry) and entry.on_line_since(now) is some(on) and now - on > limit
+  entry = @entry_for(item) else return false
+  entry.on_line_since(now) is some(on) and now - on > entry.pan_limit(limit)
 }
 
 // Returns the item's pan that's on the line and isn't overdue, with the latest that it can come
@@ -204,7 +211,7 @@ pub fn Progress.held_pan(self, item: MenuItem, limit: Limit, clears: Minute) -> 
     any entry in @record {
       entry.item == item
         and entry.pans_on.last() == pan.on
-        and pan.off == min(min(pan.on + limit, clears), entry.end else clears)
+        and pan.off == min(min(pan.on + entry.pan_limit(limit), clears), entry.end else clears)
     }
   }
 
@@ -215,7 +222,7 @@ pub fn Progress.held_pan(self, item: MenuItem, limit: Limit, clears: Minute) -> 
   entry = try @entry_for(item)
   on = try entry.on_line_since(@earliest())
   if @is_overdue(item, limit) { return none }
-  Pan { on, off: min(on + min(limit, clears - on), entry.end else clears) }
+  Pan { on, off: min(on + min(entry.pan_limit(limit), clears - on), entry.end else clears) }
 }
 
 // Returns the kitchen from now's slot on, less the pans that have already left in that slot. The

@@ -39,6 +39,15 @@ pub fn salmon_entry(pans_on: [Minute], end: Minute? = none) -> Entry {
   Entry { item: salmon, pans_on, end }
 }
 
+// Returns a record of salmon and rice as a plan for the dinner gives it, with their limits.
+pub fn with_limits(take record: List<Entry>) -> List<Entry> {
+  for edit entry in record {
+    entry.limit = if entry.item == rice { 120 } else { 40 }
+  }
+
+  record
+}
+
 pub fn replan(now: Minute, record: [Entry], buffet: Buffet = dinner()) -> Plan {
   chafing.replan(buffet, dinner_limit, now, record)
 }

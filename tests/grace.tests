@@ -1,7 +1,8 @@
 import chafing { Buffet, Entry, Gap, Kitchen, MenuItem, Minute, Pan, Plan, Rotation, Undecided, at }
 import random
 import ./dinner {
-  changed_dinner, dinner, dinner_limit, replan, rice, rice_entry, salmon_entry, without_slots,
+  changed_dinner, dinner, dinner_limit, replan, rice, rice_entry, salmon_entry, with_limits,
+  without_slots,
 }
 import ./midway
 import ./model { Case }
@@ -67,9 +68,12 @@ test "a last pan whose limit runs out at closing gets none of the grace period" 
 test "the last pans have an end once they've come off after the grace period" {
   plan = plan_of(with_grace())
   pans_on = [at(18), at(18, 40), at(19, 20)]
-  expect plan.record_at(each(at(19, 35), at(19, 40))) == [salmon_entry(pans_on), rice_entry]
-  expect plan.record_at(at(19, 41))
-    == [salmon_entry(pans_on, end: at(19, 40)), Entry { ..rice_entry, end: at(19, 40) }]
+  expect plan.record_at(each(at(19, 35), at(19, 40)))
+    == with_limits([salmon_entry(pans_on), rice_entry])
+  expect plan.record_at(at(19, 41)) == with_limits([
+    salmon_entry(pans_on, end: at(19, 40)),
+    Entry { ..rice_entry, end: at(19, 40) },
+  ])
 }
 
 test "planning again has the grace period too, but not for a dish that has left the menu" {

@@ -1,8 +1,8 @@
 // A pan keeps the limit that it was held to, when its position's method changes.
 
-import chafing { Entry, MenuItem, Minute, Pan, at }
+import chafing { Buffet, Entry, MenuItem, Minute, Pan, at }
 import random
-import ./dinner { dinner, dinner_limit, replan, salmon, with_method }
+import ./dinner { dinner, dinner_limit, replan, rice_entry, salmon, salmon_entry, with_method }
 import ./midway
 import ./model { Case }
 
@@ -22,6 +22,41 @@ test "a change of method doesn't clear a pan that's past its limit" {
     19:30  B         Rice    Take off pan 1
 
     """
+}
+
+test "an entry that gives no limit is judged by the lookup alone" {
+  plan = replan(at(18, 50), [salmon_entry([at(18)]), rice_entry], with_method("A", "steam"))
+  expect plan.overdue == []
+  expect plan.rotations[0].pans == [Pan { on: at(18), off: at(19, 30) }]
+}
+
+test "a method that's changed in time only lengthens the next pan's limit" {
+  steamed = with_method("A", "steam")
+  plan = replan(at(18, 20), first_record(at(18, 20)), steamed)
+  expect plan.overdue == []
+  expect plan.rotations[0].pans
+    == [Pan { on: at(18), off: at(18, 40) }, Pan { on: at(18, 40), off: at(19, 30) }]
+
+  record = plan.record_at(at(18, 30))
+  expect record[0] == Entry { item: salmon, pans_on: [at(18)], limit: 40 }
+  expect replan(at(18, 30), record, steamed).run_sheet().lines()[1..]
+    == plan.run_sheet().lines()[1..]
+  expect plan.record_at(at(18, 41))[0]
+    == Entry { item: salmon, pans_on: [at(18), at(18, 40)], limit: 120 }
+}
+
+test "the lookup's limit wins if it's the shorter" {
+  buffet = with_method("B", "burner", dinner(closes: at(18, 55)))
+  plan = replan(at(18, 20), first_record(at(18, 20)), buffet)
+  expect plan.rotations.map(rotation => rotation.pans.map(pan => pan.on))
+    == [[at(18), at(18, 40)], [at(17, 59), at(18, 29)]]
+  expect plan.record_at(at(18, 21))[1].limit == 30
+}
+
+test "a pan keeps its entry's limit in the grace period" {
+  buffet = Buffet { ..with_method("A", "steam"), grace_minutes: 45 }
+  expect replan(at(19, 25), first_record(at(19, 25)), buffet).run_sheet().lines()[3..]
+    == ["19:59  B         Rice    Take off pan 1", "20:00  A         Salmon  Take off pan 3"]
 }
 
 // A dish's pan as the staff know it, with the shortest limit that it has stood under.

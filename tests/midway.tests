@@ -27,7 +27,7 @@ fn checked_gap(case: Case) -> (Int, Text)? {
 }
 
 // Adds a record in which pans may be late, empty, overdue or beyond capacity, a dish may have had
-// none, and two dishes may have left the menu.
+// none, an entry may give a limit, and two dishes may have left the menu.
 pub fn with_messy_record(case: Case, edit rng: random.Rng) -> Case {
   now = case.opens + rng.below(case.closes - case.opens)
   var record = List<Entry>()
@@ -44,6 +44,7 @@ pub fn with_messy_record(case: Case, edit rng: random.Rng) -> Case {
       entry.end = latest + 1 + rng.below(longest_wait)
     }
 
+    if rng.below(3) == 0 { entry.limit = 1 + rng.below(longest_wait) }
     record.push(entry)
   }
 
@@ -163,7 +164,7 @@ test "the rest of three days' service for 60 dishes is planned, and so is the re
 test "the largest times, limits and capacities don't overflow" {
   top = 1 << 56
   record = [
-    Entry { item: model.item(0), pans_on: [0], end: top },
+    Entry { item: model.item(0), pans_on: [0], end: top, limit: Int.max_value() },
     Entry { item: model.item(1), pans_on: [0, top - 7] },
   ]
   case = Case {

@@ -31,17 +31,23 @@ pub fn Case.buffet(self) -> Buffet {
 
 pub fn Case.limit_of(self, dish: Str) -> Int? { @limits[try dish.to_int()] }
 
+// Returns the limit of a dish's latest recorded pan.
+fn Case.recorded_limit(self, n: Int) -> Int {
+  given = @record.first_where(entry => entry.item == item(n))?.limit
+  if given is some(limit) and limit < @limits[n] { limit } else { @limits[n] }
+}
+
 // Returns when a dish's pan that's still on the line went on, and when it can serve no longer.
 fn Case.on_line(self, n: Int) -> (Int, Int)? {
   entry = try @record.first_where(entry => entry.item == item(n))
   on = try entry.pans_on.last()
-  end = entry.end else return (on, on + @limits[n])
-  if end < @now { none } else { (on, min(on + @limits[n], end)) }
+  end = entry.end else return (on, on + @recorded_limit(n))
+  if end < @now { none } else { (on, min(on + @recorded_limit(n), end)) }
 }
 
 pub fn Case.overdue(self) -> List<MenuItem> {
   dishes = List.filled_by(@limits.size, n => n)
-  dishes.filter(n => @on_line(n) is some((on, _)) and on + @limits[n] < @now).map(item)
+  dishes.filter(n => @on_line(n) is some((on, _)) and on + @recorded_limit(n) < @now).map(item)
 }
 
 // Returns the first minute in which a dish needs a new pan.

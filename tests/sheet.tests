@@ -209,6 +209,13 @@ fn follow_rest_of_sheet(case: Case) {
       expect plan.rotations.any(rotation => rotation.item == item and rotation.pans.has(pan))
       entry.pans_on.push(minute)
       entry.end = none
+      entry.limit = none
+    }
+
+    // From now on, each menu item's pan is held to the lookup's limit too.
+    for n, limit in case.limits {
+      edit entry = kept.get(model.item(n)) else continue
+      entry.limit = min(entry.limit else limit, limit)
     }
   }
 
