@@ -56,13 +56,15 @@ pub fn Plan.record_at(self, minute: Minute) -> List<Entry> {
 
 // Where coverage would first fail. `attempt` has the rotations that got this far. If `is_exact`, no
 // schedule gets any further. Otherwise a search was stopped, and a longer one might put the gap
-// off. The `overdue` items have a pan that has to come off now.
+// off. The `overdue` items have a pan that has to come off now, and so do the `dropped` ones, which
+// have left the menu.
 pub data Gap {
   item: MenuItem,
   minute: Minute,
   attempt: List<Rotation>,
   is_exact: Bool,
   overdue: List<MenuItem> = [],
+  dropped: List<MenuItem> = [],
 }
 
 Gap is Shown {
@@ -190,6 +192,19 @@ pub spec fn are_overdue(items: [MenuItem], rotations: [Rotation], progress: Prog
     .map(rotation => rotation.item)
 }
 
+// These are just the items that aren't on the menu and have had a pan that didn't come off before
+// now, in the record's order.
+pub spec fn are_dropped(items: [MenuItem], menu: [MenuItem], progress: Progress) -> Bool {
+  items
+    == progress.record
+      .filter(
+        entry => not menu.has(entry.item)
+          and entry.pans_on.size > 0
+          and if entry.end is some(end) { end >= progress.earliest() }
+      )
+      .map(entry => entry.item)
+}
+
 pub spec fn Gap.is_first(self, buffet: Buffet) -> Bool { @is_first_since(buffet, Progress {}) }
 
 // The gap is during the rest of service, its item has no pan then, and every item had one until
@@ -205,7 +220,8 @@ internal spec fn Gap.is_first_since(self, buffet: Buffet, progress: Progress) ->
     }
 }
 
-// The gap is the first of an attempt that keeps all the other rules, and it lists what's overdue.
+// The gap is the first of an attempt that keeps all the other rules, and it lists what's overdue or
+// dropped.
 internal spec fn Gap.is_sound(
   self,
   buffet: Buffet,
@@ -217,6 +233,7 @@ internal spec fn Gap.is_sound(
     and within_capacity(@attempt, buffet.kitchen, progress)
     and keep_to(@attempt, progress)
     and are_overdue(@overdue, @attempt, progress)
+    and are_dropped(@dropped, buffet.menu, progress)
 }
 
 // No schedule that keeps to the record gets past the gap's minute, or reaches it and serves its
@@ -255,6 +272,7 @@ internal fn Plan.new(
       and gap.is_first_since(buffet, progress)
       and gap.is_exact == is_exact
       and are_overdue(gap.overdue, gap.attempt, progress)
+      and are_dropped(gap.dropped, buffet.menu, progress)
   }
 
   overdue = rotations

@@ -18,6 +18,7 @@ pub fn replan_of(case: Case, max_dead_ends: Size = 100_000) -> Plan {
 fn checked_gap(case: Case) -> (Int, Text)? {
   plan = replan_of(case) catch Gap(gap) {
     model.expect_first_gap(case, gap)
+    model.expect_named(case, "{gap}")
     expect gap.is_exact
     return (gap.minute, gap.item.dish)
   }
@@ -141,6 +142,40 @@ test "a stopped search blames the kitchen no more than it should, and still name
   }
 
   expect undecided >= 5 and overdue >= 1
+}
+
+test "any refusal names every pan that has to come off now, whether or not a search was stopped" {
+  set_time_limit(120s)
+  var rng = random.new(4), gaps = 0, undecided = 0
+  for _ in 0..1000 {
+    var case = stretched_case(edit rng)
+
+    // Three more dishes have left the menu.
+    for n in 4..7 {
+      end = [none, case.now - 1, case.now, case.now + 1][rng.below(4)]
+      entry = Entry { item: model.item(n), pans_on: [rng.below(20)], end }
+      case.record.insert(rng.below(case.record.size + 1), entry)
+    }
+
+    _ = replan_of(case, 0) catch e {
+      model.expect_named(case, "{e}")
+      match e {
+        Gap(gap) => {
+          model.expect_first_gap(case, gap)
+          gaps += gap.dropped.size
+        }
+        Undecided(stopped) => {
+          model.expect_first_gap(case, stopped.gap)
+          undecided += stopped.gap.dropped.size
+        }
+        else => panic("the record has no mistakes")
+      }
+
+      continue
+    }
+  }
+
+  expect gaps >= 100 and undecided >= 5
 }
 
 test "the rest of three days' service for 60 dishes is planned, and so is the rest of that" {

@@ -50,6 +50,18 @@ pub fn Case.overdue(self) -> List<MenuItem> {
   dishes.filter(n => @on_line(n) is some((on, _)) and on + @recorded_limit(n) < @now).map(item)
 }
 
+// Returns the items that aren't on the menu, and have a pan on the line.
+fn Case.dropped(self) -> List<MenuItem> {
+  var dropped = List<MenuItem>()
+  for entry in @record {
+    has_left = entry.item.dish.to_int() is some(n) and n >= @limits.size
+    is_off = entry.end is some(end) and end < @now
+    if has_left and not is_off and not entry.pans_on.is_empty() { dropped.push(entry.item) }
+  }
+
+  dropped
+}
+
 // Returns the first minute in which a dish needs a new pan.
 fn Case.due(self, n: Int) -> Int { max(max(@opens, @now), @on_line(n)?.1 else 0) }
 
@@ -109,6 +121,17 @@ pub fn expect_first_gap(case: Case, gap: Gap) {
   expect_grace(case, gap.attempt)
   expect first_gap(case, gap.attempt) == (gap.minute, gap.item.dish)
   expect gap.overdue == case.overdue()
+  expect gap.dropped == case.dropped()
+}
+
+// Checks that a refusal's sentence, after its gap, names just the pans that have to come off now.
+pub fn expect_named(case: Case, sentence: Str) {
+  to_pull = case.overdue() + case.dropped()
+  after_gap = sentence.cut(';').1 else ""
+  for entry in case.record {
+    name = " {entry.item.dish} at {entry.item.position}"
+    expect after_gap.contains(name) == to_pull.has(entry.item)
+  }
 }
 
 // Checks that a dish's last pan stays until the grace period ends, or it can serve no longer.
