@@ -15,6 +15,7 @@
 9. A grace period never costs a pan or a plan. The same pans go on in the same minutes as without it, and a refusal names the same item and minute.
 10. In a plan, no menu item's last pan comes off before closing, or after the grace period ends.
 11. With no grace period, each of a plan's last pans comes off at closing.
+12. The sheet, or a `Gap` or an `Undecided`, names every overdue or dropped pan that's still on the line.
 
 ## Other rules
 - Each menu item names one line position, and a position holds one item. A dish that's listed at two positions is two menu items, and both are kept stocked, so a gap at either refuses the plan.
@@ -38,10 +39,10 @@
 - An entry's latest pan is still on the line unless its end is before now. It may serve until its limit, counted from when it went on, or its end, whichever is sooner. Its limit is the shorter of its entry's and the one that the lookup gives now, in service and in the grace period.
 - An entry's limit is at least a minute, as its type says. It's ignored if the entry has no pan, or its item has left the menu.
 - That pan is overdue if its item is on the menu and its limit ran out before now. One whose limit runs out at now isn't. A plan or a refusal lists the overdue items in the menu's order, and a refusal's sentence names them.
-- A `Mistake` doesn't name the overdue items, since a buffet or a record that has a mistake may not say which they are.
+- A `Mistake` doesn't name the overdue or dropped items, since a buffet or a record that has a mistake may not say which they are.
 - Recorded pans use up their slot's capacity, even if their item has left the menu. A slot that's full or overfull takes no more.
 - An entry belongs to a dish at a position. So a dish that's moved has left the menu at its old position, and needs a new pan at its new one.
-- An item that has left the menu has its pan taken off now, if it's still on the line. The lookup isn't asked about it, and its position needn't exist any more.
+- An item that has left the menu has its pan taken off now, if it's still on the line. The lookup isn't asked about it, and its position needn't exist any more. A refusal lists those items in the record's order, and its sentence ends by naming them.
 - The grace period is that of the buffet that's given. It isn't service, so now has to be before closing.
 - `Gap` and `Undecided` are about the schedules that keep to the record, and a gap may be at now.
 - The run sheet has only the visits from now on, and its heading ends with ", planned again at 18:25". Pan numbers carry on from the record, a pan that's already off isn't taken off, and the action that takes off an overdue pan ends with " (overdue)". Items that have left the menu come first, in the record's order.

@@ -100,7 +100,7 @@ Time   Position  Dish    Action                        Comes off
 - **That pan's limit** is the shorter of its entry's and the lookup's, so changing a position's method can't give it longer. New pans have the lookup's, which is the rotation's `limit`. **An entry with no limit is judged by the lookup alone.** If you add a pan to an entry, set or remove its limit and its end, since they're now about that pan.
 - **An overdue pan** is one that's still on the line, though its limit ran out before now. It comes off now, and isn't in the rotation. A plan or a `Gap` lists those items in `overdue`, and `Undecided` has them in its `gap`. The run sheet and a refusal's sentence name them too.
 - **The past isn't judged,** but recorded pans use up their slot's capacity.
-- **An item that has left the menu** has its pan taken off now. It has no rotation, and stays in the record.
+- **An item that has left the menu** has its pan taken off now. It has no rotation, and stays in the record. A refusal has no sheet, so a `Gap` lists those whose pan is still on the line in `dropped`, and `Undecided` has them in its `gap`. The sentence then ends as in "take off Salmon at A, which has left the menu".
 
 `replan` fails as `plan` does, among the schedules that keep to the record. It's also a `Mistake` if now is outside service, an item has two entries, an entry's minutes don't strictly rise or aren't all before now, or an end has no pan or isn't after the latest pan went on.
 
@@ -126,11 +126,12 @@ Each answer is true:
 - If no search is stopped, every `Gap` is exact and the answer is never `Undecided`, so a plan is found whenever one exists.
 - `Mistake` is reported if there's one in the buffet, the record or `now`, and never otherwise. What it says is true, and a mistake in the buffet is reported first.
 - After `replan`, `overdue` has just the menu items whose pans are overdue, in the menu's order. It never has a dish that has left the menu, however old its pan is.
+- After `replan`, a refusal's `dropped` has just the items that have left the menu and still have a pan on the line, in the record's order.
 
 Every call ends, and none panics unless it breaks a `require`: `at` needs a minute under 60 and a time that fits in a `Minute`, and `Kitchen.steady` can't end before it starts.
 
 ### Where the proofs stop
-- After `replan`, an overdue pan and the pan of a dish that has left the menu are in no rotation. It's the run sheet that takes them off, and that's only tested.
+- After `replan`, an overdue pan and the pan of a dish that has left the menu are in no rotation. It's the run sheet or a refusal's sentence that says to take them off, and that's only tested.
 - For `plan`, the proofs take the first minute of service from the code that they check (`Progress.opens`). That it's the buffet's `opens` is only tested.
 - What's said of `plan` and `replan` is proved for a lookup that reads any table of limits (proved.stet). A lookup of your own could panic, never return, or answer differently when it's asked again.
 - Nothing is proved about how long a call takes, how much memory it needs, or how often a search is stopped.

@@ -76,11 +76,27 @@ Gap is Shown {
 }
 
 internal fn Gap.description(self) -> Text {
-  gap = "{@item.name()} has no pan at {clock(@minute)}"
-  names = @overdue.map(item => item.name())
-  last = names.last() else return gap
-  if names.size == 1 { return "{gap}; {last} is overdue" }
-  "{gap}; {names[..names.size - 1].join(", ")} and {last} are overdue"
+  var text = "{@item.name()} has no pan at {clock(@minute)}"
+  if not @overdue.is_empty() {
+    verb = if @overdue.size == 1 { "is" } else { "are" }
+    text.add("; {listed(@overdue)} {verb} overdue")
+  }
+
+  if not @dropped.is_empty() {
+    verb = if @dropped.size == 1 { "has" } else { "have" }
+    text.add("; take off {listed(@dropped)}, which {verb} left the menu")
+  }
+
+  text
+}
+
+// Names the items with commas, and a last "and".
+fn listed(items: [MenuItem]) -> Text {
+  require not items.is_empty()
+
+  names = items.map(item => item.name())
+  last = names[names.size - 1]
+  if names.size == 1 { last } else { "{names[..names.size - 1].join(", ")} and {last}" }
 }
 
 pub spec fn are_for_menu(rotations: [Rotation], menu: [MenuItem]) -> Bool {
@@ -282,7 +298,9 @@ internal fn Plan.new(
   if rotations.find_min_by(rotation => rotation.runs_out(opens)) is some(index) {
     minute = rotations[index].runs_out(opens)
     if minute < buffet.closes {
-      fail Gap { item: rotations[index].item, minute, attempt: rotations, is_exact, overdue }
+      item = rotations[index].item
+      dropped = progress.dropped(buffet.menu).map(entry => entry.item)
+      fail Gap { item, minute, attempt: rotations, is_exact, overdue, dropped }
     }
   }
 

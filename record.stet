@@ -177,6 +177,11 @@ pub fn Progress.departed(self, menu: [MenuItem]) -> List<Entry> {
   @record.filter(entry => not menu.has(entry.item))
 }
 
+// Returns those of them whose pan is still on the line, and so has to come off now.
+pub fn Progress.dropped(self, menu: [MenuItem]) -> List<Entry> {
+  @record.filter(entry => not menu.has(entry.item) and entry.on_line_since(@earliest()) is not none)
+}
+
 // Returns when the latest pan went on, if it's still on the line.
 internal fn Entry.on_line_since(self, now: Minute) -> Minute? {
   if @end is some(end) and end < now { return none }

@@ -12,10 +12,9 @@ type Visit { minute: Minute, item: read MenuItem, action: Text, comes_off: Minut
 // first, and the rest are in the menu's order.
 pub fn text(buffet: Buffet, progress: Progress, rotations: [Rotation]) -> Text {
   now = progress.earliest()
-  departed = progress.departed(buffet.menu)
+  dropped = progress.dropped(buffet.menu)
   var visits = List<Visit>()
-  for entry in departed {
-    if entry.on_line_since(now) is none { continue }
+  for entry in dropped {
     action = "Take off pan {entry.pans_on.size}"
     visits.push(Visit { minute: now, item: entry.item, action, comes_off: none })
   }

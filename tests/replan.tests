@@ -89,7 +89,8 @@ test "when an oven fails, a pan goes on early to get over the break" {
 test "the pans of a dish that has left the menu still count against the kitchen" {
   record = [salmon_entry([at(18), at(18, 40)]), rice_entry]
   expect refusal(at(18, 42), record, changed_dinner())
-    == "the kitchen can't keep up: Chicken at A has no pan at 18:42"
+    == "the kitchen can't keep up: Chicken at A has no pan at 18:42; "
+      + "take off Salmon at A, which has left the menu"
   expect new_pans(at(18, 45), record, changed_dinner()) == [[at(18, 45)], []]
 }
 
