@@ -1,0 +1,80 @@
+// Times the refusals of large services that are under way, beside planning the same hours afresh.
+// It fails if one takes more than five seconds, or doesn't name the right gap.
+import chafing { Buffet, Entry, Gap, Kitchen, MenuItem, Minute, Position, at }
+
+// Dish i is "Di" at "Pi". Its one recorded pan went on 1 + (i modulo its limit) minutes before now.
+type Service { limits: List<Int>, opens: Minute, now: Minute, closes: Minute, kitchen: Kitchen }
+
+type Failed { why: Text }
+
+Failed is Shown {
+  fn text(self) -> Text { @why }
+}
+
+fn Service.buffet(self) -> Buffet {
+  menu = List.filled_by(@limits.size, i => MenuItem { dish: "D{i}", position: "P{i}" })
+  positions = menu.map(item => Position { name: item.position, method: "burner" })
+  Buffet { menu, positions, opens: @opens, closes: @closes, kitchen: @kitchen }
+}
+
+fn Service.limit_of(self, dish: Str) -> Int? { @limits[try dish[1..].to_int()] }
+
+// Returns the exact gap that planning again is refused with.
+fn timed_gap(service: Service) -> Gap {
+  buffet = service.buffet()
+  record = List.filled_by(buffet.menu.size, i => {
+    Entry { item: buffet.menu[i], pans_on: [service.now - 1 - i % service.limits[i]] }
+  })
+
+  began = Clock.monotonic()
+  afresh = Buffet { ..buffet, opens: service.now }
+  _ = chafing.plan(afresh, (dish, _) => service.limit_of(dish)) catch Gap(_) {}
+
+  planned = Clock.monotonic()
+  _ = chafing.replan(
+    buffet,
+    (dish, _) => service.limit_of(dish),
+    service.now,
+    record,
+  ) catch Gap(gap) {
+    took = Clock.monotonic() - planned
+    Console.print("{buffet.menu.size} dishes: plan {planned - began}, replan {took}: {gap}")
+    if took > 5s { fail Failed { why: "that took more than five seconds" } }
+    if not gap.is_exact { fail Failed { why: "that gap isn't exact" } }
+    return gap
+  }
+
+  fail Failed { why: "a kitchen that can't keep up got a plan" }
+}
+
+fn check_gap(service: Service, dish: Str, minute: Minute) {
+  gap = timed_gap(service)
+  if gap.item.dish != dish or gap.minute != minute { fail Failed { why: "that's the wrong gap" } }
+}
+
+// It's noon, and the kitchen stops two hours before closing.
+fn stopping_early(limits: [Int], pans_per_slot: Size, hours: Size) -> Service {
+  kitchen = Kitchen.steady(at(7), at(10 + hours), pans_per_slot)
+  Service { limits, opens: at(8), now: at(12), closes: at(12 + hours), kitchen }
+}
+
+fn main() {
+  check_gap(stopping_early([30; 200], 67, hours: 12), "D134", at(22, 19))
+  check_gap(stopping_early([30; 60], 20, hours: 168), "D40", at(7 * 24 + 10, 19))
+  check_gap(stopping_early([20; 60], 30, hours: 168), "D30", at(7 * 24 + 10, 14))
+
+  slowing = Kitchen {
+    starts: at(17),
+    capacity: List.filled(60, Size(40)) + List.filled(24, Size(8)),
+  }
+
+  evening = Service {
+    limits: [120; 640],
+    opens: at(17),
+    now: at(20),
+    closes: at(24),
+    kitchen: slowing,
+  }
+
+  check_gap(evening, "D608", at(22, 54))
+}
