@@ -1,6 +1,7 @@
 // Times the refusals of large services that are under way, beside planning the same hours afresh.
 // It fails if one takes more than five seconds, or doesn't name the right gap.
 import chafing { Buffet, Entry, Gap, Kitchen, MenuItem, Minute, Position, at }
+import random
 
 // Dish i is "Di" at "Pi". Its one recorded pan went on 1 + (i modulo its limit) minutes before now.
 type Service { limits: List<Int>, opens: Minute, now: Minute, closes: Minute, kitchen: Kitchen }
@@ -58,7 +59,27 @@ fn stopping_early(limits: [Int], pans_per_slot: Size, hours: Size) -> Service {
   Service { limits, opens: at(8), now: at(12), closes: at(12 + hours), kitchen }
 }
 
+// Up to three limits, and from a tenth more pans than they need to twice as many. Somewhere in the
+// second half of what's left, the kitchen stops, for good or for longer than any limit.
+fn drawn_service(edit rng: random.Rng) -> Service {
+  (dishes, most_hours) = [(20, 168), (60, 168), (200, 24), (640, 8)][rng.below(4)]
+  shared = List.filled_by(1 + rng.below(3), _ => [20, 30, 45, 60, 90, 120][rng.below(6)])
+  limits = List.filled_by(dishes, _ => shared[rng.below(shared.size)])
+  pans_per_slot = limits.sum(limit => 5 * 600 / limit) * (110 + rng.below(91)) / 60_000 + 1
+
+  hours = 6 + rng.below(most_hours - 5)
+  var service = stopping_early(limits, pans_per_slot, hours)
+  edit capacity = service.kitchen.capacity
+  stops = capacity.size - 6 - rng.below(6 * hours - 24)
+  resumes = if rng.below(2) == 0 { capacity.size } else { min(stops + 25, capacity.size) }
+  for slot in stops..resumes { capacity[slot] = 0 }
+  service
+}
+
 fn main() {
+  var rng = random.new(1)
+  for _ in 0..40 { _ = timed_gap(drawn_service(edit rng)) }
+
   check_gap(stopping_early([30; 200], 67, hours: 12), "D134", at(22, 19))
   check_gap(stopping_early([30; 60], 20, hours: 168), "D40", at(7 * 24 + 10, 19))
   check_gap(stopping_early([20; 60], 30, hours: 168), "D30", at(7 * 24 + 10, 14))
