@@ -41,6 +41,8 @@ type Node {
   passed_over: List<Kind>,
   // How many of the search's `sent` belong to this node.
   sent_count: Size,
+  // In an untried node, whether it's known to pass `has_enough_pans`.
+  is_counted: Bool = false,
 }
 
 type Search {
@@ -86,6 +88,8 @@ pub fn cover(problem: Problem, goal: Goal, max_dead_ends: Size) -> Answer {
     invariant search.has_sound_branches(search.sent.size)
     invariant search.problem == problem and search.goal == goal
 
+    // If this choice was only saved because a count was skipped, it isn't another dead end.
+    if node.spare > 0 and not node.is_counted and not search.has_enough_pans(node) { continue }
     if dead_ends > max_dead_ends { return :stopped }
     if search.descend(node) is some(starts) { return :found(starts) }
     dead_ends += 1
@@ -95,6 +99,10 @@ pub fn cover(problem: Problem, goal: Goal, max_dead_ends: Size) -> Answer {
 }
 
 // Takes the likeliest choice each time, and saves the other. Returns the starts that this leads to.
+//
+// Counting the pans takes a pass over the whole of service, so it's done each time that the descent
+// has grown by a quarter. Every node after one that's short of pans is short too, so a skipped
+// count only makes a dead end show later.
 fn Search.descend(edit self, take node: Node) -> Starts? {
   spec lowest =
     min(lowest_rank(old @problem, old @goal, old @untried), rank(old @problem, old @goal, old node))
@@ -113,6 +121,8 @@ fn Search.descend(edit self, take node: Node) -> Starts? {
   }
 
   @sent.truncate(node.sent_count)
+  first = @sent.size
+  var is_counted = true, next_count = first
   while node.served_from.any(minute => minute > @problem.opens) {
     invariant is_sound(@problem, @goal, node, @sent)
     invariant @has_sound_branches(@sent.size)
@@ -123,13 +133,19 @@ fn Search.descend(edit self, take node: Node) -> Starts? {
     decreases (node.slot, node.spare)
 
     if node.spare > 0 and @most_urgent(node) is some(item) {
+      if not is_counted and @sent.size >= next_count {
+        if not @has_enough_pans(node) { return none }
+        is_counted = true
+        next_count = @sent.size + (@sent.size - first) / 4
+      }
+
       proof sending_or_not(@problem, @goal, node, item, @problem.first_minute(node.slot))
       proof worth_of_extra(@problem, @goal, node, item, @problem.first_minute(node.slot))
 
       // Of the items of one kind, it's always best to serve the most urgent. So the other choice is
       // to pass over them all.
       kind = kind_of(@problem, @goal, item)
-      @untried.push(Node { ..node, passed_over: node.passed_over + [kind] })
+      @untried.push(Node { ..node, passed_over: node.passed_over + [kind], is_counted })
       @send(edit node, item, @problem.first_minute(node.slot))
     } else {
       proof settling(@problem, @goal, node)
@@ -140,7 +156,7 @@ fn Search.descend(edit self, take node: Node) -> Starts? {
       if not @seen.add(@summary(node)) or not @enter_earlier_slot(edit node) { return none }
     }
 
-    if not @has_enough_pans(node) { return none }
+    is_counted = false
   }
 
   proof running_out_of_slots(@problem, @goal, node.served_from)

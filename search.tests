@@ -1,3 +1,5 @@
+import random
+
 fn problem_of(limits: [Limit], opens: Minute, capacity: [Size]) -> Problem {
   Problem(limits, opens, 1000, Kitchen { starts: 0, capacity })
 }
@@ -80,4 +82,65 @@ test "items that share a limit are still alike when their pans are due at differ
   held_until = [7, 8, 9] + List.filled_by(20, n => Size(30 + n))
   problem = under_way(List.filled(23, Limit(60)), held_until, [1, 1] + List.filled(60, Size(3)))
   expect cover(problem, Goal { until: 300 }, 1000) is :impossible
+}
+
+// The same search, but counting the pans after every step.
+fn cover_counting_always(problem: Problem, goal: Goal, max_dead_ends: Size) -> Answer {
+  var search = Search { problem, goal, alike: alike_items(problem, goal) }, dead_ends = 0
+  served_from = List.filled_by(problem.limits.size, item => Size(goal.until_for(item)))
+  slot = problem.kitchen.slots_before(goal.end())
+  search.untried.push(Node { slot, spare: 0, served_from, passed_over: [], sent_count: 0 })
+  while search.untried.pop() is some(node) {
+    if dead_ends > max_dead_ends { return :stopped }
+    if search.descend_counting_always(node) is some(starts) { return :found(starts) }
+    dead_ends += 1
+  }
+
+  :impossible
+}
+
+fn Search.descend_counting_always(edit self, take node: Node) -> Starts? {
+  @sent.truncate(node.sent_count)
+  while node.served_from.any(minute => minute > @problem.opens) {
+    if node.spare > 0 and @most_urgent(node) is some(item) {
+      kind = kind_of(@problem, @goal, item)
+      @untried.push(Node { ..node, passed_over: node.passed_over + [kind] })
+      @send(edit node, item, @problem.first_minute(node.slot))
+    } else {
+      if node.spare > 0 and not node.passed_over.is_empty() { return none }
+      if node.slot == 0 { break }
+      if not @seen.add(@summary(node)) or not @enter_earlier_slot(edit node) { return none }
+    }
+
+    if not @has_enough_pans(node) { return none }
+  }
+
+  @hand_over(node)
+}
+
+test "skipping counts changes no answer, however soon the search is stopped" {
+  set_time_limit(120s)
+  var rng = random.new(1), found = 0, stopped = 0
+  for _ in 0..500 {
+    shared = List.filled_by(3, _ => Limit(15 + rng.below(45)))
+    limits = List.filled_by(4 + rng.below(10), _ => shared[rng.below(3)])
+    needed = limits.sum(limit => 500 / limit) / 100
+    capacity = List.filled_by(40, _ => Size(needed + rng.below(3)))
+    problem = if rng.below(2) == 0 {
+      problem_of(limits, 30, capacity)
+    } else {
+      under_way(limits, limits.map(limit => Size(2 + rng.below(limit))), capacity)
+    }
+
+    goal = Goal { until: 60 + rng.below(150), further: rng.below(limits.size) }
+    for max_dead_ends in [0, 1, 3, 30] {
+      answer = cover(problem, goal, max_dead_ends)
+      expect answer == cover_counting_always(problem, goal, max_dead_ends)
+      if answer is :found(_) { found += 1 }
+      if answer is :stopped { stopped += 1 }
+    }
+  }
+
+  // Each kind of answer has to be common, or the comparison would show little.
+  expect found >= 200 and stopped >= 200 and found + stopped <= 1800
 }

@@ -18,7 +18,7 @@ fn Service.buffet(self) -> Buffet {
   Buffet { menu, positions, opens: @opens, closes: @closes, kitchen: @kitchen }
 }
 
-fn Service.limit_of(self, dish: Str) -> Int? { @limits[try dish[1..].to_int()] }
+fn Service.limit_of(self, dish: Str) -> Int? { @limits.get(try dish.trim_prefix("D").to_int()) }
 
 // Returns the exact gap that planning again is refused with.
 fn timed_gap(service: Service) -> Gap {
