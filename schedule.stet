@@ -4,6 +4,9 @@ import ./buffet { Minute }
 import ./problem { Goal, Problem, Starts, covering }
 import ./search
 
+// Bisecting the menu only saves time, so it gives up long before the default `max_dead_ends`.
+const shortcut_dead_ends = 10_000
+
 // `is_hopeless` says that a search has ruled out every way of lasting until closing, and
 // `is_exact` that one has ruled out every way past the first gap in these starts.
 pub data Proposal { starts: Starts, is_hopeless: Bool, is_exact: Bool = false }
@@ -85,6 +88,7 @@ fn put_gap_off(problem: Problem, edit starts: Starts, max_dead_ends: Size) -> Bo
   until = problem.reach(starts)
   proof covering(problem, starts, until)
   prove until < problem.closes
+  var has_bisected = false
   for item in 0..problem.limits.size {
     invariant problem.allows(starts) and problem.meets(starts, Goal { until, further: item })
 
@@ -94,10 +98,53 @@ fn put_gap_off(problem: Problem, edit starts: Starts, max_dead_ends: Size) -> Bo
       :impossible => return true
       :stopped => return false
     }
+
+    // That can take a search for every item, so try once to bisect the menu instead. If that gives
+    // up, carry on in turn, since those searches may be easier and still make the gap exact.
+    if not has_bisected and bisect_menu(problem, until, edit starts, max_dead_ends) { return true }
+
+    has_bisected = true
   }
 
   proof covering(problem, starts, problem.reach(starts))
   false
+}
+
+// Finds the first item that the kitchen can't take past `until`, and starts that serve all those
+// before it. Returns false, and changes nothing, if there's none or a search is stopped.
+fn bisect_menu(problem: Problem, until: Minute, edit starts: Starts, max_dead_ends: Size) -> Bool {
+  proved require problem.opens <= until < problem.closes
+  proved require problem.allows(starts) and problem.lasts(starts, until)
+  claim problem.allows(starts)
+  claim if result { is_best(problem, starts) } else { starts == old starts }
+
+  size = problem.limits.size
+  var best = copy starts, served = 0, out_of_reach = size + 1
+  while served + 1 < out_of_reach {
+    invariant problem.allows(best) and problem.meets(best, Goal { until, further: served })
+    invariant 0 <= served < out_of_reach <= size + 1
+    invariant out_of_reach > size or not problem.can_last(until, out_of_reach)
+    decreases out_of_reach - served
+
+    if problem.item_reach(served, best[served]) > until {
+      served += 1
+      continue
+    }
+
+    further = (served + out_of_reach) / 2
+    match search.cover(problem, Goal { until, further }, min(max_dead_ends, shortcut_dead_ends)) {
+      :found(better) => {
+        best = tidied(problem, better)
+        served = further
+      }
+      :impossible => out_of_reach = further
+      :stopped => return false
+    }
+  }
+
+  if served == size { return false }
+  starts = best
+  true
 }
 
 // Books the items one after another. That's quick, and is enough unless the kitchen is stretched.

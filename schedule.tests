@@ -51,3 +51,24 @@ test "a pan that's on the line is replaced when it's due, or not at all if it la
   expect first_try(problem) == [[8, 20], []]
   expect tidied(problem, [[3, 10, 20], [3]]) == [[8, 20], []]
 }
+
+test "bisecting gives the last pans to the first items on the menu" {
+  problem = problem_of([10; 5], 0, 60, [5, 0, 3])
+  var starts: Starts = [[0], [0], [0, 10], [0, 10], [0, 10]]
+  expect bisect_menu(problem, 10, edit starts, 9)
+  expect starts == [[0, 10], [0, 10], [0, 10], [0], [0]]
+}
+
+test "bisecting changes nothing if every item can be served" {
+  var starts: Starts = [[0], [0]]
+  expect not bisect_menu(problem_of([10, 10], 0, 60, [2, 0, 2]), 10, edit starts, 9)
+  expect starts == [[0], [0]]
+}
+
+test "bisecting changes nothing if a search is stopped" {
+  problem = problem_of([10, 15, 100], 14, 300, [1; 60])
+  best = propose(problem, 10_000).starts
+  var starts = copy best
+  expect not bisect_menu(problem, problem.reach(best), edit starts, 0) and starts == best
+  expect bisect_menu(problem, problem.reach(best), edit starts, 10_000)
+}
