@@ -133,12 +133,6 @@ fn Search.descend(edit self, take node: Node) -> Starts? {
     decreases (node.slot, node.spare)
 
     if node.spare > 0 and @most_urgent(node) is some(item) {
-      if not is_counted and @sent.size >= next_count {
-        if not @has_enough_pans(node) { return none }
-        is_counted = true
-        next_count = @sent.size + (@sent.size - first) / 4
-      }
-
       proof sending_or_not(@problem, @goal, node, item, @problem.first_minute(node.slot))
       proof worth_of_extra(@problem, @goal, node, item, @problem.first_minute(node.slot))
 
@@ -156,7 +150,11 @@ fn Search.descend(edit self, take node: Node) -> Starts? {
       if not @seen.add(@summary(node)) or not @enter_earlier_slot(edit node) { return none }
     }
 
-    is_counted = false
+    is_counted = @sent.size >= next_count
+    if is_counted {
+      if not @has_enough_pans(node) { return none }
+      next_count = @sent.size + (@sent.size - first) / 4
+    }
   }
 
   proof running_out_of_slots(@problem, @goal, node.served_from)
