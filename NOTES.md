@@ -1,7 +1,7 @@
 # Notes
 
 ## Open questions about the spec
-- **Is it right that a last pan can come off before the grace period ends?** It does if its limit runs out first, or if the record says that it will be empty, since rules 1 and 7 outrank the grace period. Its position is then bare for the guests who are still in line. The only way to avoid that is another pan, or a later one, which rule 9 forbids.
+None.
 
 ## Rules that must always hold
 1. No pan stays on the line longer than the limit that the lookup gives for it.
@@ -28,7 +28,7 @@
 - Slots count from the kitchen's own start, which needn't be a multiple of five minutes. A pan may leave in any minute of a slot, and none leaves after the last slot.
 - `Kitchen.steady` leaves out a last slot that would be shorter than five minutes.
 - No pan that a plan puts on could go on later or be left out, with the others left as they are. That wastes little food, but a plan isn't promised to use the fewest possible.
-- Each item's last pan stays out until the grace period ends, or until its limit or its recorded end if that's sooner. That goes for a refusal's `attempt` too.
+- Each item's last pan stays out until the grace period ends, or until its limit or its recorded end if that's sooner, even if that's at closing. It isn't replaced. That goes for a refusal's `attempt` too.
 - A grace period that would run past the largest `Minute` ends at that minute.
 - A position may be left empty, and an empty menu gives an empty plan.
 - Names are compared exactly, so "Left" and "left" are two positions.

@@ -48,9 +48,9 @@ demo/main.stet is a longer example, with a refusal.
 | `Gap` | No schedule covers all of service. `item` and `minute` say where the best one found first fails, and `attempt` has its pans. If `is_exact` is false, a search was stopped, and a larger `max_dead_ends` might put the gap off. Its sentence then says so. |
 | `Undecided` | The search was stopped before it could tell whether a plan exists. `gap` says where its best attempt fails. Add capacity, or pass a larger `max_dead_ends` than the default of 100,000. |
 
-With capacity to spare, a week of 60 dishes is planned in milliseconds. A refusal, or a kitchen at the edge of what it can do, takes some searches. Those ran for up to two seconds on an evening, and about 30 on that week. Their time can grow with the square of the service's length: a refusal that took a second for a week took 20 for four weeks.
+With capacity to spare, a week of 60 dishes is planned in milliseconds. A refusal, or a kitchen at the edge of what it can do, takes some searches. Of 200 such weeks, whose kitchens stop, slow down or take a break, nine in ten were refused within a quarter of a second. Four weeks took several times as long. A few searches run to `max_dead_ends`, or near it, and then a call took up to two seconds on an evening, about 30 on that week, and two minutes on four weeks.
 
-A kitchen with nothing to spare is the hard case. Of 200 evenings of 6 to 30 dishes, each with just the pans that one known schedule needs, 69 were `Undecided`. With a tenth more pans, 11 of 200 were. Adding capacity helps more than a longer search does, since ten times the default decided only 9 of 25.
+A kitchen with nothing to spare is the hard case. Of 200 evenings of 6 to 30 dishes, each with just the pans that one known schedule needs, 69 were `Undecided`. With a tenth more pans, 11 of 200 were. Adding capacity helps more than a longer search does, since ten times the default decided only 9 of 25. Still, an easier kitchen, or another order of the menu, may change whether a tight buffet is `Undecided`, either way.
 
 ## A grace period
 To give the guests who are still in line a few minutes after closing, set the buffet's `grace_minutes`, which is 0 unless it's given. Carrying on in the example above:
@@ -71,7 +71,7 @@ Time   Position  Dish    Action                        Comes off
 19:40  B         Rice    Take off pan 1
 ```
 - **It isn't service.** No pan goes on for it, and no buffet is refused because of it. `replan` uses the grace period of the buffet that it's given, and now still has to be before closing.
-- **Holding limits still apply.** A last pan whose limit runs out during the grace period comes off then, and isn't replaced. With 45 minutes, the rice above comes off at 19:59 and the salmon at 20:00. Likewise, after `replan`, a recorded pan comes off at its `end` if that's sooner.
+- **Holding limits still apply.** A last pan whose limit runs out during the grace period comes off then, even if that's at closing, and isn't replaced. With 45 minutes, the rice above comes off at 19:59 and the salmon at 20:00. Likewise, after `replan`, a recorded pan comes off at its `end` if that's sooner.
 
 ## Planning again
 When a pan empties early, a swap is late or the kitchen falls behind, call `replan` with the buffet as it now stands, the current minute and a record. Take the record from the plan that you were following, and correct what differed. Here, carrying on in the first example, guests have emptied the salmon at 18:25:
@@ -95,6 +95,7 @@ Time   Position  Dish    Action                        Comes off
 19:30  B         Rice    Take off pan 1
 ```
 - **An `Entry`** has an `item`, the minutes at which its pans went on (`pans_on`), and optionally an `end` and a `limit` for its latest pan. The end is the minute when that pan came off, or will be empty. An item that has had no pan needs no entry.
+- **An end that's before now means that the pan has come off,** even if it began as a forecast. If that pan is still out, remove the end, or move it to now or later. Otherwise the pan can't be overdue, and nothing will say to take it off.
 - **`record_at`** gives the record of having followed any plan up to, but not including, a minute. Each menu item's entry has the limit that the plan held its latest pan to. Up to the minute when a plan was made, its record is the one that it was given.
 - **The pan on the line** may serve until its limit, counted from when it went on, or its end, whichever is sooner. It's the first of its rotation's `pans`, and the others go on now or later. Earlier pans are only in the record.
 - **That pan's limit** is the shorter of its entry's and the lookup's, so changing a position's method can't give it longer. New pans have the lookup's, which is the rotation's `limit`. **An entry with no limit is judged by the lookup alone.** If you add a pan to an entry, set or remove its limit and its end, since they're now about that pan.
@@ -104,7 +105,11 @@ Time   Position  Dish    Action                        Comes off
 
 `replan` fails as `plan` does, among the schedules that keep to the record. It's also a `Mistake` if now is outside service, an item has two entries, an entry's minutes don't strictly rise or aren't all before now, or an end has no pan or isn't after the latest pan went on.
 
-It takes about as long as planning a service of the remaining length, plus the time to read the record. The exception is a refusal for a large menu whose dishes share one or two limits: with 200 dishes, those averaged up to 0.4 seconds, against 0.02 before service. In a kitchen with nothing to spare, it may be `Undecided` even though the old plan would still work.
+It takes about as long as planning a service of the remaining length, plus the time to read the record. On those 200 weeks, the median refusal took 0.08 seconds, against 0.06 before service. But either call may need searches where the other needs none. With a kitchen that stops two hours early, a week of 60 dishes was refused in 0.3 to 0.5 seconds, where `plan` took a millisecond. An evening of 640 dishes whose kitchen slows down took 0.2 seconds, against 0.03. bench/main.stet times those.
+
+The slow case is again a search that runs to `max_dead_ends`, or near it. With hundreds of dishes and several limits, that's likelier during service, and each such search takes longer. About one refusal in ten of that size took 3 to 30 seconds, and the worst, with 640 dishes, took minutes. A smaller `max_dead_ends` gives a quicker answer, which may not be exact.
+
+**The new plan may move swaps, though nothing has changed.** In a kitchen with nothing to spare, it may even be `Undecided` when the old plan would still work.
 
 ## What's proved
 These hold for a buffet of any size, and for both `plan` and `replan`. After `replan`, they're about the minutes from now on and the schedules that keep to the record.
@@ -146,5 +151,7 @@ Every call ends, and none panics unless it breaks a `require`: `at` needs a minu
 - That none of a plan's new pans could simply go on later, or be left out.
 - The sentence that each failure prints as, the order in which a record's mistakes are found, and that the lookup is asked once for each menu item.
 - What `at` and `Kitchen.steady` return.
+- That a large refusal takes no more than five seconds, for 44 services of up to a week or 640 dishes (test/refusals.sh).
+- That a program which calls the package can be released, for the examples above and the demo (test/ship.sh).
 
 The tests also check the proved rules against that model, and on evenings of 6 to 30 dishes whose kitchens are made to fit a known schedule. Those evenings are planned again halfway through, and the model is also given drawn records with late, empty and overdue pans.
