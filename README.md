@@ -107,7 +107,7 @@ Time   Position  Dish    Action                        Comes off
 
 It takes about as long as planning a service of the remaining length, plus the time to read the record. On those 200 weeks, the median refusal took 0.08 seconds, against 0.06 before service. But either call may need searches where the other needs none. With a kitchen that stops two hours early, a week of 60 dishes was refused in 0.3 to 0.5 seconds, where `plan` took a millisecond. An evening of 640 dishes whose kitchen slows down took 0.2 seconds, against 0.03. bench/main.stet times those.
 
-The slow case is again a search that runs to `max_dead_ends`, or near it. With hundreds of dishes and several limits, that's likelier during service, and each such search takes longer. About one refusal in ten of that size took 3 to 30 seconds, and the worst, with 640 dishes, took minutes. A smaller `max_dead_ends` gives a quicker answer, which may not be exact.
+The slow case is again a search that runs to `max_dead_ends`, or near it. With hundreds of dishes and several limits, that's likelier during service, and each such search takes longer. About one refusal in six of that size took 3 to 20 seconds, and the worst, with 640 dishes, took minutes. A smaller `max_dead_ends` gives a quicker answer, which may not be exact.
 
 **The new plan may move swaps, though nothing has changed.** In a kitchen with nothing to spare, it may even be `Undecided` when the old plan would still work.
 
