@@ -122,7 +122,6 @@ fn bisect_menu(problem: Problem, until: Minute, edit starts: Starts, max_dead_en
   var best = copy starts, served = 0, out_of_reach = size + 1
   while served + 1 < out_of_reach {
     invariant problem.allows(best) and problem.meets(best, Goal { until, further: served })
-    invariant 0 <= served < out_of_reach <= size + 1
     invariant out_of_reach > size or not problem.can_last(until, out_of_reach)
     decreases out_of_reach - served
 

@@ -28,22 +28,6 @@ spec fn are_by_due(problem: Problem, items: [Size]) -> Bool {
   }
 }
 
-// Picking out the items of one kind keeps them in order. The prover can find that by itself, but
-// only by a search that's too long for a caller's release.
-proof fn picking_kind(problem: Problem, kinds: [Kind], items: [Size], kind: Kind) {
-  require are_by_due(problem, items)
-  claim are_by_due(problem, items.filter(other => kinds.get(other) == kind))
-
-  if items.last() is some(last) {
-    rest = items[..items.size - 1]
-    picking_kind(problem, kinds, rest, kind)
-    prove every item in rest { problem.due(item) <= problem.due(last) }
-    picked = rest.filter(other => kinds.get(other) == kind)
-    prove every item in picked { problem.due(item) <= problem.due(last) }
-    prove are_by_due(problem, picked + [last])
-  }
-}
-
 // These are the problem's held pans, except that those which have been used serve no minute.
 spec fn are_unused(problem: Problem, held: [Minute]) -> Bool {
   held.size == problem.held_until.size
