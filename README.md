@@ -152,6 +152,6 @@ Every call ends, and none panics unless it breaks a `require`: `at` needs a minu
 - The sentence that each failure prints as, the order in which a record's mistakes are found, and that the lookup is asked once for each menu item.
 - What `at` and `Kitchen.steady` return.
 - That a large refusal takes no more than five seconds, for 44 services of up to a week or 640 dishes (test/refusals.sh).
-- That a program which calls the package can be released, for the examples above and the demo (test/ship.sh).
+- That a program which calls the package can be released, for the examples above and the demo (slow/ship.sh). That takes minutes, so `stet test --scripts` doesn't run it. Run it after changing the code or a proof.
 
 The tests also check the proved rules against that model, and on evenings of 6 to 30 dishes whose kitchens are made to fit a known schedule. Those evenings are planned again halfway through, and the model is also given drawn records with late, empty and overdue pans.

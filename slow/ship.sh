@@ -1,6 +1,7 @@
 #!/bin/sh
 # Releases a program that calls the package, as README.md tells a user to. A caller's release
 # proves the package's claims again, without proofs/found/, so it can fail where ours passes.
+# Run it from the package's folder. With nothing cached, it takes two or three minutes.
 set -eu
 
 package=$PWD
