@@ -48,7 +48,7 @@ demo/main.stet is a longer example, with a refusal.
 | `Gap` | No schedule covers all of service. `item` and `minute` say where the best one found first fails, and `attempt` has its pans. If `is_exact` is false, a search was stopped, and a larger `max_dead_ends` might put the gap off. Its sentence then says so. |
 | `Undecided` | The search was stopped before it could tell whether a plan exists. `gap` says where its best attempt fails. Add capacity, or pass a larger `max_dead_ends` than the default of 100,000. |
 
-With capacity to spare, a week of 60 dishes is planned in milliseconds. A refusal, or a kitchen at the edge of what it can do, takes some searches. Of 200 such weeks, whose kitchens stop, slow down or take a break, nine in ten were refused within a quarter of a second. Four weeks took several times as long. A few searches run to `max_dead_ends`, or near it, and then a call took up to two seconds on an evening, about 30 on that week, and two minutes on four weeks.
+With capacity to spare, a week of 60 dishes is planned in milliseconds. A refusal, or a kitchen at the edge of what it can do, takes some searches. Of 200 such weeks, whose kitchens stop, slow down or take a break, nine refusals in ten came within a quarter of a second. Four weeks took several times as long. A few searches run to `max_dead_ends`, or near it, and then a call took up to two seconds on an evening, about 30 on that week, and two minutes on four weeks.
 
 A kitchen with nothing to spare is the hard case. Of 200 evenings of 6 to 30 dishes, each with just the pans that one known schedule needs, 69 were `Undecided`. With a tenth more pans, 11 of 200 were. Adding capacity helps more than a longer search does, since ten times the default decided only 9 of 25. Still, an easier kitchen, or another order of the menu, may change whether a tight buffet is `Undecided`, either way.
 
@@ -96,7 +96,7 @@ Time   Position  Dish    Action                        Comes off
 ```
 - **An `Entry`** has an `item`, the minutes at which its pans went on (`pans_on`), and optionally an `end` and a `limit` for its latest pan. The end is the minute when that pan came off, or will be empty. An item that has had no pan needs no entry.
 - **An end that's before now means that the pan has come off,** even if it began as a forecast. If that pan is still out, remove the end, or move it to now or later. Otherwise the pan can't be overdue, and nothing will say to take it off.
-- **`record_at`** gives the record of having followed any plan up to, but not including, a minute. Each menu item's entry has the limit that the plan held its latest pan to. Up to the minute when a plan was made, its record is the one that it was given.
+- **`record_at`** gives the record of having followed any plan up to, but not including, a minute. Each menu item's entry has the limit that the plan held its latest pan to. Up to the minute when a plan was made, its record is the one that it was given, less any later pans, and an entry that loses its latest pan loses its limit.
 - **The pan on the line** may serve until its limit, counted from when it went on, or its end, whichever is sooner. It's the first of its rotation's `pans`, and the others go on now or later. Earlier pans are only in the record.
 - **That pan's limit** is the shorter of its entry's and the lookup's, so changing a position's method can't give it longer. New pans have the lookup's, which is the rotation's `limit`. **An entry with no limit is judged by the lookup alone.** If you add a pan to an entry, set or remove its limit and its end, since they're now about that pan.
 - **An overdue pan** is one that's still on the line, though its limit ran out before now. It comes off now, and isn't in the rotation. A plan or a `Gap` lists those items in `overdue`, and `Undecided` has them in its `gap`. The run sheet and a refusal's sentence name them too.
