@@ -1,9 +1,8 @@
 // Refusals at the size of a real evening, which is too large to try every schedule. Each kitchen is
 // made to fit a schedule that's drawn first, so it's known how long that kitchen can keep up.
 
-import chafing { Gap, Undecided }
 import random
-import ./midway
+import ./answers { Answer, checked_answer }
 import ./model { Case }
 
 // Some schedule covers this case's service until `lasts_to`.
@@ -40,36 +39,22 @@ fn evening(edit rng: random.Rng, gives_out: Bool) -> Evening {
   Evening { case: Case { limits, opens, closes, starts, capacity }, lasts_to }
 }
 
-type Outcome = planned | gap_at(Int) | undecided
-
-// Plans an evening, and checks the answer against the rules and the schedule that's known.
-fn checked_outcome(evening: Evening, max_dead_ends: Size) -> Outcome {
-  case = evening.case
-  plan = chafing.plan(case.buffet(), (dish, _) => case.limit_of(dish), max_dead_ends) catch e {
-    match e {
-      Gap(gap) => {
-        expect evening.lasts_to < case.closes
-        expect gap.minute >= evening.lasts_to or not gap.is_exact
-        model.expect_first_gap(case, gap)
-        return :gap_at(gap.minute)
-      }
-      Undecided(undecided) => {
-        model.expect_first_gap(case, undecided.gap)
-        return :undecided
-      }
-      else => panic("the buffet has no mistakes")
-    }
+// Checks an evening's answer against the schedule that's known, as well as the rules.
+fn Evening.answer(self, max_dead_ends: Size) -> Answer {
+  answer = checked_answer(@case, max_dead_ends)
+  if answer is :refused(gap) {
+    expect @lasts_to < @case.closes
+    expect gap.minute >= @lasts_to or not gap.is_exact
   }
 
-  model.expect_plan(case, plan)
-  :planned
+  answer
 }
 
 test "a kitchen with just enough pans for an evening is never told that it can't keep up" {
   set_time_limit(120s)
   var rng = random.new(1), planned = 0
   for _ in 0..200 {
-    if checked_outcome(evening(edit rng, gives_out: false), 500) is :planned { planned += 1 }
+    if evening(edit rng, gives_out: false).answer(500) is :planned(_) { planned += 1 }
   }
 
   // A search that always stopped would never blame the kitchen either.
@@ -81,14 +66,14 @@ test "when an evening's kitchen gives out, it isn't blamed for the hours that it
   var rng = random.new(2), late_enough = 0
   for _ in 0..200 {
     drawn = evening(edit rng, gives_out: true)
-    :gap_at(minute) = checked_outcome(drawn, 500) else continue
-    if minute >= drawn.lasts_to {
+    :refused(gap) = drawn.answer(500) else continue
+    if gap.minute >= drawn.lasts_to {
       late_enough += 1
     } else {
       // A stopped search may leave the gap too early, but nothing can have ruled out going further.
-      for closes in [minute + 1, drawn.lasts_to] {
+      for closes in [gap.minute + 1, drawn.lasts_to] {
         shorter = Evening { ..drawn, case: Case { ..drawn.case, closes } }
-        expect checked_outcome(shorter, 500) is not :gap_at(_)
+        expect shorter.answer(500) is not :refused(_)
       }
     }
   }
@@ -99,33 +84,21 @@ test "when an evening's kitchen gives out, it isn't blamed for the hours that it
 test "any evening is refused only if its kitchen gives out" (seed: u64) {
   var rng = random.new(seed)
   gives_out = rng.below(2) == 0
-  _ = checked_outcome(evening(edit rng, gives_out), 100)
+  _ = evening(edit rng, gives_out).answer(100)
 }
 
 test "an evening that's going to plan is never told halfway that it can't keep up" {
   set_time_limit(120s)
   var rng = random.new(3), workable = 0, planned = 0
   for _ in 0..200 {
-    drawn = evening(edit rng, gives_out: false).case
-    first = chafing.plan(
-      drawn.buffet(),
-      (dish, _) => drawn.limit_of(dish),
-      500,
-    ) catch Undecided(_) {
-      continue
-    }
-
+    drawn = evening(edit rng, gives_out: false)
+    :planned(first) = drawn.answer(500) else continue
     workable += 1
 
-    now = (drawn.opens + drawn.closes) / 2
-    case = Case { ..drawn, now, record: first.record_at(now) }
-    plan = midway.replan_of(case, 500) catch Undecided(undecided) {
-      model.expect_first_gap(case, undecided.gap)
-      continue
-    }
-
-    model.expect_plan(case, plan)
-    planned += 1
+    now = (drawn.case.opens + drawn.case.closes) / 2
+    answer = checked_answer(Case { ..drawn.case, now, record: first.record_at(now) }, 500)
+    expect answer is not :refused(_)
+    if answer is :planned(_) { planned += 1 }
   }
 
   expect workable >= 70 and planned * 10 >= workable * 9

@@ -1,5 +1,6 @@
-import chafing { Buffet, Entry, Gap, Kitchen, MenuItem, Minute, Pan, Plan, Rotation, Undecided, at }
+import chafing { Buffet, Entry, Gap, Kitchen, MenuItem, Minute, Pan, Plan, Rotation, at }
 import random
+import ./answers { checked_answer }
 import ./dinner {
   changed_dinner, dinner, dinner_limit, replan, rice, rice_entry, salmon_entry, with_limits,
   without_slots,
@@ -143,31 +144,18 @@ test "the longest grace period doesn't overflow, and ends at the largest minute"
 }
 
 // All of an answer that a grace period mustn't change. `refusal` is its sentence, if it is one.
-type Answer { refusal: Text?, pans_on: List<List<Minute>> }
+type Outline { refusal: Text?, pans_on: List<List<Minute>> }
 
-fn Answer.new(refusal: Text?, rotations: [Rotation]) -> Answer {
-  Answer { refusal, pans_on: rotations.map(rotation => rotation.pans.map(pan => pan.on)) }
+fn Outline.new(refusal: Text?, rotations: [Rotation]) -> Outline {
+  Outline { refusal, pans_on: rotations.map(rotation => rotation.pans.map(pan => pan.on)) }
 }
 
-// Plans a case, or the rest of it if it has a `now`, and checks the answer against the rules.
-fn checked_answer(case: Case, max_dead_ends: Size) -> Answer {
-  plan = (if case.now == 0 {
-    chafing.plan(case.buffet(), (dish, _) => case.limit_of(dish), max_dead_ends)
-  } else {
-    midway.replan_of(case, max_dead_ends)
-  }) catch e {
-    gap = match e {
-      Gap(refused) => refused
-      Undecided(undecided) => undecided.gap
-      else => panic("the case has no mistakes")
-    }
-
-    model.expect_first_gap(case, gap)
-    return Answer("{e}", gap.attempt)
+fn outline_of(case: Case, max_dead_ends: Size) -> Outline {
+  match checked_answer(case, max_dead_ends) {
+    :planned(plan) => Outline(none, plan.rotations)
+    :refused(gap) => Outline("{gap}", gap.attempt)
+    :undecided(stopped) => Outline("{stopped}", stopped.gap.attempt)
   }
-
-  model.expect_plan(case, plan)
-  Answer(none, plan.rotations)
 }
 
 test "a grace period keeps the rules, and changes no refusal and no minute that a pan goes on" {
@@ -180,12 +168,15 @@ test "a grace period keeps the rules, and changes no refusal and no minute that 
       midway.small_case(edit rng)
     }
 
-    if rng.below(2) == 0 { case = Case { ..case, opens: case.now, now: 0, record: [] } }
+    if rng.below(2) == 0 {
+      case = Case { ..case, opens: case.earliest(), now: none, record: [] }
+    }
+
     max_dead_ends = [0, 100_000][rng.below(2)]
-    answer = checked_answer(Case { ..case, grace_minutes: 1 + rng.below(30) }, max_dead_ends)
-    expect answer == checked_answer(case, max_dead_ends)
-    if answer.refusal is none { planned += 1 }
-    if answer.refusal is some(text) and text.starts_with("the search stopped") { undecided += 1 }
+    outline = outline_of(Case { ..case, grace_minutes: 1 + rng.below(30) }, max_dead_ends)
+    expect outline == outline_of(case, max_dead_ends)
+    if outline.refusal is none { planned += 1 }
+    if outline.refusal is some(text) and text.starts_with("the search stopped") { undecided += 1 }
   }
 
   // Each kind of answer has to come up, or the comparison would show little.

@@ -2,8 +2,8 @@
 
 import chafing { Buffet, Entry, MenuItem, Minute, Pan, at }
 import random
+import ./answers { plan_of }
 import ./dinner { dinner, dinner_limit, replan, rice_entry, salmon, salmon_entry, with_method }
-import ./midway
 import ./model { Case }
 
 fn first_record(minute: Minute) -> List<Entry> {
@@ -74,22 +74,22 @@ test "however the limits change, a pan comes off at the shortest that it has had
     grace_minutes: rng.below(40),
   }
 
-  var plan = chafing.plan(case.buffet(), (dish, _) => case.limit_of(dish))
+  var plan = plan_of(case)
   var line = List.filled(3, Standing { on: 0, limit: 0 })
   loop {
     // The staff follow the plan for a while, and may then miss its swaps.
-    followed = max(case.opens, case.now) + 1 + rng.below(30)
+    followed = max(case.opens, case.earliest()) + 1 + rng.below(30)
     now = followed + [0, rng.below(30)][rng.below(2)]
     if now >= case.closes { break }
     for n, rotation in plan.rotations {
-      for pan in rotation.pans.filter(pan => case.now <= pan.on < followed) {
+      for pan in rotation.pans.filter(pan => case.earliest() <= pan.on < followed) {
         line[n] = Standing { on: pan.on, limit: case.limits[n] }
       }
     }
 
     limits = case.limits.map(limit => [limit, 5 + rng.below(60)][rng.below(2)])
     case = Case { ..case, limits, now, record: plan.record_at(followed) }
-    plan = midway.replan_of(case)
+    plan = plan_of(case)
 
     var overdue = List<MenuItem>()
     for n, edit standing in line {

@@ -1,31 +1,9 @@
 // Planning again from drawn records, checked against the model.
 
-import chafing { Entry, Gap, Plan, Undecided }
+import chafing { Entry }
 import random
+import ./answers { checked_answer, exact_gap, plan_of }
 import ./model { Case }
-
-pub fn replan_of(case: Case, max_dead_ends: Size = 100_000) -> Plan {
-  chafing.replan(
-    case.buffet(),
-    (dish, _) => case.limit_of(dish),
-    case.now,
-    case.record,
-    max_dead_ends,
-  )
-}
-
-// Plans a case again, checks the answer against the rules, and returns its gap's minute and dish.
-fn checked_gap(case: Case) -> (Int, Text)? {
-  plan = replan_of(case) catch Gap(gap) {
-    model.expect_first_gap(case, gap)
-    model.expect_named(case, "{gap}")
-    expect gap.is_exact
-    return (gap.minute, gap.item.dish)
-  }
-
-  model.expect_plan(case, plan)
-  none
-}
 
 // Adds a record in which pans may be late, empty, overdue or beyond capacity, a dish may have had
 // none, an entry may give a limit, and two dishes may have left the menu.
@@ -68,10 +46,10 @@ test "whatever the record, the rest of service keeps the rules, and a gap is the
   var rng = random.new(1), planned = 0, at_now = 0
   for _ in 0..3000 {
     case = small_case(edit rng)
-    gap = checked_gap(case)
+    gap = exact_gap(case)
     expect gap == model.best_gap(case)
     if gap is none { planned += 1 }
-    if gap?.0 == case.now { at_now += 1 }
+    if gap?.0 == case.earliest() { at_now += 1 }
   }
 
   // Each kind of answer has to be common, or the comparison would show little.
@@ -100,7 +78,7 @@ test "dishes that share a limit are refused only if no schedule would do" {
   var rng = random.new(2), planned = 0
   for _ in 0..600 {
     case = stretched_case(edit rng)
-    gap = checked_gap(case)
+    gap = exact_gap(case)
     expect gap == model.best_gap(case)
     if gap is none { planned += 1 }
   }
@@ -111,7 +89,7 @@ test "dishes that share a limit are refused only if no schedule would do" {
 test "any drawn record gets the model's answer" (seed: u64) {
   var rng = random.new(seed)
   case = if rng.below(4) == 0 { stretched_case(edit rng) } else { small_case(edit rng) }
-  expect checked_gap(case) == model.best_gap(case)
+  expect exact_gap(case) == model.best_gap(case)
 }
 
 test "a stopped search blames the kitchen no more than it should, and still names what's overdue" {
@@ -119,25 +97,19 @@ test "a stopped search blames the kitchen no more than it should, and still name
   var rng = random.new(3), undecided = 0, overdue = 0
   for _ in 0..400 {
     case = stretched_case(edit rng)
-    _ = replan_of(case, 0) catch e {
-      match e {
-        Gap(gap) => {
-          model.expect_first_gap(case, gap)
-          expect model.best_gap(case) is some(best)
-            and (best == (gap.minute, gap.item.dish) or not gap.is_exact)
-        }
-        Undecided(stopped) => {
-          model.expect_first_gap(case, stopped.gap)
-          undecided += 1
-          if not case.overdue().is_empty() {
-            expect "{stopped}".ends_with(" overdue")
-            overdue += 1
-          }
-        }
-        else => panic("the record has no mistakes")
+    match checked_answer(case, 0) {
+      :planned(_) => {}
+      :refused(gap) => {
+        expect model.best_gap(case) is some(best)
+          and (best == (gap.minute, gap.item.dish) or not gap.is_exact)
       }
-
-      continue
+      :undecided(stopped) => {
+        undecided += 1
+        if not case.overdue().is_empty() {
+          expect "{stopped}".ends_with(" overdue")
+          overdue += 1
+        }
+      }
     }
   }
 
@@ -149,29 +121,19 @@ test "any refusal names every pan that has to come off now, whether or not a sea
   var rng = random.new(4), gaps = 0, undecided = 0
   for _ in 0..1000 {
     var case = stretched_case(edit rng)
+    now = case.earliest()
 
     // Three more dishes have left the menu.
     for n in 4..7 {
-      end = [none, case.now - 1, case.now, case.now + 1][rng.below(4)]
+      end = [none, now - 1, now, now + 1][rng.below(4)]
       entry = Entry { item: model.item(n), pans_on: [rng.below(20)], end }
       case.record.insert(rng.below(case.record.size + 1), entry)
     }
 
-    _ = replan_of(case, 0) catch e {
-      model.expect_named(case, "{e}")
-      match e {
-        Gap(gap) => {
-          model.expect_first_gap(case, gap)
-          gaps += gap.dropped.size
-        }
-        Undecided(stopped) => {
-          model.expect_first_gap(case, stopped.gap)
-          undecided += stopped.gap.dropped.size
-        }
-        else => panic("the record has no mistakes")
-      }
-
-      continue
+    match checked_answer(case, 0) {
+      :planned(_) => {}
+      :refused(gap) => gaps += gap.dropped.size
+      :undecided(stopped) => undecided += stopped.gap.dropped.size
     }
   }
 
@@ -188,10 +150,10 @@ test "the rest of three days' service for 60 dishes is planned, and so is the re
     capacity: List.filled(876, Size(5)),
   }
 
-  var plan = chafing.plan(case.buffet(), (dish, _) => case.limit_of(dish))
+  var plan = plan_of(case)
   for now in [1502, 3003, 4379] {
     case = Case { ..case, now, record: plan.record_at(now) }
-    plan = replan_of(case)
+    plan = plan_of(case)
     model.expect_plan(case, plan)
   }
 }
@@ -212,6 +174,6 @@ test "the largest times, limits and capacities don't overflow" {
     record,
   }
 
-  expect checked_gap(case) is none
-  expect checked_gap(Case { ..case, starts: 0 }) == (top - 3, "1")
+  expect exact_gap(case) is none
+  expect exact_gap(Case { ..case, starts: 0 }) == (top - 3, "1")
 }

@@ -3,8 +3,8 @@
 
 import chafing { Buffet, Entry, Gap, Kitchen, MenuItem, Plan, Position, Rotation }
 
-// A buffet as its numbers. The dish "0" has limits[0], and so on. `now` and `record` are for
-// planning again.
+// A buffet as its numbers. The dish "0" has limits[0], and so on. Before service, there's no `now`
+// and the record is empty.
 pub data Case {
   limits: List<Int>,
   opens: Size,
@@ -12,9 +12,9 @@ pub data Case {
   starts: Size,
   capacity: List<Size>,
   grace_minutes: Size = 0,
-  now: Size = 0,
+  now: Size? = none,
   record: List<Entry> = [],
-}
+} where now is not none or record.is_empty()
 
 pub fn item(n: Int) -> MenuItem { MenuItem { dish: "{n}", position: "P{n}" } }
 
@@ -31,6 +31,9 @@ pub fn Case.buffet(self) -> Buffet {
 
 pub fn Case.limit_of(self, dish: Str) -> Int? { @limits[try dish.to_int()] }
 
+// Returns the first minute in which a pan may go on.
+pub fn Case.earliest(self) -> Size { @now else 0 }
+
 // Returns the limit of a dish's latest recorded pan.
 fn Case.recorded_limit(self, n: Int) -> Int {
   given = @record.first_where(entry => entry.item == item(n))?.limit
@@ -42,12 +45,14 @@ fn Case.on_line(self, n: Int) -> (Int, Int)? {
   entry = try @record.first_where(entry => entry.item == item(n))
   on = try entry.pans_on.last()
   end = entry.end else return (on, on + @recorded_limit(n))
-  if end < @now { none } else { (on, min(on + @recorded_limit(n), end)) }
+  if end < @earliest() { none } else { (on, min(on + @recorded_limit(n), end)) }
 }
 
 pub fn Case.overdue(self) -> List<MenuItem> {
   dishes = List.filled_by(@limits.size, n => n)
-  dishes.filter(n => @on_line(n) is some((on, _)) and on + @recorded_limit(n) < @now).map(item)
+  dishes
+    .filter(n => @on_line(n) is some((on, _)) and on + @recorded_limit(n) < @earliest())
+    .map(item)
 }
 
 // Returns the items that aren't on the menu, and have a pan on the line.
@@ -55,7 +60,7 @@ fn Case.dropped(self) -> List<MenuItem> {
   var dropped = List<MenuItem>()
   for entry in @record {
     has_left = entry.item.dish.to_int() is some(n) and n >= @limits.size
-    is_off = entry.end is some(end) and end < @now
+    is_off = entry.end is some(end) and end < @earliest()
     if has_left and not is_off and not entry.pans_on.is_empty() { dropped.push(entry.item) }
   }
 
@@ -63,7 +68,7 @@ fn Case.dropped(self) -> List<MenuItem> {
 }
 
 // Returns the first minute in which a dish needs a new pan.
-fn Case.due(self, n: Int) -> Int { max(max(@opens, @now), @on_line(n)?.1 else 0) }
+fn Case.due(self, n: Int) -> Int { max(max(@opens, @earliest()), @on_line(n)?.1 else 0) }
 
 // Returns how many more pans each slot can send, after the recorded ones.
 fn Case.capacity_left(self) -> List<Size> {
@@ -84,13 +89,18 @@ pub fn expect_safe(case: Case, rotations: [Rotation]) {
   var left = case.capacity_left()
   for n, rotation in rotations {
     expect rotation.item.dish == "{n}"
-    if case.on_line(n) is some((on, off)) and off >= case.now { expect rotation.pans[0].on == on }
+    if case.on_line(n) is some((on, off)) and off >= case.earliest() {
+      expect rotation.pans[0].on == on
+    }
+
     for index, pan in rotation.pans {
       expect 0 < pan.off - pan.on <= case.limits[n]
       expect pan.off <= case.closes + case.grace_minutes
       if index > 0 { expect pan.on == rotation.pans[index - 1].off }
-      if pan.on < case.now {
-        expect case.on_line(n) is some((on, off)) and pan.on == on and case.now <= pan.off <= off
+      if pan.on < case.earliest() {
+        expect case.on_line(n) is some((on, off))
+          and pan.on == on
+          and case.earliest() <= pan.off <= off
         continue
       }
 
@@ -104,7 +114,7 @@ pub fn expect_safe(case: Case, rotations: [Rotation]) {
 
 // Returns the first minute of service in which a dish has no pan, and the first such dish.
 pub fn first_gap(case: Case, rotations: [Rotation]) -> (Int, Text)? {
-  for minute in max(case.opens, case.now)..case.closes {
+  for minute in max(case.opens, case.earliest())..case.closes {
     for rotation in rotations {
       if not rotation.pans.any(pan => pan.on <= minute < pan.off) {
         return (minute, rotation.item.dish)
@@ -139,7 +149,7 @@ fn expect_grace(case: Case, rotations: [Rotation]) {
   for n, rotation in rotations {
     last = rotation.pans.last() else continue
     minutes_left = case.closes + case.grace_minutes - last.on
-    can_serve = if last.on < case.now { case.due(n) - last.on } else { case.limits[n] }
+    can_serve = if last.on < case.earliest() { case.due(n) - last.on } else { case.limits[n] }
     expect last.off - last.on == min(minutes_left, can_serve)
   }
 }
@@ -157,7 +167,7 @@ pub fn expect_plan(case: Case, plan: Plan) {
 // Whether some pan could be left out, by keeping the one before it on the line for longer.
 pub fn has_needless_pan(case: Case, rotations: [Rotation]) -> Bool {
   for n, rotation in rotations {
-    pans = rotation.pans.filter(pan => pan.on >= case.now)
+    pans = rotation.pans.filter(pan => pan.on >= case.earliest())
     for index, pan in pans {
       needed_until = min(pan.off, case.closes)
       if needed_until <= case.due(n) { return true }
@@ -171,7 +181,7 @@ pub fn has_needless_pan(case: Case, rotations: [Rotation]) -> Bool {
 // Whether some pan could go on in a later minute, with all the others left as they are.
 pub fn has_early_pan(case: Case, rotations: [Rotation]) -> Bool {
   left = case.capacity_left()
-  new_pans = rotations.map(rotation => rotation.pans.filter(pan => pan.on >= case.now))
+  new_pans = rotations.map(rotation => rotation.pans.filter(pan => pan.on >= case.earliest()))
   var sent = Map<Int, Int>()
   for pans in new_pans {
     for pan in pans { sent.increment((pan.on - case.starts) / 5) }
@@ -205,7 +215,7 @@ pub fn best_gap(case: Case) -> (Int, Text)? {
   var states = Set.of([
     State { off: List.filled_by(case.limits.size, n => case.on_line(n)?.1 else 0), sent: 0 },
   ])
-  for minute in case.now..case.closes {
+  for minute in case.earliest()..case.closes {
     since = minute - case.starts
     if since % 5 == 0 {
       states = Set.of(states.map(state => State { ..state, sent: 0 }))

@@ -1,28 +1,9 @@
-import chafing { Buffet, Gap, Kitchen, MenuItem, Pan, Plan, Position, Undecided, at }
+import chafing { Buffet, Gap, Kitchen, MenuItem, Pan, Position, Undecided, at }
 import random
+import ./answers { checked_answer, exact_gap, plan_of }
 import ./model { Case }
 
-fn plan_of(case: Case) -> Plan {
-  chafing.plan(case.buffet(), (dish, _) => case.limit_of(dish))
-}
-
-fn plan_within(case: Case, max_dead_ends: Size) -> Plan {
-  chafing.plan(case.buffet(), (dish, _) => case.limit_of(dish), max_dead_ends)
-}
-
-// Plans a case, checks the answer against the rules, and returns the minute and dish of its gap.
-fn checked_gap(case: Case) -> (Int, Text)? {
-  plan = plan_of(case) catch Gap(gap) {
-    model.expect_first_gap(case, gap)
-    expect gap.is_exact
-    return (gap.minute, gap.item.dish)
-  }
-
-  model.expect_plan(case, plan)
-  none
-}
-
-fn checked_reach(case: Case) -> Int { checked_gap(case)?.0 else case.closes }
+fn checked_reach(case: Case) -> Int { exact_gap(case)?.0 else case.closes }
 
 // Up to three dishes, for up to 50 minutes. The kitchen may start late, stop early or take breaks.
 fn small_case(edit rng: random.Rng) -> Case {
@@ -36,7 +17,7 @@ fn small_case(edit rng: random.Rng) -> Case {
 test "every plan keeps the rules, and no schedule gets past a refusal's first gap" (seed: u64) {
   var rng = random.new(seed)
   case = small_case(edit rng)
-  expect checked_gap(case) == model.best_gap(case)
+  expect exact_gap(case) == model.best_gap(case)
 }
 
 // Three or four dishes share about one pan a slot, so most choices matter.
@@ -52,7 +33,7 @@ test "a stretched kitchen is refused only if no schedule would do" {
   var rng = random.new(1), planned = 0
   for _ in 0..300 {
     case = stretched_case(edit rng)
-    gap = checked_gap(case)
+    gap = exact_gap(case)
     expect gap == model.best_gap(case)
     if gap is none { planned += 1 }
   }
@@ -97,12 +78,12 @@ test "a pan isn't swapped early while a later slot goes unused" {
 test "a search that's stopped doesn't blame the kitchen" {
   case = Case { limits: [10, 15, 100], opens: 14, closes: 300, starts: 0, capacity: [1; 60] }
   expect plan_of(case) fails Gap { .. }
-  expect plan_within(case, 1) fails Undecided { max_dead_ends: 1, .. }
+  expect plan_of(case, 1) fails Undecided { max_dead_ends: 1, .. }
 }
 
 test "a stopped search says that it stopped, and where its attempt fails" {
   case = Case { limits: [10, 15, 100], opens: 14, closes: 300, starts: 0, capacity: [1; 60] }
-  _ = plan_within(case, 1) catch refusal {
+  _ = plan_of(case, 1) catch refusal {
     expect "{refusal}"
       == "the search stopped at max_dead_ends (1), and so far 2 at P2 has no pan at 01:44"
     return
@@ -114,7 +95,7 @@ test "a stopped search says that it stopped, and where its attempt fails" {
 test "by default, the search goes on long enough to decide a stretched evening" {
   limits: List<Int> = [20, 25, 35, 40, 40, 50]
   case = Case { limits, opens: 30, closes: 210, starts: 0, capacity: [1; 42] }
-  expect plan_within(case, 2000) fails Undecided { .. }
+  expect plan_of(case, 2000) fails Undecided { .. }
   expect plan_of(case) fails Gap { minute: 189, .. }
 }
 
@@ -123,12 +104,12 @@ test "a larger max_dead_ends decides an evening that the default can't" {
   limits: List<Int> = [20, 25, 40, 50, 60, 70, 70, 90]
   case = Case { limits, opens: 40, closes: 245, starts: 0, capacity: [1; 49] }
   expect plan_of(case) fails Undecided { max_dead_ends: 100_000, .. }
-  expect plan_within(case, 200_000) fails Gap { minute: 239, .. }
+  expect plan_of(case, 200_000) fails Gap { minute: 239, .. }
 }
 
 test "a plan is still found if the search for part of service is stopped" {
   case = Case { limits: [10, 20, 15], opens: 5, closes: 30, starts: 0, capacity: [2, 1, 1, 1, 2] }
-  plan = plan_within(case, 0)
+  plan = plan_of(case, 0)
   model.expect_safe(case, plan.rotations)
   expect model.first_gap(case, plan.rotations) is none
 }
@@ -136,13 +117,13 @@ test "a plan is still found if the search for part of service is stopped" {
 test "a stopped search doesn't hide that a later break rules out every plan" {
   capacity = List.filled(60, Size(1)) + [0, 0, 1, 1]
   case = Case { limits: [10, 15, 100], opens: 14, closes: 320, starts: 0, capacity }
-  expect plan_within(case, 1) fails Gap { .. }
+  expect plan_of(case, 1) fails Gap { .. }
 }
 
 test "a gap that a longer search might put off says so" {
   case = Case { limits: [20, 30, 60, 20, 30], opens: 20, closes: 190, starts: 0, capacity: [1; 24] }
   expect plan_of(case) fails Gap { minute: 129, .. }
-  _ = plan_within(case, 1) catch refusal {
+  _ = plan_of(case, 1) catch refusal {
     expect "{refusal}"
       == "the kitchen can't keep up, but the search for where stopped at max_dead_ends, and so far "
         + "2 at P2 has no pan at 01:04"
@@ -155,14 +136,8 @@ test "a gap that a longer search might put off says so" {
 test "however short the search, the kitchen is blamed only if no schedule would do" (seed: u64) {
   var rng = random.new(seed)
   case = small_case(edit rng)
-  _ = plan_within(case, 0) catch e {
-    match e {
-      Gap(gap) => expect gap.minute <= model.best_reach(case) < case.closes
-      Undecided(undecided) => model.expect_first_gap(case, undecided.gap)
-      else => panic("the buffet has no mistakes")
-    }
-
-    return
+  if checked_answer(case, 0) is :refused(gap) {
+    expect gap.minute <= model.best_reach(case) < case.closes
   }
 }
 
@@ -172,7 +147,7 @@ test "however short the search, a gap is only called exact if it's the latest po
   for _ in 0..100 {
     // The kitchen stops well before closing, so every case is refused.
     case = Case { ..stretched_case(edit rng), closes: 80 }
-    _ = plan_within(case, 0) catch Gap(gap) {
+    _ = plan_of(case, 0) catch Gap(gap) {
       is_latest = model.best_gap(case) == (gap.minute, gap.item.dish)
       expect is_latest or not gap.is_exact
       if gap.is_exact { exact += 1 }

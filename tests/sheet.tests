@@ -1,5 +1,6 @@
 import chafing { Buffet, Entry, Kitchen, MenuItem, Pan, Position, at }
 import random
+import ./answers { plan_of }
 import ./dinner { changed_dinner, replan, rice, rice_entry, salmon_entry }
 import ./midway
 import ./model { Case }
@@ -99,7 +100,7 @@ fn minute_of(clock: Str) -> Int {
 
 // Does just what each line of a plan's sheet says, and checks that the plan's pans are the result.
 fn follow_sheet(case: Case) {
-  plan = chafing.plan(case.buffet(), (dish, _) => case.limit_of(dish))
+  plan = plan_of(case)
   sheet = plan.run_sheet()
   heading = sheet.lines()[0].words().list()
   expect (minute_of(heading[2]), minute_of(heading[4])) == (case.opens, case.closes)
@@ -157,19 +158,20 @@ test "the sheet for 30 dishes and three days can be followed too" {
 // Does just what each line of the sheet says, keeping a record as staff would, and checks it
 // against the plan's own record before every minute.
 fn follow_rest_of_sheet(case: Case) {
-  plan = midway.replan_of(case)
+  plan = plan_of(case)
+  now = case.earliest()
   menu = case.buffet().menu
   var kept = Map.of(case.record, entry => (entry.item, entry)), overdue = List<MenuItem>()
   var on_line = Set.of(
     case.record
-      .filter(entry => not entry.pans_on.is_empty() and (entry.end else case.now) >= case.now)
+      .filter(entry => not entry.pans_on.is_empty() and (entry.end else now) >= now)
       .map(entry => entry.item)
   )
 
   departed = case.record.map(entry => entry.item).filter(item => not menu.has(item))
   lines = plan.run_sheet().lines().map(line => Text(line))
   var next_line = 3
-  for minute in case.now..=case.closes + case.grace_minutes + 1 {
+  for minute in now..=case.closes + case.grace_minutes + 1 {
     record = plan.record_at(minute)
     expect record.size == kept.size and record.all(entry => kept.get(entry.item) == entry)
 
@@ -189,7 +191,7 @@ fn follow_rest_of_sheet(case: Case) {
           expect minute == rotation.pans.last()?.off
           expect case.closes <= minute <= case.closes + case.grace_minutes
         } else {
-          expect minute == case.now
+          expect minute == now
         }
 
         entry.end = minute
@@ -201,7 +203,7 @@ fn follow_rest_of_sheet(case: Case) {
       if words.has("(overdue)") {
         action.add(" (overdue)")
         overdue.push(item)
-        expect minute == case.now
+        expect minute == now
       }
 
       expect words[3..words.size - 1].join(" ") == action
