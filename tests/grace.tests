@@ -5,7 +5,7 @@ import ./dinner {
   changed_dinner, dinner, dinner_limit, replan, rice, rice_entry, salmon_entry, with_limits,
   without_slots,
 }
-import ./midway
+import ./draw
 import ./model { Case }
 
 fn with_grace(buffet: Buffet = dinner(), grace_minutes: Size = 10) -> Buffet {
@@ -163,9 +163,9 @@ test "a grace period keeps the rules, and changes no refusal and no minute that 
   var rng = random.new(1), planned = 0, undecided = 0
   for round in 0..2000 {
     var case = if round % 4 == 0 {
-      midway.stretched_case(edit rng)
+      draw.stretched_midway(edit rng)
     } else {
-      midway.small_case(edit rng)
+      draw.small_midway(edit rng)
     }
 
     if rng.below(2) == 0 {

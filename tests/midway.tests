@@ -3,49 +3,14 @@
 import chafing { Entry }
 import random
 import ./answers { checked_answer, exact_gap, plan_of }
+import ./draw
 import ./model { Case }
-
-// Adds a record in which pans may be late, empty, overdue or beyond capacity, a dish may have had
-// none, an entry may give a limit, and two dishes may have left the menu.
-pub fn with_messy_record(case: Case, edit rng: random.Rng) -> Case {
-  now = case.opens + rng.below(case.closes - case.opens)
-  var record = List<Entry>()
-  for n in 0..case.limits.size + 2 {
-    if rng.below(6) == 0 { continue }
-    longest_wait = (case.limits.get(n) else 20) + 4
-    var entry = Entry { item: model.item(n), pans_on: [] }, on = now
-    for _ in 0..[0, 1, 1, 2, 2, 3][rng.below(6)] {
-      on -= 1 + rng.below(longest_wait)
-      if on >= 0 { entry.pans_on.insert(0, on) }
-    }
-
-    if entry.pans_on.last() is some(latest) and rng.below(3) == 0 {
-      entry.end = latest + 1 + rng.below(longest_wait)
-    }
-
-    if rng.below(3) == 0 { entry.limit = 1 + rng.below(longest_wait) }
-    record.push(entry)
-  }
-
-  rng.shuffle(edit record)
-  Case { ..case, now, record }
-}
-
-// Up to three dishes, for up to 50 minutes. The kitchen may start after now, or stop before it.
-pub fn small_case(edit rng: random.Rng) -> Case {
-  var limits = List<Int>(), capacity = List<Size>()
-  for _ in 0..=rng.below(3) { limits.push(1 + rng.below(24)) }
-  for _ in 0..4 + rng.below(11) { capacity.push([0, 1, 1, 2, 2, 2, 3, 4][rng.below(8)]) }
-  opens = rng.below(15)
-  case = Case { limits, opens, closes: opens + 1 + rng.below(50), starts: rng.below(20), capacity }
-  with_messy_record(case, edit rng)
-}
 
 test "whatever the record, the rest of service keeps the rules, and a gap is the latest possible" {
   set_time_limit(120s)
   var rng = random.new(1), planned = 0, at_now = 0
   for _ in 0..3000 {
-    case = small_case(edit rng)
+    case = draw.small_midway(edit rng)
     gap = exact_gap(case)
     expect gap == model.best_gap(case)
     if gap is none { planned += 1 }
@@ -56,28 +21,11 @@ test "whatever the record, the rest of service keeps the rules, and a gap is the
   expect planned >= 300 and at_now >= 300 and planned + at_now <= 2700
 }
 
-// Three or four dishes share two limits and about one pan a slot. Each has a pan on the line, so it
-// matters which of those that share a limit gets which new pan.
-pub fn stretched_case(edit rng: random.Rng) -> Case {
-  shared = [10 + rng.below(11), 10 + rng.below(11)]
-  now = 25 + rng.below(5)
-  var limits = List<Int>(), record = List<Entry>(), capacity = List.filled(5, Size(0)) + [2]
-  for n in 0..3 + rng.below(2) {
-    limits.push(shared[rng.below(3) / 2])
-    on = now - 1 - rng.below(limits[n] + 2)
-    end = if rng.below(4) == 0 { now + rng.below(10) } else { none }
-    record.push(Entry { item: model.item(n), pans_on: [on], end })
-  }
-
-  for _ in 0..8 { capacity.push([0, 1, 1, 1, 1, 2, 2, 2][rng.below(8)]) }
-  Case { limits, opens: 0, closes: now + 10 + rng.below(30), starts: 0, capacity, now, record }
-}
-
 test "dishes that share a limit are refused only if no schedule would do" {
   set_time_limit(120s)
   var rng = random.new(2), planned = 0
   for _ in 0..600 {
-    case = stretched_case(edit rng)
+    case = draw.stretched_midway(edit rng)
     gap = exact_gap(case)
     expect gap == model.best_gap(case)
     if gap is none { planned += 1 }
@@ -88,7 +36,12 @@ test "dishes that share a limit are refused only if no schedule would do" {
 
 test "any drawn record gets the model's answer" (seed: u64) {
   var rng = random.new(seed)
-  case = if rng.below(4) == 0 { stretched_case(edit rng) } else { small_case(edit rng) }
+  case = if rng.below(4) == 0 {
+    draw.stretched_midway(edit rng)
+  } else {
+    draw.small_midway(edit rng)
+  }
+
   expect exact_gap(case) == model.best_gap(case)
 }
 
@@ -96,7 +49,7 @@ test "a stopped search blames the kitchen no more than it should, and still name
   set_time_limit(120s)
   var rng = random.new(3), undecided = 0, overdue = 0
   for _ in 0..400 {
-    case = stretched_case(edit rng)
+    case = draw.stretched_midway(edit rng)
     match checked_answer(case, 0) {
       :planned(_) => {}
       :refused(gap) => {
@@ -120,7 +73,7 @@ test "any refusal names every pan that has to come off now, whether or not a sea
   set_time_limit(120s)
   var rng = random.new(4), gaps = 0, undecided = 0
   for _ in 0..1000 {
-    var case = stretched_case(edit rng)
+    var case = draw.stretched_midway(edit rng)
     now = case.earliest()
 
     // Three more dishes have left the menu.

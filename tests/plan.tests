@@ -1,38 +1,22 @@
 import chafing { Buffet, Gap, Kitchen, MenuItem, Pan, Position, Undecided, at }
 import random
 import ./answers { checked_answer, exact_gap, plan_of }
+import ./draw
 import ./model { Case }
 
 fn checked_reach(case: Case) -> Int { exact_gap(case)?.0 else case.closes }
 
-// Up to three dishes, for up to 50 minutes. The kitchen may start late, stop early or take breaks.
-fn small_case(edit rng: random.Rng) -> Case {
-  var limits = List<Int>(), capacity = List<Size>()
-  for _ in 0..=rng.below(3) { limits.push(1 + rng.below(24)) }
-  for _ in 0..6 + rng.below(9) { capacity.push([0, 1, 1, 1, 1, 2, 2, 4][rng.below(8)]) }
-  opens = 3 + rng.below(15)
-  Case { limits, opens, closes: opens + 1 + rng.below(50), starts: rng.below(5), capacity }
-}
-
 test "every plan keeps the rules, and no schedule gets past a refusal's first gap" (seed: u64) {
   var rng = random.new(seed)
-  case = small_case(edit rng)
+  case = draw.small_buffet(edit rng)
   expect exact_gap(case) == model.best_gap(case)
-}
-
-// Three or four dishes share about one pan a slot, so most choices matter.
-fn stretched_case(edit rng: random.Rng) -> Case {
-  var limits = List<Int>(), capacity: List<Size> = [2, 2]
-  for _ in 0..3 + rng.below(2) { limits.push([8, 10, 12, 13, 15, 15, 17, 20][rng.below(8)]) }
-  for _ in 0..9 { capacity.push([0, 1, 1, 1, 1, 1, 2, 2][rng.below(8)]) }
-  Case { limits, opens: 5 + rng.below(5), closes: 35 + rng.below(20), starts: 0, capacity }
 }
 
 test "a stretched kitchen is refused only if no schedule would do" {
   set_time_limit(120s)
   var rng = random.new(1), planned = 0
   for _ in 0..300 {
-    case = stretched_case(edit rng)
+    case = draw.stretched_buffet(edit rng)
     gap = exact_gap(case)
     expect gap == model.best_gap(case)
     if gap is none { planned += 1 }
@@ -135,7 +119,7 @@ test "a gap that a longer search might put off says so" {
 
 test "however short the search, the kitchen is blamed only if no schedule would do" (seed: u64) {
   var rng = random.new(seed)
-  case = small_case(edit rng)
+  case = draw.small_buffet(edit rng)
   if checked_answer(case, 0) is :refused(gap) {
     expect gap.minute <= model.best_reach(case) < case.closes
   }
@@ -146,7 +130,7 @@ test "however short the search, a gap is only called exact if it's the latest po
   var rng = random.new(2), exact = 0, early = 0
   for _ in 0..100 {
     // The kitchen stops well before closing, so every case is refused.
-    case = Case { ..stretched_case(edit rng), closes: 80 }
+    case = Case { ..draw.stretched_buffet(edit rng), closes: 80 }
     _ = plan_of(case, 0) catch Gap(gap) {
       is_latest = model.best_gap(case) == (gap.minute, gap.item.dish)
       expect is_latest or not gap.is_exact

@@ -2,7 +2,7 @@ import chafing { Buffet, Entry, Kitchen, MenuItem, Pan, Position, at }
 import random
 import ./answers { plan_of }
 import ./dinner { changed_dinner, replan, rice, rice_entry, salmon_entry }
-import ./midway
+import ./draw
 import ./model { Case }
 
 fn late_supper(dish: Str) -> Buffet {
@@ -232,5 +232,5 @@ test "staff who follow the rest of a sheet clear the line, and keep the plan's r
   for _ in 0..=rng.below(4) { limits.push(6 + rng.below(40)) }
   case = Case { limits, opens: 10, closes: 11 + rng.below(120), starts: 0, capacity: [30; 27] }
   grace_minutes = each(0, 1 + rng.below(40))
-  follow_rest_of_sheet(midway.with_messy_record(Case { ..case, grace_minutes }, edit rng))
+  follow_rest_of_sheet(draw.with_messy_record(Case { ..case, grace_minutes }, edit rng))
 }
