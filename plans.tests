@@ -1,3 +1,5 @@
+// Which rotations `Plan.new` takes for a plan, and which gap it names in the others.
+
 import ./buffet { Position }
 
 fn are_starts(starts: [Minute]) -> Bool {

@@ -1,3 +1,5 @@
+// The mistakes that `Progress.check` finds in a record.
+
 import ./buffet { Kitchen }
 
 const soup = MenuItem { dish: "soup", position: "A" }

@@ -1,4 +1,4 @@
-// README.md's buffet, for the tests of planning again and of a grace period.
+// Helpers that give README.md's buffet, for the worked cases.
 
 import chafing { Buffet, Entry, Kitchen, MenuItem, Minute, Plan, Position, at }
 

@@ -1,3 +1,5 @@
+// What `plan` answers, for worked cases and drawn ones.
+
 import chafing { Buffet, Gap, Kitchen, MenuItem, Pan, Position, Undecided, at }
 import random
 import ./answers { checked_answer, exact_gap, plan_of }

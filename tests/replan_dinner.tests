@@ -1,3 +1,5 @@
+// Worked cases of planning README.md's dinner again, and the mistakes that `replan` refuses.
+
 import chafing { Buffet, Entry, Gap, Kitchen, MenuItem, Minute, Pan, Plan, at }
 import ./dinner {
   changed_dinner, dinner, dinner_limit, replan, rice, rice_entry, salmon, salmon_entry,

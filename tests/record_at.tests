@@ -1,3 +1,5 @@
+// The record that `Plan.record_at` gives.
+
 import chafing { Entry, Minute, at }
 import ./dinner {
   changed_dinner, chicken, dinner, dinner_limit, replan, rice_entry, salmon_entry, with_limits,
