@@ -13,7 +13,9 @@ import ./buffet as input
 import ./plans
 import ./problem { Problem, Starts, covering, fit_in_memory }
 import ./record as records { Progress }
+import ./refusal
 import ./rotation
+import ./rules
 import ./schedule
 import ./search
 
@@ -28,23 +30,14 @@ pub type Entry = records.Entry
 pub type Pan = rotation.Pan
 pub type Rotation = rotation.Rotation
 pub type Plan = plans.Plan
-pub type Gap = plans.Gap
+pub type Gap = refusal.Gap
+pub type Undecided = refusal.Undecided
 
 // Returns the minute that a clock shows as hour:minute. 1:30 the next morning is at(25, 30).
 pub fn at(hour: Size, minute: Size = 0) -> Minute {
   require minute < 60 and hour <= (Size.largest() - minute) / 60
 
   hour * 60 + minute
-}
-
-// The search reached `max_dead_ends` before it could tell whether the kitchen can keep up. `gap` is
-// where its best attempt fails.
-pub data Undecided { gap: Gap, max_dead_ends: Size }
-
-Undecided is Shown {
-  fn text(self) -> Text {
-    "the search stopped at max_dead_ends ({@max_dead_ends}), and so far {@gap.description()}"
-  }
 }
 
 // Plans every pan of a buffet, or fails with the first Gap if the kitchen can't keep up.
@@ -66,11 +59,11 @@ pub fn plan(
 
   // Coverage and capacity are claims on Plan, which hold for this buffet.
   claim if succeeds { result.buffet == buffet and result.progress == Progress {} }
-  claim if succeeds { plans.within_limits(result.rotations, buffet, limit_of) }
+  claim if succeeds { rules.within_limits(result.rotations, buffet, limit_of) }
 
   // The guests in line get all of the grace period that the last pans can safely give.
-  claim if succeeds { plans.are_cleared_in_grace(result.rotations, buffet) }
-  claim if succeeds { plans.stay_for_grace(result.rotations, buffet, Progress {}) }
+  claim if succeeds { rules.are_cleared_in_grace(result.rotations, buffet) }
+  claim if succeeds { rules.stay_for_grace(result.rotations, buffet, Progress {}) }
 
   // Nobody is told that the kitchen can't keep up when it can. The second claim shows that
   // can_be_served isn't too strict, since every plan meets it.
@@ -101,15 +94,15 @@ pub fn plan(
   // A refusal names the first gap of an attempt that keeps all the other rules.
   claim if fails Gap { item, minute, attempt, is_exact, .. } {
     Gap { item, minute, attempt, is_exact }.is_first(buffet)
-      and plans.within_limits(attempt, buffet, limit_of)
-      and plans.within_capacity(attempt, buffet.kitchen, Progress {})
+      and rules.within_limits(attempt, buffet, limit_of)
+      and rules.within_capacity(attempt, buffet.kitchen, Progress {})
   }
 
   claim if fails Undecided { gap, max_dead_ends: stopped_at } {
     gap.is_first(buffet)
       and not gap.is_exact
-      and plans.within_limits(gap.attempt, buffet, limit_of)
-      and plans.within_capacity(gap.attempt, buffet.kitchen, Progress {})
+      and rules.within_limits(gap.attempt, buffet, limit_of)
+      and rules.within_capacity(gap.attempt, buffet.kitchen, Progress {})
       and stopped_at == max_dead_ends
   }
 
@@ -139,14 +132,14 @@ pub fn replan(
 
   // Keeping to the record and listing what's overdue are claims on Plan too.
   claim if succeeds { result.buffet == buffet and result.progress == progress }
-  claim if succeeds { plans.within_limits(result.rotations, buffet, limit_of) }
-  claim if succeeds { plans.are_cleared_in_grace(result.rotations, buffet) }
-  claim if succeeds { plans.stay_for_grace(result.rotations, buffet, progress) }
+  claim if succeeds { rules.within_limits(result.rotations, buffet, limit_of) }
+  claim if succeeds { rules.are_cleared_in_grace(result.rotations, buffet) }
+  claim if succeeds { rules.stay_for_grace(result.rotations, buffet, progress) }
 
   // No guest meets an empty place from now on, and no pan is dated before now unless the record
   // says that it went on then.
   claim if succeeds {
-    plans.all_served(result.rotations, now, buffet.closes) and every rotation in result.rotations {
+    rules.all_served(result.rotations, now, buffet.closes) and every rotation in result.rotations {
       every pan in rotation.pans {
         pan.on >= now or any entry in record {
           entry.item == rotation.item and entry.pans_on.last() == pan.on
@@ -262,11 +255,11 @@ fn rotations_for(
   proved require problem.opens < problem.closes
     and progress.is_sound()
     and progress.can_send(buffet.kitchen, starts)
-  claim plans.are_for_menu(result, buffet.menu)
-    and plans.within_capacity(result, buffet.kitchen, progress)
-  claim plans.keep_to(result, progress) and plans.stay_for_grace(result, buffet, progress)
-  claim plans.all_served(result, problem.opens, problem.reach(starts))
-  claim if plans.all_served(result, problem.opens, problem.closes) {
+  claim rules.are_for_menu(result, buffet.menu)
+    and rules.within_capacity(result, buffet.kitchen, progress)
+  claim rules.keep_to(result, progress) and rules.stay_for_grace(result, buffet, progress)
+  claim rules.all_served(result, problem.opens, problem.reach(starts))
+  claim if rules.all_served(result, problem.opens, problem.closes) {
     problem.can_last(problem.closes, 0)
   }
 
@@ -290,15 +283,15 @@ fn rotations_for(
     // Each rotation so far keeps to the record, and has just its item's new pans.
     invariant every done, rotation in rotations {
       rotation.item == buffet.menu[done]
-        and plans.keeps_to(rotation, progress)
+        and rules.keeps_to(rotation, progress)
         and follows(rotation, problem, done, starts[done], buffet.clears())
-        and plans.stays_until(rotation, buffet.clears(), progress)
+        and rules.stays_until(rotation, buffet.clears(), progress)
         and new_pans(rotation, problem.earliest) == starts[done]
     }
 
     invariant every slot in 0..buffet.kitchen.capacity.size {
       rotations.sum(
-        rotation => plans.pans_sent(rotation, buffet.kitchen.starts + 5 * slot, problem.earliest)
+        rotation => rules.pans_sent(rotation, buffet.kitchen.starts + 5 * slot, problem.earliest)
       ) == buffet.kitchen.total_load(starts[..index], slot)
     }
 
@@ -325,12 +318,12 @@ fn rotation_for(
     and problem.opens < problem.closes <= clears
   proved require progress.record.is_empty() or problem.earliest == problem.opens
   claim result.item == item
-    and plans.keeps_to(result, progress)
+    and rules.keeps_to(result, progress)
     and follows(result, problem, index, starts, clears)
-  claim plans.stays_until(result, clears, progress)
+  claim rules.stays_until(result, clears, progress)
   claim new_pans(result, problem.earliest) == starts
   claim every from: Int {
-    plans.pans_sent(result, from, problem.earliest) == starts.count(on => from <= on < from + 5)
+    rules.pans_sent(result, from, problem.earliest) == starts.count(on => from <= on < from + 5)
   }
 
   limit = problem.limits[index]
@@ -344,9 +337,9 @@ fn rotation_for(
   prove rotation.pans[1..].map(pan => pan.on) == starts
   proof after_held(rotation, starts, problem.earliest)
   prove every from: Int {
-    plans.pans_sent(rotation, from, problem.earliest) == starts.count(on => from <= on < from + 5)
+    rules.pans_sent(rotation, from, problem.earliest) == starts.count(on => from <= on < from + 5)
   } by {
-    prove plans.pans_sent(rotation, from, problem.earliest)
+    prove rules.pans_sent(rotation, from, problem.earliest)
       == ([held.on] + starts).count(on => max(from, problem.earliest) <= on < from + 5)
     prove starts.count(on => max(from, problem.earliest) <= on < from + 5)
       == starts.count(on => from <= on < from + 5)

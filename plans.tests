@@ -1,6 +1,6 @@
 // Which rotations `Plan.new` takes for a plan, and which gap it names in the others.
 
-import ./buffet { Position }
+import ./buffet { Kitchen, Position }
 
 fn are_starts(starts: [Minute]) -> Bool {
   starts.all(start => start < 30)

@@ -3,8 +3,8 @@
 // calls. The package's users can't import it.
 
 import ./chafing { Buffet, Entry, Gap, MenuItem, Minute, Mistake, Plan, Rotation, Undecided }
-import ./plans
 import ./record { Progress }
+import ./rules
 
 pub data Row { dish: Text, method: Text, minutes: Int }
 
@@ -52,8 +52,8 @@ fn answer(buffet: Buffet, rows: [Row], progress: Progress, max_dead_ends: Size) 
       and progress.has_no_mistake(buffet))
   claim if result is some(found) {
     chafing.ignore_grace(found.rotations, buffet, progress, max_dead_ends)
-      and plans.are_for_menu(found.rotations, buffet.menu)
-      and plans.within_limits(
+      and rules.are_for_menu(found.rotations, buffet.menu)
+      and rules.within_limits(
         found.rotations,
         buffet,
         (dish, method) => limit_in(rows, dish, method),
@@ -63,7 +63,7 @@ fn answer(buffet: Buffet, rows: [Row], progress: Progress, max_dead_ends: Size) 
           buffet, progress,
         )
       } else {
-        plans.all_served(found.rotations, progress.opens(buffet), buffet.closes)
+        rules.all_served(found.rotations, progress.opens(buffet), buffet.closes)
       }
   }
 
