@@ -4,6 +4,7 @@
 import ./buffet { Buffet, MenuItem, Minute }
 import ./record { Entry, Progress }
 import ./refusal { Gap }
+import ./replay
 import ./rotation { Rotation }
 import ./rules
 import ./sheet
@@ -27,33 +28,7 @@ pub fn Plan.run_sheet(self) -> Text { sheet.text(@buffet, @progress, @rotations)
 
 // Returns the record of having followed the plan up to, but not including, this minute.
 pub fn Plan.record_at(self, minute: Minute) -> List<Entry> {
-  now = @progress.earliest()
-  if minute <= now {
-    return @progress.record.filter_map(entry => entry.before(minute))
-  }
-
-  var record = @progress.departed(@buffet.menu)
-  for edit entry in record {
-    if entry.on_line_since(now) is not none { entry.end = now }
-  }
-
-  for rotation in @rotations {
-    latest = rotation.pans.last_where(pan => pan.on < minute) else continue
-    var entry = @progress.entry_for(rotation.item) else Entry { item: rotation.item, pans_on: [] }
-    entry.pans_on.append(rotation.pans.map(pan => pan.on).filter(on => now <= on < minute))
-
-    // An end or a limit that was given still holds, unless its pan has been replaced.
-    if latest.on >= now {
-      entry.end = none
-      entry.limit = none
-    }
-
-    entry.limit = entry.pan_limit(rotation.limit)
-    if latest.off < minute { entry.end = latest.off }
-    record.push(entry)
-  }
-
-  record
+  replay.record_at(@buffet.menu, @progress, @rotations, minute)
 }
 
 // `is_exact` is for the gap, if the rotations have one.
@@ -87,7 +62,7 @@ internal fn Plan.new(
     minute = rotations[index].runs_out(opens)
     if minute < buffet.closes {
       item = rotations[index].item
-      dropped = progress.dropped(buffet.menu).map(entry => entry.item)
+      dropped = progress.off_menu_on_line(buffet.menu).map(entry => entry.item)
       fail Gap { item, minute, attempt: rotations, is_exact, overdue, dropped }
     }
   }

@@ -173,13 +173,14 @@ pub fn Progress.entry_for(self, item: MenuItem) -> read Entry? {
 }
 
 // Returns the entries for items that have left the menu, in the record's order.
-pub fn Progress.departed(self, menu: [MenuItem]) -> List<Entry> {
+pub fn Progress.off_menu(self, menu: [MenuItem]) -> List<Entry> {
   @record.filter(entry => not menu.has(entry.item))
 }
 
-// Returns those of them whose pan is still on the line, and so has to come off now.
-pub fn Progress.dropped(self, menu: [MenuItem]) -> List<Entry> {
-  @record.filter(entry => not menu.has(entry.item) and entry.on_line_since(@earliest()) is not none)
+// Returns those of them whose pan is still on the line, and so has to come off now. A refusal calls
+// these `dropped`.
+pub fn Progress.off_menu_on_line(self, menu: [MenuItem]) -> List<Entry> {
+  @off_menu(menu).filter(entry => entry.on_line_since(@earliest()) is not none)
 }
 
 // Returns when the latest pan went on, if it's still on the line.

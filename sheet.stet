@@ -12,7 +12,7 @@ type Visit { minute: Minute, item: read MenuItem, action: Text, comes_off: Minut
 // first, and the rest are in the menu's order.
 pub fn text(buffet: Buffet, progress: Progress, rotations: [Rotation]) -> Text {
   now = progress.earliest()
-  dropped = progress.dropped(buffet.menu)
+  dropped = progress.off_menu_on_line(buffet.menu)
   var visits = List<Visit>()
   for entry in dropped {
     action = "Take off pan {entry.pans_on.size}"
