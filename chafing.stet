@@ -173,9 +173,11 @@ pub fn replan(
     not gap.is_exact or gap.is_latest(buffet, limit_of, progress)
   }
 
-  claim if fails Gap(gap) { gap.is_sound(buffet, limit_of, progress) }
+  claim if fails Gap(gap) { gap.matches_safe_attempt(buffet, limit_of, progress) }
   claim if fails Undecided { gap, max_dead_ends: stopped_at } {
-    gap.is_sound(buffet, limit_of, progress) and not gap.is_exact and stopped_at == max_dead_ends
+    gap.matches_safe_attempt(buffet, limit_of, progress)
+      and not gap.is_exact
+      and stopped_at == max_dead_ends
   }
 
   plan_from(buffet, limit_of, Progress { now, record }, max_dead_ends)
@@ -221,7 +223,7 @@ fn plan_from(
 
 fn problem_for(buffet: Buffet, limits: [Limit], progress: Progress) -> Problem {
   proved require limits.size == buffet.menu.size
-    and progress.is_sound()
+    and progress.is_well_formed()
     and progress.has_no_mistake(buffet)
   claim result.limits == limits and is_problem_for(result, buffet, progress)
 
@@ -253,7 +255,7 @@ fn rotations_for(
 ) -> List<Rotation> {
   proved require is_problem_for(problem, buffet, progress) and problem.allows(starts)
   proved require problem.opens < problem.closes
-    and progress.is_sound()
+    and progress.is_well_formed()
     and progress.can_send(buffet.kitchen, starts)
   claim rules.are_for_menu(result, buffet.menu)
     and rules.within_capacity(result, buffet.kitchen, progress)
@@ -313,7 +315,7 @@ fn rotation_for(
   clears: Minute,
 ) -> Rotation {
   proved require problem.is_unbroken(index, starts) and is_due(problem, index, item, progress)
-  proved require progress.is_sound()
+  proved require progress.is_well_formed()
     and problem.earliest == progress.earliest()
     and problem.opens < problem.closes <= clears
   proved require progress.record.is_empty() or problem.earliest == problem.opens

@@ -40,7 +40,7 @@ internal fn Plan.new(
 ) -> Plan fails Gap {
   proved require rules.are_for_menu(rotations, buffet.menu)
   proved require rules.within_capacity(rotations, buffet.kitchen, progress)
-  proved require progress.is_sound() and rules.keep_to(rotations, progress)
+  proved require progress.is_well_formed() and rules.keep_to(rotations, progress)
   claim succeeds == rules.all_served(old rotations, progress.opens(buffet), buffet.closes)
   claim if succeeds {
     result.buffet == buffet and result.progress == progress and result.rotations == old rotations

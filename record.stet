@@ -1,4 +1,7 @@
 // What has already happened in a service that's under way.
+//
+// A recorded pan has up to three limits: its `lookup_limit` is the one that the lookup gives now,
+// its `entry_limit` is the one that its entry gives, and its `pan_limit` is the shorter of those.
 
 import ./buffet { Buffet, Kitchen, Limit, MenuItem, Minute, Mistake, are_distinct, first_repeat }
 import ./rotation { Pan }
@@ -83,25 +86,25 @@ fn Entry.ends_too_soon(self) -> Bool {
   @end is some(end) and @pans_on.last() is some(on) and end <= on
 }
 
-// In this minute, the item's latest recorded pan is within both this limit and its entry's, and
-// isn't off or empty.
-pub spec fn Progress.serves(self, item: MenuItem, limit: Int, minute: Int) -> Bool {
+// In this minute, the item's latest recorded pan is within both the lookup's limit and its
+// entry's, and isn't off or empty.
+pub spec fn Progress.serves(self, item: MenuItem, lookup_limit: Int, minute: Int) -> Bool {
   any entry in @record {
     entry.item == item
       and entry.pans_on.last() is some(on)
-      and minute < on + limit
-      and (if entry.limit is some(given) { minute < on + given })
+      and minute < on + lookup_limit
+      and (if entry.limit is some(entry_limit) { minute < on + entry_limit })
       and if entry.end is some(end) { minute < end }
   }
 }
 
-// The item's latest recorded pan is still on the line, and this limit or its entry's ran out before
-// now.
-pub spec fn Progress.has_overdue(self, item: MenuItem, limit: Int) -> Bool {
+// The item's latest recorded pan is still on the line, and the lookup's limit or its entry's ran
+// out before now.
+pub spec fn Progress.has_overdue(self, item: MenuItem, lookup_limit: Int) -> Bool {
   @now is some(now) and any entry in @record {
     entry.item == item
       and entry.pans_on.last() is some(on)
-      and (on + limit < now or (entry.limit is some(given) and on + given < now))
+      and (on + lookup_limit < now or (entry.limit is some(entry_limit) and on + entry_limit < now))
       and if entry.end is some(end) { now <= end }
   }
 }
@@ -139,9 +142,10 @@ pub spec fn Progress.can_serve(
       and @can_send(buffet.kitchen, starts)
       and every index, item in buffet.menu {
         buffet.method_at(item.position) is some(method)
-          and limit_of(item.dish, method) is some(limit)
+          and limit_of(item.dish, method) is some(lookup_limit)
           and every minute in @opens(buffet)..until + Int(index < further) {
-            @serves(item, limit, minute) or any on in starts[index] { on <= minute < on + limit }
+            @serves(item, lookup_limit, minute)
+              or any on in starts[index] { on <= minute < on + lookup_limit }
           }
       }
   }
@@ -156,7 +160,7 @@ pub spec fn Progress.leaves(self, kitchen: Kitchen, left: Kitchen) -> Bool {
 }
 
 // Every recorded pan went on before now, and no item has two entries.
-pub spec fn Progress.is_sound(self) -> Bool {
+pub spec fn Progress.is_well_formed(self) -> Bool {
   are_distinct(@record.map(entry => entry.item)) and every entry in @record {
     every on in entry.pans_on { on < @earliest() }
   }
@@ -189,8 +193,10 @@ internal fn Entry.on_line_since(self, now: Minute) -> Minute? {
   @pans_on.last()
 }
 
-// Returns the latest pan's limit, given the lookup's.
-internal fn Entry.pan_limit(self, limit: Limit) -> Limit { min(@limit else limit, limit) }
+// Returns the limit that the latest pan is held to.
+internal fn Entry.pan_limit(self, lookup_limit: Limit) -> Limit {
+  if @limit is some(entry_limit) { min(entry_limit, lookup_limit) } else { lookup_limit }
+}
 
 // Returns the entry as it stood before this minute, or none if its first pan was still to come.
 internal fn Entry.before(self, minute: Minute) -> Entry? {
@@ -199,42 +205,46 @@ internal fn Entry.before(self, minute: Minute) -> Entry? {
   if pans_on.is_empty() { none } else { Entry { item: @item, pans_on } }
 }
 
-pub fn Progress.is_overdue(self, item: MenuItem, limit: Limit) -> Bool {
-  claim if @is_sound() { result == @has_overdue(item, limit) }
+pub fn Progress.is_overdue(self, item: MenuItem, lookup_limit: Limit) -> Bool {
+  claim if @is_well_formed() { result == @has_overdue(item, lookup_limit) }
 
   now = @earliest()
   entry = @entry_for(item) else return false
-  entry.on_line_since(now) is some(on) and now - on > entry.pan_limit(limit)
+  entry.on_line_since(now) is some(on) and now - on > entry.pan_limit(lookup_limit)
 }
 
 // Returns the item's pan that's on the line and isn't overdue, with the latest that it can come
 // off if the line is cleared at `clears`.
-pub fn Progress.held_pan(self, item: MenuItem, limit: Limit, clears: Minute) -> Pan? {
+pub fn Progress.held_pan(self, item: MenuItem, lookup_limit: Limit, clears: Minute) -> Pan? {
   spec now = @earliest()
-  proved require @is_sound() and now < clears
-  claim if result is some(pan) { pan.on < now <= pan.off <= min(pan.on + limit, clears) }
+  proved require @is_well_formed() and now < clears
+  claim if result is some(pan) {
+    pan.on < now <= pan.off <= min(pan.on + lookup_limit, clears)
+  }
+
   claim if result is some(pan) {
     any entry in @record {
       entry.item == item
         and entry.pans_on.last() == pan.on
-        and pan.off == min(min(pan.on + entry.pan_limit(limit), clears), entry.end else clears)
+        and pan.off
+          == min(min(pan.on + entry.pan_limit(lookup_limit), clears), entry.end else clears)
     }
   }
 
   claim every minute in now..clears {
-    @serves(item, limit, minute) == (result is some(pan) and minute < pan.off)
+    @serves(item, lookup_limit, minute) == (result is some(pan) and minute < pan.off)
   }
 
   entry = try @entry_for(item)
   on = try entry.on_line_since(@earliest())
-  if @is_overdue(item, limit) { return none }
-  Pan { on, off: min(on + min(entry.pan_limit(limit), clears - on), entry.end else clears) }
+  if @is_overdue(item, lookup_limit) { return none }
+  Pan { on, off: min(on + min(entry.pan_limit(lookup_limit), clears - on), entry.end else clears) }
 }
 
 // Returns the kitchen from now's slot on, less the pans that have already left in that slot. The
 // earlier slots are dropped, so that a search takes no longer for them.
 pub fn Progress.kitchen_left(self, kitchen: Kitchen) -> Kitchen {
-  proved require @is_sound()
+  proved require @is_well_formed()
   claim @leaves(kitchen, result)
 
   if @earliest() < kitchen.starts { return kitchen }

@@ -77,7 +77,7 @@ internal spec fn Gap.is_first_since(self, buffet: Buffet, progress: Progress) ->
 
 // The gap is the first of an attempt that keeps all the other rules, and it lists what's overdue or
 // dropped.
-internal spec fn Gap.is_sound(
+internal spec fn Gap.matches_safe_attempt(
   self,
   buffet: Buffet,
   limit_of: readonly fn(Str, Str) -> Int?,

@@ -56,7 +56,8 @@ pub spec fn stays_until(rotation: Rotation, minute: Int, progress: Progress) -> 
   pan.off == min(minute, pan.on + rotation.limit) or any entry in progress.record {
     entry.item == rotation.item
       and entry.pans_on.last() == pan.on
-      and (entry.end == pan.off or (entry.limit is some(given) and pan.on + given == pan.off))
+      and (entry.end == pan.off
+        or (entry.limit is some(entry_limit) and pan.on + entry_limit == pan.off))
   }
 }
 
@@ -94,7 +95,7 @@ pub spec fn keeps_to(rotation: Rotation, progress: Progress) -> Bool {
       entry.item == rotation.item
         and entry.pans_on.last() == pan.on
         and now <= pan.off <= (entry.end else pan.off)
-        and if entry.limit is some(given) { pan.off - pan.on <= given }
+        and if entry.limit is some(entry_limit) { pan.off - pan.on <= entry_limit }
     }
   })
     and every entry in progress.record {

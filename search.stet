@@ -85,7 +85,7 @@ pub fn cover(problem: Problem, goal: Goal, max_dead_ends: Size) -> Answer {
     invariant search.has_seen_only_above(lowest)
 
     // Each untried node is the end of a real schedule.
-    invariant search.has_sound_branches(search.sent.size)
+    invariant search.has_resumable_branches(search.sent.size)
     invariant search.problem == problem and search.goal == goal
 
     // If this choice was only saved because a count was skipped, it isn't another dead end.
@@ -110,10 +110,10 @@ fn Search.descend(edit self, take node: Node) -> Starts? {
   proved require @has_seen_only_above(
     min(lowest_rank(@problem, @goal, @untried), rank(@problem, @goal, node))
   )
-  proved require node.sent_count <= @sent.size and @has_sound_branches(node.sent_count)
-  proved require is_sound(@problem, @goal, node, @sent[..node.sent_count])
+  proved require node.sent_count <= @sent.size and @has_resumable_branches(node.sent_count)
+  proved require is_resumable(@problem, @goal, node, @sent[..node.sent_count])
   claim @problem == old @problem and @goal == old @goal
-  claim @has_sound_branches(@sent.size)
+  claim @has_resumable_branches(@sent.size)
   claim if result is some(starts) { @problem.allows(starts) and @problem.meets(starts, @goal) }
   claim if result is none {
     lowest_rank(@problem, @goal, @untried) <= lowest
@@ -124,8 +124,8 @@ fn Search.descend(edit self, take node: Node) -> Starts? {
   first = @sent.size
   var is_counted = true, next_count = first
   while node.served_from.any(minute => minute > @problem.opens) {
-    invariant is_sound(@problem, @goal, node, @sent)
-    invariant @has_sound_branches(@sent.size)
+    invariant is_resumable(@problem, @goal, node, @sent)
+    invariant @has_resumable_branches(@sent.size)
     invariant min(lowest_rank(@problem, @goal, @untried), rank(@problem, @goal, node)) <= lowest
     invariant @has_seen_only_above(
       min(lowest_rank(@problem, @goal, @untried), rank(@problem, @goal, node))
@@ -284,7 +284,7 @@ fn Search.most_urgent(self, node: Node) -> Size? {
 fn Search.enter_earlier_slot(edit self, edit node: Node) -> Bool {
   spec is_possible = can_finish(old @problem, old @goal, old node.served_from, old node.slot, 0, [])
 
-  proved require is_sound(@problem, @goal, node, @sent)
+  proved require is_resumable(@problem, @goal, node, @sent)
   proved require node.slot > 0
   claim @problem == old @problem and @goal == old @goal and @untried == old @untried
   claim identical(@seen, old @seen)

@@ -5,7 +5,7 @@ part of chafing
 // The problem that the rotations were made for, as it would be with no grace period.
 fn problem_without_grace(buffet: Buffet, progress: Progress, rotations: [Rotation]) -> Problem {
   proved require rotations.size == buffet.menu.size
-    and progress.is_sound()
+    and progress.is_well_formed()
     and progress.has_no_mistake(buffet)
 
   limits = rotations.map(rotation => rotation.limit)
@@ -22,7 +22,7 @@ internal spec fn ignore_grace(
 ) -> Bool {
   rotations.size == buffet.menu.size
     and buffet.opens < buffet.closes
-    and progress.is_sound()
+    and progress.is_well_formed()
     and progress.has_no_mistake(buffet)
     and {
       problem = problem_without_grace(buffet, progress, rotations)

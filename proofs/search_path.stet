@@ -70,15 +70,16 @@ spec fn is_entered(problem: Problem, goal: Goal, node: Node) -> Bool {
     and every item in 0..problem.limits.size { can_wait(problem, node, item) }
 }
 
-spec fn is_sound(problem: Problem, goal: Goal, node: Node, sent: [(Size, Minute)]) -> Bool {
+// A descent can start from this node.
+spec fn is_resumable(problem: Problem, goal: Goal, node: Node, sent: [(Size, Minute)]) -> Bool {
   is_path(problem, goal, node, sent) and (node.spare == 0 or is_entered(problem, goal, node))
 }
 
 // Each untried node's pans are at the start of `sent`, and so are within the next node's.
-spec fn Search.has_sound_branches(self, sent_count: Int) -> Bool {
+spec fn Search.has_resumable_branches(self, sent_count: Int) -> Bool {
   every index, node in @untried {
     node.sent_count <= min(sent_count, @sent.size)
-      and is_sound(@problem, @goal, node, @sent[..node.sent_count])
+      and is_resumable(@problem, @goal, node, @sent[..node.sent_count])
       and every earlier in 0..index { @untried[earlier].sent_count <= node.sent_count }
   }
 }
