@@ -3,6 +3,7 @@
 // calls. The package's users can't import it.
 
 import ./chafing { Buffet, Entry, Gap, MenuItem, Minute, Mistake, Plan, Rotation, Undecided }
+import ./planner
 import ./record { Progress }
 import ./rules
 
@@ -38,8 +39,8 @@ pub fn is_unchanged_by_grace(
   graced = answer(buffet, rows, progress, max_dead_ends)
   plain = answer(Buffet { ..buffet, grace_minutes: 0 }, rows, progress, max_dead_ends)
   (some(a), some(b)) = (graced, plain) else return proof_only(graced is none and plain is none)
-  proof chafing.same_pans(a.rotations, b.rotations, buffet, progress, max_dead_ends)
-  proof_only(a.gap == b.gap and chafing.put_on_alike(a.rotations, b.rotations, progress.earliest()))
+  proof planner.same_pans(a.rotations, b.rotations, buffet, progress, max_dead_ends)
+  proof_only(a.gap == b.gap and planner.put_on_alike(a.rotations, b.rotations, progress.earliest()))
 }
 
 // A plan's rotations, or a refusal's attempt with its item and minute.
@@ -51,7 +52,7 @@ fn answer(buffet: Buffet, rows: [Row], progress: Progress, max_dead_ends: Size) 
     == (buffet.has_no_mistake((dish, method) => limit_in(rows, dish, method))
       and progress.has_no_mistake(buffet))
   claim if result is some(found) {
-    chafing.ignore_grace(found.rotations, buffet, progress, max_dead_ends)
+    planner.ignore_grace(found.rotations, buffet, progress, max_dead_ends)
       and rules.are_for_menu(found.rotations, buffet.menu)
       and rules.within_limits(
         found.rotations,

@@ -1,6 +1,6 @@
 // Why a grace period changes neither the pans that go on, nor a refusal.
 
-part of chafing
+part of planner
 
 // The problem that the rotations were made for, as it would be with no grace period.
 fn problem_without_grace(buffet: Buffet, progress: Progress, rotations: [Rotation]) -> Problem {

@@ -1,6 +1,6 @@
 // Why a buffet and its record have just the schedules that their Problem has.
 
-part of chafing
+part of planner
 
 spec fn is_problem_for(problem: Problem, buffet: Buffet, progress: Progress) -> Bool {
   problem.opens == progress.opens(buffet)
@@ -87,8 +87,7 @@ proof fn same_schedules(
 // If no schedule gets past the first gap in these starts, none gets past the one that's named.
 proof fn naming(buffet: Buffet, progress: Progress, problem: Problem, starts: Starts, gap: Gap) {
   require progress.opens(buffet) == problem.opens, buffet.closes == problem.closes
-  require gap.is_first_since(buffet, progress),
-    input.are_distinct(buffet.menu.map(item => item.position))
+  require gap.is_first_since(buffet, progress), are_distinct(buffet.menu.map(item => item.position))
   require fit_in_memory(starts),
     starts.size == buffet.menu.size,
     every index, rotation in gap.attempt {
