@@ -1,7 +1,7 @@
 // The work behind `plan` and `replan`. It reduces a buffet and its record to a Problem, has
 // schedule.stet propose when pans go on, and turns those minutes into rotations.
 
-part proofs/reduction, proofs/grace
+part proofs/reduction, proofs/rotations, proofs/grace
 
 import ./buffet { Buffet, Kitchen, Limit, MenuItem, Minute, Mistake, are_distinct }
 import ./plans { Plan }
@@ -166,16 +166,6 @@ fn rotation_for(
   // If it's never replaced, it may have to come off before the lookup's limit.
   ends = if starts.is_empty() { held.off } else { clears }
   rotation = Rotation.new(item, limit, [held.on] + starts, ends)
-  prove rotation.pans[1..].map(pan => pan.on) == starts
-  proof after_held(rotation, starts, problem.earliest)
-  prove every from: Int {
-    rules.pans_sent(rotation, from, problem.earliest) == starts.count(on => from <= on < from + 5)
-  } by {
-    prove rules.pans_sent(rotation, from, problem.earliest)
-      == ([held.on] + starts).count(on => max(from, problem.earliest) <= on < from + 5)
-    prove starts.count(on => max(from, problem.earliest) <= on < from + 5)
-      == starts.count(on => from <= on < from + 5)
-  }
-
+  proof after_held(rotation, held.on, starts, problem.earliest)
   rotation
 }

@@ -38,18 +38,6 @@ internal spec fn ignore_grace(
     }
 }
 
-// The minutes at which a rotation's new pans go on.
-spec fn new_pans(rotation: Rotation, now: Int) -> [Minute] {
-  rotation.pans.map(pan => pan.on).filter(on => on >= now)
-}
-
-// A pan that was on the line isn't one of the new ones.
-proof fn after_held(rotation: Rotation, starts: [Minute], now: Int) {
-  require rotation.pans.size > 0, rotation.pans[0].on < now, every on in starts { on >= now }
-  require rotation.pans[1..].map(pan => pan.on) == starts
-  claim new_pans(rotation, now) == starts
-}
-
 // Each item's new pans go on in the same minutes in both.
 internal spec fn put_on_alike(a: [Rotation], b: [Rotation], now: Int) -> Bool {
   a.size == b.size and every index, rotation in a {

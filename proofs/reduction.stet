@@ -19,25 +19,6 @@ spec fn is_due(problem: Problem, index: Int, item: MenuItem, progress: Progress)
   }
 }
 
-// The rotation's new pans are these starts, and it's served for just as much of service as they
-// last. No pan stays after `clears`.
-spec fn follows(
-  rotation: Rotation,
-  problem: Problem,
-  index: Int,
-  starts: [Minute],
-  clears: Int,
-) -> Bool {
-  0 <= index < problem.limits.size
-    and rotation.limit == problem.limits[index]
-    and (every pan in rotation.pans {
-      pan.off <= clears and (pan.on < problem.earliest or starts.has(pan.on))
-    })
-    and every minute in problem.opens..problem.closes {
-      rotation.is_served(minute) == problem.item_lasts(index, starts, minute + 1)
-    }
-}
-
 // What's left of the kitchen can send the same new pans as the whole of it.
 proof fn same_sends(kitchen: Kitchen, progress: Progress, left: Kitchen, starts: Starts) {
   require progress.leaves(kitchen, left)
