@@ -151,7 +151,8 @@ pub spec fn Buffet.has_no_mistake(self, limit_of: readonly fn(Str, Str) -> Int?)
     }
 }
 
-// Before service, the kitchen can keep up until this minute.
+// Before service, the kitchen can keep up until this minute. This is for a caller's own claims
+// about `plan`, since a caller can't name a Progress.
 pub spec fn Buffet.can_be_served(
   self,
   limit_of: readonly fn(Str, Str) -> Int?,

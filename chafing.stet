@@ -50,56 +50,45 @@ pub fn plan(
   limit_of: readonly fn(dish: Str, method: Str) -> Int?,
   max_dead_ends: Size = 100_000,
 ) -> Plan fails Mistake | Gap | Undecided {
+  // Before service, there's no now and the record is empty.
+  spec progress = Progress {}
+
   // A buffet is refused as a Mistake if it has one, and never otherwise.
   claim (fails Mistake) == not buffet.has_no_mistake(limit_of)
   claim if fails Mistake(mistake) { buffet.has(mistake, limit_of) }
 
-  // Coverage and capacity are claims on Plan, which hold for this buffet.
-  claim if succeeds { result.buffet == buffet and result.progress == Progress {} }
+  // Coverage, capacity, keeping to the record and listing what's overdue are claims on Plan.
+  claim if succeeds { result.buffet == buffet and result.progress == progress }
   claim if succeeds { rules.within_limits(result.rotations, buffet, limit_of) }
 
   // The guests in line get all of the grace period that the last pans can safely give.
-  claim if succeeds { rules.are_cleared_in_grace(result.rotations, buffet) }
-  claim if succeeds { rules.stay_for_grace(result.rotations, buffet, Progress {}) }
+  claim if succeeds { rules.all_reach_closing(result.rotations, buffet) }
+  claim if succeeds { rules.all_get_grace(result.rotations, buffet, progress) }
 
   // Nobody is told that the kitchen can't keep up when it can. The second claim shows that
-  // can_be_served isn't too strict, since every plan meets it.
+  // can_serve isn't too strict, since every plan meets it.
   claim if fails Gap { .. } {
-    not buffet.can_be_served(limit_of, buffet.closes, further: 0)
+    not progress.can_serve(buffet, limit_of, buffet.closes, further: 0)
   }
 
-  claim if succeeds { buffet.can_be_served(limit_of, buffet.closes, further: 0) }
+  claim if succeeds {
+    progress.can_serve(buffet, limit_of, buffet.closes, further: 0)
+  }
 
   // Unless a search is stopped, the answer is decided, and its gap is exact.
   claim if fails Undecided { .. } { search.cover returned :stopped }
   claim if fails Gap { is_exact, .. } { is_exact or search.cover returned :stopped }
 
-  // Nobody is told for certain that an item runs out when it needn't. No schedule gets past an
-  // exact gap's minute, or reaches it and serves its item without dropping one that's before it on
-  // the menu.
-  claim if fails Gap { item, minute, is_exact, .. } {
-    if is_exact {
-      not buffet.can_be_served(limit_of, minute + 1, further: 0)
-        and every index, each in buffet.menu {
-          if each == item {
-            not buffet.can_be_served(limit_of, minute, further: index + 1)
-          }
-        }
-    }
+  // Nobody is told for certain that an item runs out when it needn't.
+  claim if fails Gap(gap) {
+    not gap.is_exact or gap.is_latest(buffet, limit_of, progress)
   }
 
   // A refusal names the first gap of an attempt that keeps all the other rules.
-  claim if fails Gap { item, minute, attempt, is_exact, .. } {
-    Gap { item, minute, attempt, is_exact }.is_first(buffet)
-      and rules.within_limits(attempt, buffet, limit_of)
-      and rules.within_capacity(attempt, buffet.kitchen, Progress {})
-  }
-
+  claim if fails Gap(gap) { gap.matches_safe_attempt(buffet, limit_of, progress) }
   claim if fails Undecided { gap, max_dead_ends: stopped_at } {
-    gap.is_first(buffet)
+    gap.matches_safe_attempt(buffet, limit_of, progress)
       and not gap.is_exact
-      and rules.within_limits(gap.attempt, buffet, limit_of)
-      and rules.within_capacity(gap.attempt, buffet.kitchen, Progress {})
       and stopped_at == max_dead_ends
   }
 
@@ -116,8 +105,9 @@ pub fn replan(
   record: [Entry],
   max_dead_ends: Size = 100_000,
 ) -> Plan fails Mistake | Gap | Undecided {
-  // These are `plan`'s claims, from now on and with the recorded pans counted.
   spec progress = Progress { now, record }
+
+  // Unlike `plan`, it finds mistakes in the record and in now, after the buffet's.
   claim (fails Mistake) == not (buffet.has_no_mistake(limit_of) and progress.has_no_mistake(buffet))
   claim if fails Mistake(mistake) {
     if buffet.has_no_mistake(limit_of) {
@@ -127,35 +117,11 @@ pub fn replan(
     }
   }
 
-  // Keeping to the record and listing what's overdue are claims on Plan too.
+  // These are `plan`'s other claims, word for word.
   claim if succeeds { result.buffet == buffet and result.progress == progress }
   claim if succeeds { rules.within_limits(result.rotations, buffet, limit_of) }
-  claim if succeeds { rules.are_cleared_in_grace(result.rotations, buffet) }
-  claim if succeeds { rules.stay_for_grace(result.rotations, buffet, progress) }
-
-  // No guest meets an empty place from now on, and no pan is dated before now unless the record
-  // says that it went on then.
-  claim if succeeds {
-    rules.all_served(result.rotations, now, buffet.closes) and every rotation in result.rotations {
-      every pan in rotation.pans {
-        pan.on >= now or any entry in record {
-          entry.item == rotation.item and entry.pans_on.last() == pan.on
-        }
-      }
-    }
-  }
-
-  // Whatever the lookup says now, no guest is served from a pan that's past its entry's limit.
-  claim if succeeds {
-    every entry in record {
-      every rotation in result.rotations {
-        if rotation.item == entry.item and entry.limit is some(limit) {
-          every pan in rotation.pans { pan.on >= now or pan.off - pan.on <= limit }
-        }
-      }
-    }
-  }
-
+  claim if succeeds { rules.all_reach_closing(result.rotations, buffet) }
+  claim if succeeds { rules.all_get_grace(result.rotations, buffet, progress) }
   claim if fails Gap { .. } {
     not progress.can_serve(buffet, limit_of, buffet.closes, further: 0)
   }
@@ -175,6 +141,29 @@ pub fn replan(
     gap.matches_safe_attempt(buffet, limit_of, progress)
       and not gap.is_exact
       and stopped_at == max_dead_ends
+  }
+
+  // The last two are only for planning again. No guest meets an empty place from now on, and no
+  // pan is dated before now unless the record says that it went on then.
+  claim if succeeds {
+    rules.all_served(result.rotations, now, buffet.closes) and every rotation in result.rotations {
+      every pan in rotation.pans {
+        pan.on >= now or any entry in record {
+          entry.item == rotation.item and entry.pans_on.last() == pan.on
+        }
+      }
+    }
+  }
+
+  // Whatever the lookup says now, no guest is served from a pan that's past its entry's limit.
+  claim if succeeds {
+    every entry in record {
+      every rotation in result.rotations {
+        if rotation.item == entry.item and entry.limit is some(limit) {
+          every pan in rotation.pans { pan.on >= now or pan.off - pan.on <= limit }
+        }
+      }
+    }
   }
 
   planner.plan_from(buffet, limit_of, Progress { now, record }, max_dead_ends)

@@ -89,7 +89,7 @@ fn rotations_for(
     and progress.can_send(buffet.kitchen, starts)
   claim rules.are_for_menu(result, buffet.menu)
     and rules.within_capacity(result, buffet.kitchen, progress)
-  claim rules.keep_to(result, progress) and rules.stay_for_grace(result, buffet, progress)
+  claim rules.all_keep_to_record(result, progress) and rules.all_get_grace(result, buffet, progress)
   claim rules.all_served(result, problem.opens, problem.reach(starts))
   claim if rules.all_served(result, problem.opens, problem.closes) {
     problem.can_last(problem.closes, 0)
@@ -115,9 +115,9 @@ fn rotations_for(
     // Each rotation so far keeps to the record, and has just its item's new pans.
     invariant every done, rotation in rotations {
       rotation.item == buffet.menu[done]
-        and rules.keeps_to(rotation, progress)
+        and rules.follows_entry(rotation, progress)
         and follows(rotation, problem, done, starts[done], buffet.clears())
-        and rules.stays_until(rotation, buffet.clears(), progress)
+        and rules.last_pan_stays_until(rotation, buffet.clears(), progress)
         and new_pans(rotation, problem.earliest) == starts[done]
     }
 
@@ -150,9 +150,9 @@ fn rotation_for(
     and problem.opens < problem.closes <= clears
   proved require progress.record.is_empty() or problem.earliest == problem.opens
   claim result.item == item
-    and rules.keeps_to(result, progress)
+    and rules.follows_entry(result, progress)
     and follows(result, problem, index, starts, clears)
-  claim rules.stays_until(result, clears, progress)
+  claim rules.last_pan_stays_until(result, clears, progress)
   claim new_pans(result, problem.earliest) == starts
   claim every from: Int {
     rules.pans_sent(result, from, problem.earliest) == starts.count(on => from <= on < from + 5)

@@ -20,7 +20,7 @@ pub type Plan {
   claim rules.are_for_menu(@rotations, @buffet.menu)
   claim rules.all_served(@rotations, @progress.opens(@buffet), @buffet.closes)
   claim rules.within_capacity(@rotations, @buffet.kitchen, @progress)
-  claim rules.keep_to(@rotations, @progress)
+  claim rules.all_keep_to_record(@rotations, @progress)
   claim rules.are_overdue(@overdue, @rotations, @progress)
 
 // Returns a table of what the line staff do and when, ready to print.
@@ -40,7 +40,7 @@ internal fn Plan.new(
 ) -> Plan fails Gap {
   proved require rules.are_for_menu(rotations, buffet.menu)
   proved require rules.within_capacity(rotations, buffet.kitchen, progress)
-  proved require progress.is_well_formed() and rules.keep_to(rotations, progress)
+  proved require progress.is_well_formed() and rules.all_keep_to_record(rotations, progress)
   claim succeeds == rules.all_served(old rotations, progress.opens(buffet), buffet.closes)
   claim if succeeds {
     result.buffet == buffet and result.progress == progress and result.rotations == old rotations

@@ -13,9 +13,26 @@ fn limit_in(rows: [Row], dish: Str, method: Str) -> Int? {
   rows.first_where(row => row.dish == dish and row.method == method)?.minutes
 }
 
+spec fn can_be_served(buffet: Buffet, rows: [Row], until: Int, further: Int) -> Bool {
+  buffet.can_be_served((dish, method) => limit_in(rows, dish, method), until, further)
+}
+
 pub fn plan_from_table(buffet: Buffet, rows: [Row]) -> Plan {
   // This is the default that README.md gives.
   claim if fails Undecided { max_dead_ends, .. } { max_dead_ends == 100_000 }
+
+  // A caller may state `plan`'s guarantees in these words, so they have to follow from its claims.
+  claim if succeeds { can_be_served(buffet, rows, buffet.closes, further: 0) }
+  claim if fails Undecided { gap, .. } { gap.is_first(buffet) }
+  claim if fails Gap(gap) {
+    gap.is_first(buffet) and not can_be_served(buffet, rows, buffet.closes, further: 0)
+  }
+
+  claim if fails Gap { item, minute, is_exact: true, .. } {
+    not can_be_served(buffet, rows, minute + 1, further: 0) and every index, each in buffet.menu {
+      if each == item { not can_be_served(buffet, rows, minute, further: index + 1) }
+    }
+  }
 
   chafing.plan(buffet, (dish, method) => limit_in(rows, dish, method))
 }

@@ -60,6 +60,7 @@ fn listed(items: [MenuItem]) -> Text {
   if names.size == 1 { last } else { "{names[..names.size - 1].join(", ")} and {last}" }
 }
 
+// This is for a caller's own claims about `plan`, since a caller can't name a Progress.
 pub spec fn Gap.is_first(self, buffet: Buffet) -> Bool { @is_first_since(buffet, Progress {}) }
 
 // The gap is during the rest of service, its item has no pan then, and every item had one until
@@ -86,7 +87,7 @@ internal spec fn Gap.matches_safe_attempt(
   @is_first_since(buffet, progress)
     and rules.within_limits(@attempt, buffet, limit_of)
     and rules.within_capacity(@attempt, buffet.kitchen, progress)
-    and rules.keep_to(@attempt, progress)
+    and rules.all_keep_to_record(@attempt, progress)
     and rules.are_overdue(@overdue, @attempt, progress)
     and rules.are_dropped(@dropped, buffet.menu, progress)
 }

@@ -35,23 +35,27 @@ pub spec fn within_limits(
   }
 }
 
-// Every item's last pan comes off at closing, or during the grace period.
-pub spec fn are_cleared_in_grace(rotations: [Rotation], buffet: Buffet) -> Bool {
+// Every item has a last pan, which doesn't come off before closing.
+pub spec fn all_reach_closing(rotations: [Rotation], buffet: Buffet) -> Bool {
   every rotation in rotations {
-    rotation.pans.last() is some(pan)
-      and buffet.closes <= pan.off <= buffet.closes + buffet.grace_minutes
+    rotation.pans.last() is some(pan) and buffet.closes <= pan.off
   }
 }
 
-pub spec fn stay_for_grace(rotations: [Rotation], buffet: Buffet, progress: Progress) -> Bool {
+// Every item's last pan stays for as much of the grace period as it safely can.
+pub spec fn all_get_grace(rotations: [Rotation], buffet: Buffet, progress: Progress) -> Bool {
   every rotation in rotations {
-    stays_until(rotation, min(buffet.closes + buffet.grace_minutes, Size.largest()), progress)
+    last_pan_stays_until(
+      rotation,
+      min(buffet.closes + buffet.grace_minutes, Size.largest()),
+      progress,
+    )
   }
 }
 
 // The last pan only comes off before this minute if it's at the lookup's limit, or at the end or
 // the limit that its entry gives.
-pub spec fn stays_until(rotation: Rotation, minute: Int, progress: Progress) -> Bool {
+pub spec fn last_pan_stays_until(rotation: Rotation, minute: Int, progress: Progress) -> Bool {
   pan = rotation.pans.last() else return true
   pan.off == min(minute, pan.on + rotation.limit) or any entry in progress.record {
     entry.item == rotation.item
@@ -81,14 +85,15 @@ pub spec fn pans_sent(rotation: Rotation, from: Int, now: Int) -> Int {
   rotation.pans.count(pan => max(from, now) <= pan.on < from + 5)
 }
 
-pub spec fn keep_to(rotations: [Rotation], progress: Progress) -> Bool {
-  every rotation in rotations { keeps_to(rotation, progress) }
+// Every rotation follows its item's entry in the record.
+pub spec fn all_keep_to_record(rotations: [Rotation], progress: Progress) -> Bool {
+  every rotation in rotations { follows_entry(rotation, progress) }
 }
 
 // A pan only goes on before now if it's the item's latest recorded one, with its own clock, and
 // then it comes off between now and its end, and within its entry's limit. If that pan is on the
 // line and isn't overdue, it's the rotation's first.
-pub spec fn keeps_to(rotation: Rotation, progress: Progress) -> Bool {
+pub spec fn follows_entry(rotation: Rotation, progress: Progress) -> Bool {
   now = progress.earliest()
   (every pan in rotation.pans {
     pan.on >= now or any entry in progress.record {
