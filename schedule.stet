@@ -73,9 +73,12 @@ pub spec fn is_best(problem: Problem, starts: Starts) -> Bool {
   }
 }
 
-// Several items may run out in a gap's minute, and the first on the menu is named. This takes each
-// of them past that minute in turn, until it comes to one that the kitchen can't serve. Returns
-// whether it found one.
+// Several items may run out in a gap's minute, and the first on the menu is named. This looks for
+// the first that the kitchen can't take past that minute, and returns whether it found one.
+//
+// It's often the one that's named already, so that's tried first. Otherwise bisecting the menu
+// saves a search for each item. If that gives up, the items are taken in turn, since those searches
+// may be easier and still make the gap exact.
 fn put_gap_off(problem: Problem, edit starts: Starts, max_dead_ends: Size) -> Bool {
   proved require problem.opens < problem.closes and problem.allows(starts)
   proved require problem.lasts(starts, problem.opens) and not problem.can_last(problem.closes, 0)
@@ -88,26 +91,49 @@ fn put_gap_off(problem: Problem, edit starts: Starts, max_dead_ends: Size) -> Bo
   until = problem.reach(starts)
   proof covering(problem, starts, until)
   prove until < problem.closes
-  var has_bisected = false
-  for item in 0..problem.limits.size {
+  size = problem.limits.size
+  var named = 0
+  while named + 1 < size and problem.item_reach(named, starts[named]) > until { named += 1 }
+
+  first = serve_in_turn(problem, until, named + 1, edit starts, max_dead_ends)
+  if first is not :served { return first is :impossible }
+  if bisect_menu(problem, until, edit starts, max_dead_ends) { return true }
+  serve_in_turn(problem, until, size, edit starts, max_dead_ends) is :impossible
+}
+
+type Turns = served | impossible | stopped
+
+// Takes the menu's first `count` items past `until`, with a search for each that runs out then. If
+// one can't be served or its search is stopped, the starts still serve those before it.
+fn serve_in_turn(
+  problem: Problem,
+  until: Minute,
+  count: Size,
+  edit starts: Starts,
+  max_dead_ends: Size,
+) -> Turns {
+  proved require problem.opens <= until < problem.closes and count <= problem.limits.size
+  proved require problem.allows(starts) and problem.lasts(starts, until)
+  claim problem.allows(starts) and problem.lasts(starts, until)
+  claim match result {
+    :served => count < problem.limits.size or problem.can_last(until + 1, 0)
+    :impossible => is_best(problem, starts)
+    :stopped => search.cover returned :stopped
+  }
+
+  for item in 0..count {
     invariant problem.allows(starts) and problem.meets(starts, Goal { until, further: item })
 
     if problem.item_reach(item, starts[item]) > until { continue }
     match search.cover(problem, Goal { until, further: item + 1 }, max_dead_ends) {
       :found(better) => starts = tidied(problem, better)
-      :impossible => return true
-      :stopped => return false
+      :impossible => return :impossible
+      :stopped => return :stopped
     }
-
-    // That can take a search for every item, so try once to bisect the menu instead. If that gives
-    // up, carry on in turn, since those searches may be easier and still make the gap exact.
-    if not has_bisected and bisect_menu(problem, until, edit starts, max_dead_ends) { return true }
-
-    has_bisected = true
   }
 
   proof covering(problem, starts, problem.reach(starts))
-  false
+  :served
 }
 
 // Finds the first item that the kitchen can't take past `until`, and starts that serve all those

@@ -52,6 +52,14 @@ test "a pan that's on the line is replaced when it's due, or not at all if it la
   expect tidied(problem, [[3, 10, 20], [3]]) == [[8, 20], []]
 }
 
+test "taking the items in turn stops at the first that the kitchen can't serve" {
+  problem = problem_of([10; 5], 0, 60, [5, 0, 3])
+  var starts: Starts = [[0], [0], [0, 10], [0, 10], [0, 10]]
+  expect serve_in_turn(problem, 10, 1, edit starts, 9) is :served and starts[0] == [0, 10]
+  expect serve_in_turn(problem, 10, 5, edit starts, 9) is :impossible
+  expect starts == [[0, 10], [0, 10], [0, 10], [0], [0]]
+}
+
 test "bisecting gives the last pans to the first items on the menu" {
   problem = problem_of([10; 5], 0, 60, [5, 0, 3])
   var starts: Starts = [[0], [0], [0, 10], [0, 10], [0, 10]]
