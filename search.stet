@@ -12,6 +12,7 @@
 // Telling them apart would multiply the choices, so those pans are pooled: the search builds each
 // item's run of new pans, and `hand_over` then moves each run to an item that can wait for it.
 
+part counting
 part proofs/search_path, proofs/supply, proofs/steps, proofs/held, proofs/complete
 
 import ./buffet { Kitchen, Limit, Minute }
@@ -41,8 +42,7 @@ type Node {
   passed_over: List<Kind>,
   // How many of the search's `sent` belong to this node.
   sent_count: Size,
-  // In an untried node, whether it's known to pass `has_enough_pans`.
-  is_counted: Bool = false,
+  pace: Pace = Pace {},
 }
 
 type Search {
@@ -88,8 +88,7 @@ pub fn cover(problem: Problem, goal: Goal, max_dead_ends: Size) -> Answer {
     invariant search.has_resumable_branches(search.sent.size)
     invariant search.problem == problem and search.goal == goal
 
-    // If this choice was only saved because a count was skipped, it isn't another dead end.
-    if node.spare > 0 and not node.is_counted and not search.has_enough_pans(node) { continue }
+    if not search.passes_skipped_count(node) { continue }
     if dead_ends > max_dead_ends { return :stopped }
     if search.descend(node) is some(starts) { return :found(starts) }
     dead_ends += 1
@@ -99,10 +98,6 @@ pub fn cover(problem: Problem, goal: Goal, max_dead_ends: Size) -> Answer {
 }
 
 // Takes the likeliest choice each time, and saves the other. Returns the starts that this leads to.
-//
-// Counting the pans takes a pass over the whole of service, so it's done each time that the descent
-// has grown by a quarter. Every node after one that's short of pans is short too, so a skipped
-// count only makes a dead end show later.
 fn Search.descend(edit self, take node: Node) -> Starts? {
   spec lowest =
     min(lowest_rank(old @problem, old @goal, old @untried), rank(old @problem, old @goal, old node))
@@ -121,8 +116,7 @@ fn Search.descend(edit self, take node: Node) -> Starts? {
   }
 
   @sent.truncate(node.sent_count)
-  first = @sent.size
-  var is_counted = true, next_count = first
+  node.pace = Pace.starting_at(@sent.size)
   while node.served_from.any(minute => minute > @problem.opens) {
     invariant is_resumable(@problem, @goal, node, @sent)
     invariant @has_resumable_branches(@sent.size)
@@ -139,7 +133,7 @@ fn Search.descend(edit self, take node: Node) -> Starts? {
       // Of the items of one kind, it's always best to serve the most urgent. So the other choice is
       // to pass over them all.
       kind = kind_of(@problem, @goal, item)
-      @untried.push(Node { ..node, passed_over: node.passed_over + [kind], is_counted })
+      @untried.push(Node { ..node, passed_over: node.passed_over + [kind] })
       @send(edit node, item, @problem.first_minute(node.slot))
     } else {
       proof settling(@problem, @goal, node)
@@ -150,11 +144,7 @@ fn Search.descend(edit self, take node: Node) -> Starts? {
       if not @seen.add(@summary(node)) or not @enter_earlier_slot(edit node) { return none }
     }
 
-    is_counted = @sent.size >= next_count
-    if is_counted {
-      if not @has_enough_pans(node) { return none }
-      next_count = @sent.size + (@sent.size - first) / 4
-    }
+    if not @passes_paced_count(edit node) { return none }
   }
 
   proof running_out_of_slots(@problem, @goal, node.served_from)
@@ -342,79 +332,6 @@ fn Search.send(edit self, edit node: Node, item: Size, on: Minute) {
   node.served_from[item] = on
   @sent.push((item, on))
   node.sent_count = @sent.size
-}
-
-// Returns false if some run of slots, back from this one, would have to send more pans than it can
-// even if every pan stayed for as long as its limit and the kitchen's breaks allow.
-fn Search.has_enough_pans(self, node: Node) -> Bool {
-  spec is_possible =
-    can_finish(@problem, @goal, node.served_from, node.slot, node.spare, node.passed_over)
-
-  proved require is_entered(@problem, @goal, node) and node.served_from.size == @problem.limits.size
-  proved require every minute in node.served_from { minute <= @problem.closes }
-  claim if is_possible { result }
-
-  kitchen = @problem.kitchen
-  first = @problem.first_minute(0)
-  var needed = List.filled(node.slot + 1, 0), unused = copy @problem.held_until
-
-  // This is what `served_from` would be, if the pans that have been counted were sent.
-  spec var counted_from = node.served_from
-  proof room_at_first(@problem, @goal, node, needed)
-  for item, limit in @problem.limits {
-    invariant needed.size == node.slot + 1 and every pans in needed { 0 <= pans <= 5 * item }
-    invariant every later in item..counted_from.size {
-      counted_from[later] == node.served_from[later]
-    }
-
-    invariant if is_possible {
-      leaves_room(@problem, @goal, node, counted_from, unused, needed)
-    }
-
-    var minute = node.served_from[item]
-    while minute > max(@problem.opens, kitchen.starts) {
-      invariant needed.size == node.slot + 1 and minute <= node.served_from[item]
-      invariant counted_from.size == node.served_from.size and counted_from[item] == minute
-
-      // An item's pans all go on in different minutes.
-      invariant every slot, pans in needed {
-        0 <= pans <= 5 * item + (kitchen.starts + 5 * slot + 5 - minute).clamp(0, 5)
-      }
-
-      decreases minute
-
-      if not unused.is_empty()
-          and minute - limit < @problem.earliest
-          and @shortest_held(unused, item, minute) is some(other) {
-        proof room_after_held(@problem, @goal, node, counted_from, unused, needed, item, other)
-        spec counted_from = counted_from.with_item_at(item, @problem.opens)
-        unused[other] = @problem.opens
-        break
-      }
-
-      proof outlasting_held(@problem, @goal, unused, item, minute)
-      earliest = max(minute - limit, first)
-      var slot = kitchen.slot_of(earliest)
-      while slot < node.slot and kitchen.capacity[slot] == 0 { slot += 1 }
-      on = max(earliest, kitchen.first_minute(slot))
-      proof room_after_one(@problem, @goal, node, counted_from, unused, needed, item, slot, on)
-      if on >= minute { return false }
-      needed[slot] += 1
-      spec counted_from = counted_from.with_item_at(item, on)
-      minute = on
-    }
-  }
-
-  proof room_at_last(@problem, @goal, node, counted_from, unused, needed)
-  var surplus: i128 = 0
-  for slot, pans in reverse needed {
-    invariant surplus == room_from(kitchen, node, slot) - needed[slot..].sum()
-
-    surplus += (if slot == node.slot { node.spare } else { kitchen.capacity[slot] }) - pans
-    if surplus < 0 { return false }
-  }
-
-  true
 }
 
 // All that matters about a node whose slot is settled. Items of one kind are alike.
