@@ -184,7 +184,9 @@ pub fn Progress.off_menu(self, menu: [MenuItem]) -> List<Entry> {
 // Returns those of them whose pan is still on the line, and so has to come off now. A refusal calls
 // these `dropped`.
 pub fn Progress.off_menu_on_line(self, menu: [MenuItem]) -> List<Entry> {
-  @off_menu(menu).filter(entry => entry.on_line_since(@earliest()) is not none)
+  var entries = @off_menu(menu)
+  entries.retain(entry => entry.on_line_since(@earliest()) is not none)
+  entries
 }
 
 // Returns when the latest pan went on, if it's still on the line.

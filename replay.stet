@@ -17,8 +17,12 @@ pub fn record_at(
     return progress.record.filter_map(entry => entry.before(minute))
   }
 
-  taken_off(progress.off_menu(menu), now)
-    + rotations.filter_map(rotation => entry_at(rotation, progress, minute))
+  var record = taken_off(progress.off_menu(menu), now)
+  for rotation in rotations {
+    record.push(entry_at(rotation, progress, minute) else continue)
+  }
+
+  record
 }
 
 // Returns these entries as they are once any pan that's still on the line has come off now.
@@ -34,14 +38,14 @@ fn taken_off(take entries: List<Entry>, now: Minute) -> List<Entry> {
 fn entry_at(rotation: Rotation, progress: Progress, minute: Minute) -> Entry? {
   now = progress.earliest()
   latest = try rotation.pans.last_where(pan => pan.on < minute)
-  given = progress.entry_for(rotation.item) else Entry { item: rotation.item, pans_on: [] }
-
-  // The end and the limit that were given are about the recorded pan, and not its replacement.
-  var entry = if latest.on < now {
-    Entry { ..given, limit: given.pan_limit(rotation.limit) }
+  var entry = progress.entry_for(rotation.item) else Entry { item: rotation.item, pans_on: [] }
+  if latest.on < now {
+    entry.limit = entry.pan_limit(rotation.limit)
   } else {
-    new_pans_on = rotation.pans.map(pan => pan.on).filter(on => now <= on < minute)
-    Entry { item: rotation.item, pans_on: given.pans_on + new_pans_on, limit: rotation.limit }
+    // The end and the limit that were given were about a pan that's been replaced.
+    entry.pans_on.append(rotation.pans.map(pan => pan.on).filter(on => now <= on < minute))
+    entry.end = none
+    entry.limit = rotation.limit
   }
 
   if latest.off < minute { entry.end = latest.off }
