@@ -184,6 +184,10 @@ pub fn Progress.off_menu(self, menu: [MenuItem]) -> List<Entry> {
 // Returns those of them whose pan is still on the line, and so has to come off now. A refusal calls
 // these `dropped`.
 pub fn Progress.off_menu_on_line(self, menu: [MenuItem]) -> List<Entry> {
+  claim result == @record.filter(
+    entry => not menu.has(entry.item) and entry.on_line_since(@earliest()) is not none
+  )
+
   var entries = @off_menu(menu)
   entries.retain(entry => entry.on_line_since(@earliest()) is not none)
   entries
