@@ -25,17 +25,20 @@ These are the ones that neither SPEC.md nor README.md gives.
 - Service includes the minute it opens and not the minute it closes. Likewise a pan with a 40-minute limit that goes on at 18:00 is off by 18:40. A pan that goes on before service uses up its limit while it waits.
 - Slots count from the kitchen's own start, which needn't be a multiple of five minutes. A pan may leave in any minute of a slot. `Kitchen.steady` leaves out a last slot that would be shorter than five minutes.
 - A plan isn't promised to use the fewest possible pans.
-- If several items could run out in a gap's minute, the menu's order decides who gets a pan, and the gap names the first that can't have one. Items after it may run out then too, so dropping the named dish may not put the gap off. If the gap isn't exact, a different item might run out first.
+- A buffet is a `Mistake` if service doesn't close after it opens, a position is unknown, shared or named twice, or a limit is missing or under a minute.
+- There's no grace period unless one is given. A last pan whose limit runs out at closing gets none of it.
+- If several items could run out in a gap's minute, the menu's order decides who gets a pan, and the gap names the first that can't have one. Items after it may run out then too, so dropping the named dish may not put the gap off. If the gap isn't exact, its sentence says so, and a different item might run out first.
 - The run sheet lists visits by time, and then in the menu's order. A time on a later day is written as 01:30+1.
 
 ### Planning again
+- The grace period is that of the buffet that's given. It isn't service, so now has to be before closing.
 - An entry belongs to a dish at a position. So a dish that's moved has left the menu at its old position, and needs a new pan at its new one.
 - An entry's limit is at least a minute. It's ignored if the entry has no pan, or its item has left the menu.
-- A pan whose limit runs out at now isn't overdue.
-- The pans of an item that has left the menu still use up their slot's capacity. The lookup isn't asked about that item, and its position needn't exist any more.
+- The pan that's on the line is the first of its rotation's `pans`, unless it's overdue. Earlier pans are only in the record. A rotation's `limit` is the lookup's, which its new pans have.
+- A pan whose limit runs out at now isn't overdue, and nor is one whose item has left the menu. `overdue` is in the menu's order, and `dropped` in the record's. A refusal's sentence names them in that order, after its gap.
+- An item that has left the menu has no rotation, and stays in the record. Its pans still use up their slot's capacity. The lookup isn't asked about that item, and its position needn't exist any more.
 - A slot that the record fills or overfills takes no more pans, and a gap may be at now.
-- A `Mistake` doesn't name the overdue or dropped items, since a buffet or a record that has a mistake may not say which they are.
-- A record's mistakes are looked for in this order: now is outside service, an item has two entries, an entry's minutes don't strictly rise, they aren't all before now, an end has no pan, and an end isn't after the latest pan went on.
+- These are each a `Mistake`, and are looked for in this order: now is outside service, an item has two entries, an entry's minutes don't strictly rise, they aren't all before now, an end has no pan, and an end isn't after the latest pan went on.
 - On the run sheet, pan numbers carry on from the record, a pan that's already off isn't taken off, and the action that takes off an overdue pan ends with " (overdue)". Items that have left the menu come first, in the record's order.
-- Up to now, an entry that loses its latest pan in `record_at` loses its end too.
-- After now, `record_at` lists the items that have left the menu, and then the menu's that have had a pan. It keeps an end that was given until that pan is replaced, and adds one for a pan that the plan has taken off without a replacement. A limit that's been shortened stays short for that pan, even if the method is changed back.
+- Up to now, `record_at` gives the record that the plan was given, less any pans from that minute on. An entry that loses its latest pan loses its end and its limit.
+- After now, `record_at` lists the items that have left the menu, and then the menu's that have had a pan. It keeps an end that was given until that pan is replaced, and adds one for a pan that the plan has taken off without a replacement. Each menu item's entry has the limit that the plan held its latest pan to, so one that's been shortened stays short for that pan, even if the method is changed back.
