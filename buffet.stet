@@ -5,6 +5,7 @@ import ./record { Progress }
 // Minutes since midnight. The count carries on past the next midnight, so 1500 is 1:00 a day later.
 pub type Minute = Size
 
+// Only the code uses this. The claims say 5, as SPEC.md does, so a wrong value here fails a proof.
 pub const slot_minutes = 5
 
 // A place on the line. Its holding method is any word that the caller's lookup knows.
