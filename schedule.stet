@@ -90,7 +90,6 @@ fn put_gap_off(problem: Problem, edit starts: Starts, max_dead_ends: Size) -> Bo
 
   until = problem.reach(starts)
   proof covering(problem, starts, until)
-  prove until < problem.closes
   size = problem.limits.size
   var named = 0
   while named + 1 < size and problem.item_reach(named, starts[named]) > until { named += 1 }

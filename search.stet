@@ -208,6 +208,8 @@ fn alike_items(problem: Problem, goal: Goal) -> List<List<Size>> {
   items = List.filled_by(problem.held_until.size, item => Size(item))
   by_due = items.sorted_by(item => problem.held_until[item])
   prove every other in 0..problem.held_until.size { by_due.has(other) }
+
+  // Each filter below keeps this order.
   prove are_by_due(problem, by_due)
 
   // With `kind_of` in the filter, the proof of its order is too long for a caller's release.

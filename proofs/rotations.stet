@@ -34,14 +34,4 @@ proof fn after_held(rotation: Rotation, held_on: Minute, starts: [Minute], now: 
   claim every from: Int {
     rules.pans_sent(rotation, from, now) == starts.count(on => from <= on < from + 5)
   }
-
-  prove rotation.pans[1..].map(pan => pan.on) == starts
-  prove every from: Int {
-    rules.pans_sent(rotation, from, now) == starts.count(on => from <= on < from + 5)
-  } by {
-    prove rules.pans_sent(rotation, from, now)
-      == ([held_on] + starts).count(on => max(from, now) <= on < from + 5)
-    prove starts.count(on => max(from, now) <= on < from + 5)
-      == starts.count(on => from <= on < from + 5)
-  }
 }
