@@ -34,6 +34,7 @@ fn Search.passes_skipped_count(self, node: Node) -> Bool {
   proved require node.served_from.size == @problem.limits.size
   proved require every minute in node.served_from { minute <= @problem.closes }
 
+  // Every untried node but the search's first is a choice of what to do with a spare pan.
   is_choice = node.spare > 0
   if is_choice and node.pace.has_skipped { @has_enough_pans(node) } else { true }
 }

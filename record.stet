@@ -1,7 +1,7 @@
 // What has already happened in a service that's under way.
 //
-// A recorded pan has up to three limits: its `lookup_limit` is the one that the lookup gives now,
-// its `entry_limit` is the one that its entry gives, and its `pan_limit` is the shorter of those.
+// Here, a `lookup_limit` is the one that the lookup gives now, and an `entry_limit` is the one that
+// an entry gives. A recorded pan is held to the shorter, which is its `pan_limit`.
 
 import ./buffet { Buffet, Kitchen, Limit, MenuItem, Minute, Mistake, are_distinct, first_repeat }
 import ./rotation { Pan }

@@ -12,7 +12,7 @@ fn with_grace(buffet: Buffet = dinner(), grace_minutes: Size = 10) -> Buffet {
   Buffet { ..buffet, grace_minutes }
 }
 
-fn plan_of(buffet: Buffet) -> Plan { chafing.plan(buffet, dinner_limit) }
+fn plan_dinner(buffet: Buffet) -> Plan { chafing.plan(buffet, dinner_limit) }
 
 // Returns when each menu item's last pan comes off.
 fn last_offs(plan: Plan) -> List<Minute> {
@@ -20,7 +20,7 @@ fn last_offs(plan: Plan) -> List<Minute> {
 }
 
 test "the last pans stay out for the grace period" {
-  plan = plan_of(with_grace())
+  plan = plan_dinner(with_grace())
   expect last_offs(plan) == [at(19, 40), at(19, 40)]
   expect plan.run_sheet() == """
     Service from 18:00 to 19:30
@@ -37,7 +37,7 @@ test "the last pans stay out for the grace period" {
 }
 
 test "with no grace period, the last pans come off at closing" {
-  expect plan_of(each(dinner(), with_grace(grace_minutes: 0))).run_sheet() == """
+  expect plan_dinner(each(dinner(), with_grace(grace_minutes: 0))).run_sheet() == """
     Service from 18:00 to 19:30
 
     Time   Position  Dish    Action                        Comes off
@@ -52,7 +52,7 @@ test "with no grace period, the last pans come off at closing" {
 }
 
 test "a last pan comes off at its limit if that's during the grace period, and isn't replaced" {
-  expect plan_of(with_grace(grace_minutes: 45)).run_sheet().lines()[3..] == [
+  expect plan_dinner(with_grace(grace_minutes: 45)).run_sheet().lines()[3..] == [
     "17:59  B         Rice    Put on pan 1                  19:59",
     "18:00  A         Salmon  Put on pan 1                  18:40",
     "18:40  A         Salmon  Put on pan 2, take off pan 1  19:20",
@@ -63,11 +63,11 @@ test "a last pan comes off at its limit if that's during the grace period, and i
 }
 
 test "a last pan whose limit runs out at closing gets none of the grace period" {
-  expect last_offs(plan_of(with_grace(dinner(closes: at(19, 20))))) == [at(19, 20), at(19, 30)]
+  expect last_offs(plan_dinner(with_grace(dinner(closes: at(19, 20))))) == [at(19, 20), at(19, 30)]
 }
 
 test "the last pans have an end once they've come off after the grace period" {
-  plan = plan_of(with_grace())
+  plan = plan_dinner(with_grace())
   pans_on = [at(18), at(18, 40), at(19, 20)]
   expect plan.record_at(each(at(19, 35), at(19, 40)))
     == with_limits([salmon_entry(pans_on), rice_entry])
@@ -110,14 +110,14 @@ test "an empty pan's end doesn't cut its replacement's grace period short" {
 }
 
 test "the grace period is too late to plan again" {
-  record = plan_of(with_grace()).record_at(at(19, 35))
+  record = plan_dinner(with_grace()).record_at(at(19, 35))
   expect replan(at(19, 30), record, with_grace()) fails :now_outside_service(1170)
   expect replan(at(19, 35), record, with_grace()) fails :now_outside_service(1175)
 }
 
 test "a refusal is the same with a grace period as without" {
   buffet = with_grace(without_slots(at(18, 5), at(18, 45)), each(0, 10))
-  expect plan_of(buffet) fails Gap {
+  expect plan_dinner(buffet) fails Gap {
     item: MenuItem { dish: "Salmon", .. },
     minute: 1124,  // 18:44
     is_exact: true,
@@ -128,7 +128,7 @@ test "a refusal is the same with a grace period as without" {
 test "a grace period may run past midnight" {
   kitchen = Kitchen { starts: at(22, 30), capacity: [1] }
   buffet = Buffet { ..with_grace(), menu: [rice], opens: at(22, 30), closes: at(23, 55), kitchen }
-  plan = plan_of(buffet)
+  plan = plan_dinner(buffet)
   expect plan.rotations[0].pans == [Pan { on: at(22, 30), off: at(24, 5) }]
   expect plan.run_sheet().lines()[3..] == [
     "22:30    B         Rice  Put on pan 1    00:05+1",
@@ -139,7 +139,7 @@ test "a grace period may run past midnight" {
 test "the longest grace period doesn't overflow, and ends at the largest minute" {
   top = 1 << 56
   buffet = with_grace(grace_minutes: top)
-  expect last_offs(plan_of(buffet)) == [at(20), at(19, 59)]
+  expect last_offs(plan_dinner(buffet)) == [at(20), at(19, 59)]
   expect last_offs(chafing.plan(buffet, (_, _) => Int.max_value())) == [top, top]
 }
 
